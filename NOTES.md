@@ -1,0 +1,16 @@
+# Notes
+
+## Open questions
+- **Does a stub take up room?** SPEC.md gives weights to nodes alone, so a stub weighs nothing. A
+  node has one link for each child, cut or not, so a caller can count links in the node's weight.
+- **Is "a given number" of pieces exact, or an upper limit?** It's taken as exact, even where fewer
+  pieces would be as light. If too few links may be cut to make that many, the call fails.
+
+## Rules that must always hold
+1. Every node lands in exactly one piece, and each piece is connected.
+2. Joining the pieces, in any order, gives back the tree that was split.
+3. A link that I pinned is never cut.
+4. Under a capacity, no piece is overweight, and no fewer connected pieces would do.
+5. A capacity is refused only if an uncuttable group is too heavy for it, and that group is named.
+6. If I ask for a number of pieces I get that many, and the heaviest couldn't be any lighter.
+7. If a piece is lost or repeated, joining says so, and never gives me part of a tree.
