@@ -1,0 +1,15 @@
+fn node(parent: Id?, weight: Weight, is_pinned: Bool = false) -> Node {
+  Node { parent, weight, is_pinned }
+}
+
+test "pinned nodes join their parent's group, and hand it their children" {
+  groups = Groups.of([node(none, 1), node(0, 2), node(1, 4, true), node(2, 8, true), node(3, 9)])
+  expect groups.tops == [0, 1, 1, 1, 4]
+  expect groups.weights == [1, 14, 0, 0, 9]
+  expect groups.children == [[1], [4], [], [], []]
+  expect groups.heaviest() == 1 and groups.members(1) == [1, 2, 3]
+}
+
+test "the first group wins a tie for the heaviest" {
+  expect Groups.of([node(none, 1), node(0, 5), node(0, 5)]).heaviest() == 1
+}
