@@ -3,8 +3,10 @@
 
 pub module
 
-part src/tree
+part src/tree, src/split
 
+import ./src/fewest { fewest_cuts }
+import ./src/groups { Groups }
 import ./src/shape
 
 // A node's position in its tree. The root is 0, and a parent's id is less than its children's.

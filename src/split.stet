@@ -1,0 +1,80 @@
+// Splitting a tree into pieces.
+
+part of treecut
+
+// A connected part of a tree. Pieces are numbered from 0, which has the root, and a piece's number
+// is less than those of its child pieces. `nodes` is in order of id, so it starts with the top one.
+pub data Piece<T: Owned> { number: Size, weight: Weight, nodes: List<PieceNode<T>> }
+
+// `id` is the node's id in the whole tree. All of its children are listed, in their order.
+pub data PieceNode<T: Owned> {
+  id: Id,
+  value: T,
+  weight: Weight,
+  is_pinned: Bool,
+  children: List<Child>,
+}
+
+// A child is either `here`, at this index of the same piece's nodes, or it was cut off, and is the
+// top node of the piece with the `stub`'s number.
+pub type Child = here(Size) | stub(Size)
+
+// These nodes are pinned together, or are just one node, and weigh more than the capacity. No group
+// is heavier, so `weight` is the least capacity that would do.
+pub data Overweight { nodes: List<Id>, weight: Weight, capacity: Weight }
+
+Overweight is Shown {
+  fn text(self) -> Text {
+    group = match @nodes {
+      [only] => "node {only}"
+      [top, ..] => "the group of {@nodes.size} nodes pinned together at node {top}"
+      [] => "an empty group"
+    }
+
+    "{group} weighs {@weight}, which is over the capacity of {@capacity}"
+  }
+}
+
+// Splits a tree into the fewest connected pieces that each weigh at most `capacity`. Each piece is
+// at the index of its number.
+pub fn Tree.split<T: Owned + Copy>(self, capacity: Weight) -> List<Piece<T>> fails Overweight {
+  groups = Groups.of(@nodes)
+  heaviest = groups.heaviest()
+  weight = groups.weights[heaviest]
+  if weight > capacity {
+    fail Overweight { nodes: groups.members(heaviest), weight, capacity }
+  }
+
+  @pieces(fewest_cuts(groups, capacity))
+}
+
+// Where a node is: the number of its piece, and its index among that piece's nodes.
+data Place { piece: Size, index: Size }
+
+// Makes a piece for each node that `starts` marks.
+fn Tree.pieces<T: Owned + Copy>(self, starts: [Bool]) -> List<Piece<T>> {
+  var pieces = List<Piece<T>>(), places = List<Place>()
+  for id, node in @nodes {
+    above = node.parent.map(parent => places[parent])
+    number = if above is some(place) and not starts[id] { place.piece } else { pieces.size }
+    if number == pieces.size { pieces.push(Piece { number, weight: 0, nodes: [] }) }
+
+    index = pieces[number].nodes.size
+    places.push(Place { piece: number, index })
+    pieces[number].weight += node.weight
+    pieces[number].nodes.push(PieceNode {
+      id,
+      value: @values[id],
+      weight: node.weight,
+      is_pinned: node.is_pinned,
+      children: [],
+    })
+
+    if above is some(place) {
+      child: Child = if starts[id] { :stub(number) } else { :here(index) }
+      pieces[place.piece].nodes[place.index].children.push(child)
+    }
+  }
+
+  pieces
+}

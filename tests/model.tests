@@ -1,0 +1,97 @@
+// Trees to test with, and a slow model that tries every way to cut one. The model is written from
+// SPEC.md, and calls nothing of the package's.
+
+import treecut { Child, Node, Piece, Tree, Weight, root }
+
+// Small weights make ties and zeros common.
+pub type Light = Int where 0 <= it <= 6
+
+// `pick` chooses among the nodes so far. A quarter of the links are pinned.
+pub data Twig { pick: u8, weight: Light, pin: u8 }
+pub data Sketch { root_weight: Light, twigs: List<Twig> }
+
+// This has few enough links to try every set of them.
+pub type SmallSketch = Sketch where it.twigs.size <= 9
+
+pub fn tree_of(sketch: Sketch) -> Tree<Text> {
+  var tree = Tree<Text>.new("n0", sketch.root_weight)
+  for twig in sketch.twigs {
+    size = tree.nodes.size
+    _ = tree.add(Int(twig.pick) % size, "n{size}", twig.weight, twig.pin % 4 == 3)
+  }
+
+  tree
+}
+
+pub fn path(weights: [Weight]) -> Tree<Text> {
+  var tree = Tree<Text>.new("n0", weights[0])
+  for id in 1..weights.size { _ = tree.add(id - 1, "n{id}", weights[id]) }
+  tree
+}
+
+// The first weight is the center's.
+pub fn star(weights: [Weight]) -> Tree<Text> {
+  var tree = Tree<Text>.new("n0", weights[0])
+  for id in 1..weights.size { _ = tree.add(root, "n{id}", weights[id]) }
+  tree
+}
+
+pub fn ids(pieces: [Piece<Text>]) -> List<List<Int>> {
+  pieces.map(piece => piece.nodes.map(node => Int(node.id)))
+}
+
+pub data Outcome { count: Int, heaviest: Int }
+
+// What comes of each set of links that could be cut.
+pub fn outcomes(nodes: [Node]) -> List<Outcome> {
+  var found = List<Outcome>()
+  for choice in 0..1 << (nodes.size - 1) {
+    is_cut = List.filled_by(nodes.size, id => id > 0 and (choice >> (id - 1)) % 2 == 1)
+    if any id, node in nodes { node.is_pinned and is_cut[id] } { continue }
+
+    var weights = List.filled(nodes.size, 0)
+    for id, node in nodes {
+      var top = id
+      while not is_cut[top] and nodes[top].parent is some(parent) { top = parent }
+      weights[top] += node.weight
+    }
+
+    found.push(Outcome { count: is_cut.count(cut => cut) + 1, heaviest: weights.max() else 0 })
+  }
+
+  found
+}
+
+// Walks down from the root by the pieces' links, as a reader of pages would. It has to meet each of
+// the tree's nodes once, under the right parent, and the pieces can hold nothing else.
+pub fn expect_pieces_of(tree: Tree<Text>, pieces: [Piece<Text>]) {
+  var met = List<Int>(), waiting: List<(Int, Int)> = [(0, 0)]
+  expect pieces[0].nodes[0].id == root
+  while waiting.pop() is some((number, index)) {
+    node = pieces[number].nodes[index]
+    expect not met.has(node.id)
+    met.push(node.id)
+    expect node.value == tree.values[node.id] and node.weight == tree.nodes[node.id].weight
+    expect node.is_pinned == tree.nodes[node.id].is_pinned
+
+    var previous = node.id
+    for child in node.children {
+      place: (Int, Int) = match child {
+        :here(at) => (number, at)
+        :stub(other) => (other, 0)
+      }
+
+      below = pieces[place.0].nodes[place.1]
+      expect tree.nodes[below.id].parent == node.id and below.id > previous
+      if child is :stub(other) { expect other > number and not below.is_pinned }
+      previous = below.id
+      waiting.push(place)
+    }
+  }
+
+  expect met.size == tree.nodes.size and pieces.sum(piece => piece.nodes.size) == met.size
+  for number, piece in pieces {
+    expect piece.number == number and piece.weight == piece.nodes.sum(node => node.weight)
+    expect not piece.nodes.is_empty() and piece.nodes.map(node => node.id).is_sorted()
+  }
+}
