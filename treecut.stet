@@ -3,7 +3,7 @@
 
 pub module
 
-part src/tree, src/split
+part src/tree, src/split, src/join
 
 import ./src/fewest { fewest_cuts }
 import ./src/groups { Groups }

@@ -1,0 +1,116 @@
+// Joining pieces back into a tree. They may have come from a disk or a network, so nothing about
+// them is taken on trust.
+
+part of treecut
+
+// Each case has a piece's number. `mismatched` is where the pieces were found not to make one tree,
+// as when one is damaged or is from another split. The fault may be in a neighbor.
+pub type JoinError = missing(Size) | repeated(Size) | mismatched(Size)
+
+JoinError is Shown {
+  fn text(self) -> Text {
+    match self {
+      :missing(number) => "piece {number} is missing"
+      :repeated(number) => "piece {number} was given more than once"
+      :mismatched(number) => "piece {number} doesn't fit with the others"
+    }
+  }
+}
+
+// Restores the tree that some pieces were split from, with the same ids. They may be in any order.
+// It reads the nodes' own weights, and not a piece's total.
+pub fn join<T: Owned + Copy>(take pieces: List<Piece<T>>) -> Tree<T>
+    fails JoinError | WeightOverflow {
+  pieces.sort_by(piece => piece.number)
+  check_numbers(pieces)
+  assemble(pieces)
+}
+
+// Fails unless these pieces, which are sorted by number, are a whole set.
+fn check_numbers<T: Owned>(pieces: [Piece<T>]) fails JoinError {
+  var next: Size = 0
+  for piece in pieces {
+    if piece.number < next { fail :repeated(piece.number) }
+    if piece.number > next { break }
+    if piece.nodes.is_empty() { fail :mismatched(piece.number) }
+    next += 1
+  }
+
+  // A piece's parent has a lower number, so the first piece that's lost still has its stub here.
+  if next == 0 or pieces.any(piece => piece.has_stub_for(next)) { fail :missing(next) }
+  if next < pieces.size { fail :mismatched(pieces[next].number) }
+}
+
+fn Piece.has_stub_for(self, number: Size) -> Bool {
+  @nodes.any(node => node.children.has(:stub(number)))
+}
+
+// A node that some link has led to.
+data Arrival { place: Place, parent: Id? }
+
+// Follows the links down from the root, in order of id. There are as many ids as the pieces have
+// nodes, and each has to be reached exactly once, so no node is left out.
+fn assemble<T: Owned + Copy>(pieces: [Piece<T>]) -> Tree<T> fails JoinError | WeightOverflow {
+  size = pieces.sum(piece => piece.nodes.size)
+  top = pieces[0].nodes[0]
+  if top.id != root or top.is_pinned { fail JoinError.mismatched(0) }
+
+  var arrivals = List<Arrival?>.filled(size, none)
+  arrivals[root] = Arrival { place: Place { piece: 0, index: 0 }, parent: none }
+
+  var nodes = List<Node>(), values = List<T>(), total_weight: Weight = 0
+  for id in 0..size {
+    Arrival { place, parent } =
+      arrivals[id] else fail JoinError.mismatched(unreached(pieces, arrivals))
+    node = pieces[place.piece].nodes[place.index]
+    total_weight = total_weight.checked_add(node.weight) else fail WeightOverflow {}
+    nodes.push(Node { parent, weight: node.weight, is_pinned: node.is_pinned })
+    values.push(node.value)
+    follow_links(pieces, place, edit arrivals)
+  }
+
+  Tree { nodes, values, total_weight }
+}
+
+// Records the arrival of each child of the node at `from`.
+fn follow_links<T: Owned>(pieces: [Piece<T>], from: Place, edit arrivals: [Arrival?])
+    fails JoinError {
+  node = pieces[from.piece].nodes[from.index]
+
+  // A tree orders children by id, so any other order would silently be lost.
+  var previous = node.id
+  for child in node.children {
+    place = child.place(from.piece)
+    below = node_at(pieces, place) else fail :mismatched(from.piece)
+    is_new = previous < below.id < arrivals.size and arrivals[below.id] is none
+    if not is_new or (child is :stub(_) and below.is_pinned) { fail :mismatched(place.piece) }
+    arrivals[below.id] = Arrival { place, parent: node.id }
+    previous = below.id
+  }
+}
+
+// Where a link leads, from a node of the given piece.
+fn Child.place(self, piece: Size) -> Place {
+  match self {
+    :here(index) => Place { piece, index }
+    :stub(number) => Place { piece: number, index: 0 }
+  }
+}
+
+fn node_at<T: Owned>(pieces: [Piece<T>], place: Place) -> read PieceNode<T>? {
+  (try pieces.get(place.piece)).nodes.get(place.index)
+}
+
+// Returns the first piece that holds a node which no link has led to.
+fn unreached<T: Owned>(pieces: [Piece<T>], arrivals: [Arrival?]) -> Size {
+  var reached = List.filled(pieces.size, 0)
+  for arrival in arrivals {
+    if arrival is some(found) { reached[found.place.piece] += 1 }
+  }
+
+  for number, piece in pieces {
+    if reached[number] < piece.nodes.size { return number }
+  }
+
+  panic("there is a node for each id, and one id wasn't reached")
+}

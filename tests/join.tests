@@ -1,0 +1,120 @@
+import random
+import treecut { Child, JoinError, Piece, PieceNode, Tree, WeightOverflow, join }
+import ./model { Sketch, SmallSketch, expect_pieces_of, path, star, tree_of }
+
+// Splits a tree at a capacity that's a little over the least that will do.
+fn pieces_of(tree: Tree<Text>, spare: u8) -> List<Piece<Text>> {
+  least = {
+    _ = tree.split(0)
+    0
+  } catch refusal {
+    refusal.weight
+  }
+
+  tree.split(least + spare % 8)
+}
+
+fn shuffled(take pieces: List<Piece<Text>>, seed: u64) -> List<Piece<Text>> {
+  var rng = random.new(seed)
+  rng.shuffle(edit pieces)
+  pieces
+}
+
+test "joining in any order restores the tree" (sketch: Sketch, spare: u8, seed: u64) {
+  tree = tree_of(sketch)
+  expect join(shuffled(pieces_of(tree, spare), seed)) == tree
+}
+
+test "a lost piece is named, and so is a repeated one" (sketch: SmallSketch, spare: u8, seed: u64) {
+  pieces = pieces_of(tree_of(sketch), spare)
+  for number, piece in pieces {
+    others = pieces.filter(other => other.number != number)
+    expect join(shuffled(others, seed)) fails JoinError.missing(number)
+    expect join(shuffled(pieces + [piece], seed)) fails JoinError.repeated(number)
+  }
+}
+
+test "of several lost pieces, the first is named" {
+  pieces = path([1, 1, 1, 1]).split(1)
+  expect join([pieces[3], pieces[0]]) fails JoinError.missing(1)
+  expect join(List<Piece<Text>>()) fails JoinError.missing(0)
+}
+
+test "a piece that no stub points to is refused" {
+  pieces = path([1, 1]).split(1)
+  number = each(2, 99)
+  stray = Piece { ..pieces[1], number, nodes: each(pieces[1].nodes, []) }
+  expect join(pieces + [stray]) fails JoinError.mismatched(number)
+}
+
+test "pieces that overlap, from two splits of one tree, are refused" {
+  tree = path([1, 1, 1, 1])
+  expect join([tree.split(2)[0], tree.split(3)[1]]) fails JoinError.mismatched(1)
+}
+
+test "children in the wrong order are refused" {
+  var pieces = star([1, 1, 1]).split(3)
+  pieces[0].nodes[0].children.reverse()
+  expect join(pieces) fails JoinError.mismatched(0)
+}
+
+test "values and weights may be changed between splitting and joining" {
+  var pieces = path([1, 1]).split(1)
+  pieces[1].nodes[0].value = "done"
+  pieces[1].nodes[0].weight = 5
+  tree = join(pieces)
+  expect tree.values == ["n0", "done"] and tree.total_weight == 6
+
+  pieces[1].nodes[0].weight = Int.max_value()
+  expect join(pieces) fails WeightOverflow {}
+}
+
+type Few = Size where it <= 11
+type Harm = number(Few) | id(Few) | pin | drop_node | copy_node | drop_link | add_link(Bool, Few)
+data Damage { piece: u8, node: u8, harm: Harm }
+
+fn damage(edit pieces: List<Piece<Text>>, change: Damage) {
+  edit piece = pieces[Int(change.piece) % pieces.size]
+  if piece.nodes.is_empty() { return }
+  index = Int(change.node) % piece.nodes.size
+  match change.harm {
+    :number(number) => piece.number = number
+    :id(id) => piece.nodes[index].id = id
+    :pin => piece.nodes[index].is_pinned = true
+    :drop_node => _ = piece.nodes.remove(index)
+    :copy_node => piece.nodes.push(piece.nodes[index])
+    :drop_link => _ = piece.nodes[index].children.pop()
+    :add_link(is_stub, to) => {
+      piece.nodes[index].children.push(if is_stub { :stub(to) } else { :here(to) })
+    }
+  }
+}
+
+test "damaged pieces are refused, or make a tree that has all they hold" (
+  sketch: SmallSketch,
+  spare: u8,
+  changes: List<Damage>,
+) {
+  var pieces = pieces_of(tree_of(sketch), spare)
+  for change in changes {
+    damage(edit pieces, change)
+    tree = join(pieces) catch JoinError(_) { continue }
+    expect tree.nodes.size == pieces.sum(piece => piece.nodes.size)
+
+    children = tree.children()
+    by_number = pieces.sorted_by(piece => piece.number)
+    for piece in pieces {
+      for node in piece.nodes {
+        expect tree.values[node.id] == node.value
+        expect children[node.id] == node.children.map(child => match child {
+          :here(index) => piece.nodes[index].id
+          :stub(number) => by_number[number].nodes[0].id
+        })
+      }
+    }
+  }
+}
+
+expect "{JoinError.missing(3)}" == "piece 3 is missing"
+expect "{JoinError.repeated(3)}" == "piece 3 was given more than once"
+expect "{JoinError.mismatched(3)}" == "piece 3 doesn't fit with the others"
