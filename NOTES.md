@@ -14,3 +14,11 @@
 5. A capacity is refused only if an uncuttable group is too heavy for it, and that group is named.
 6. If I ask for a number of pieces I get that many, and the heaviest couldn't be any lighter.
 7. If a piece is lost or repeated, joining says so, and never gives me part of a tree.
+
+## Other rules
+- Only the heaviest piece is made as light as possible. The lightest may be much lighter.
+- Balancing goes on among the other pieces when one uncuttable group is the heaviest piece by itself.
+- If ties leave pieces to spare, the heaviest pieces are halved to make up the number.
+- If several uncuttable groups are too heavy, the heaviest is named, and the first of those in a tie.
+- If several pieces are lost, the one with the lowest number is named.
+- The same tree and the same limit always give the same pieces.

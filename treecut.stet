@@ -5,6 +5,7 @@ pub module
 
 part src/tree, src/split, src/join
 
+import ./src/balanced { balanced_cuts }
 import ./src/fewest { fewest_cuts }
 import ./src/groups { Groups }
 import ./src/shape

@@ -48,6 +48,28 @@ pub fn Tree.split<T: Owned + Copy>(self, capacity: Weight) -> List<Piece<T>> fai
   @pieces(fewest_cuts(groups, capacity))
 }
 
+// A tree can be split into any number of pieces from 1 to `most`, which is one more than the number
+// of links that aren't pinned.
+pub data ImpossibleCount { count: Int, most: Size }
+
+ImpossibleCount is Shown {
+  fn text(self) -> Text {
+    "the number of pieces must be from 1 to {@most}, and not {@count}"
+  }
+}
+
+// Splits a tree into exactly `count` connected pieces, of which the heaviest is as light as it can
+// be. Each piece is at the index of its number.
+pub fn Tree.split_into<T: Owned + Copy>(self, count: Int) -> List<Piece<T>> fails ImpossibleCount {
+  most = @most_pieces()
+  if not 1 <= count <= most { fail ImpossibleCount { count, most } }
+
+  @pieces(balanced_cuts(@nodes, count))
+}
+
+// The number of pieces that there would be if every link were cut that may be.
+pub fn Tree.most_pieces(self) -> Size { @nodes.count(node => not node.is_pinned) }
+
 // Where a node is: the number of its piece, and its index among that piece's nodes.
 data Place { piece: Size, index: Size }
 

@@ -1,0 +1,87 @@
+// Chooses the cuts for an exact number of pieces, so that the heaviest is as light as possible.
+
+import ./fewest { fewest_cuts }
+import ./groups { Groups }
+import ./shape { Id, Node, Weight }
+
+// There have to be at least `count` groups.
+pub fn balanced_cuts(nodes: [Node], count: Int) -> List<Bool> {
+  var starts = tightest_cuts(Groups.of(nodes), count)
+
+  // Ties can leave pieces to spare. Another cut never makes a piece heavier, so any link would do,
+  // but halving the heaviest pieces evens them out best. Only weights of 0 make that too few.
+  if piece_count(starts) < count {
+    add_cuts(nodes, halving_links(nodes, starts), count, edit starts)
+  }
+
+  if piece_count(starts) < count {
+    add_cuts(nodes, List.filled_by(nodes.size, id => id), count, edit starts)
+  }
+
+  starts
+}
+
+fn piece_count(starts: [Bool]) -> Size { starts.count(is_start => is_start) }
+
+// Searches for the least capacity that needs at most `count` pieces. The search goes on below the
+// weight of the heaviest group, so that one huge node doesn't leave all the other pieces uneven.
+fn tightest_cuts(groups: Groups, count: Int) -> List<Bool> {
+  var low: Weight = 0, high: Weight = groups.weights.sum()
+  var best = fewest_cuts(groups, high)
+  while low < high {
+    capacity = low + (high - low) / 2
+    starts = fewest_cuts(groups, capacity)
+    if piece_count(starts) <= count {
+      best = starts
+      high = capacity
+    } else {
+      low = capacity + 1
+    }
+  }
+
+  best
+}
+
+// Cuts those of the links that it may, in their order, until there are `count` pieces. A link goes
+// by the id of its lower node.
+fn add_cuts(nodes: [Node], links: [Id], count: Int, edit starts: [Bool]) {
+  var made = piece_count(starts)
+  for link in links {
+    if made >= count { return }
+    if starts[link] or nodes[link].is_pinned { continue }
+    starts[link] = true
+    made += 1
+  }
+}
+
+// A way to cut a piece in two.
+data Halving { link: Id, lighter_half: Weight, whole: Weight }
+
+// Finds the link that divides each piece most evenly, and lists them from the heaviest piece down.
+// It leaves out a piece that can't be divided into two that both have weight.
+fn halving_links(nodes: [Node], starts: [Bool]) -> List<Id> {
+  var loads = nodes.map(node => node.weight)
+  for id, node in reverse nodes {
+    if node.parent is some(parent) and not starts[id] { loads[parent] += loads[id] }
+  }
+
+  var halvings = List<Halving>(), piece_of = List<Size>()
+  for id, node in nodes {
+    if node.parent is some(parent) and not starts[id] {
+      piece_of.push(piece_of[parent])
+    } else {
+      piece_of.push(halvings.size)
+      halvings.push(Halving { link: id, lighter_half: 0, whole: loads[id] })
+    }
+
+    edit best = halvings[piece_of[id]]
+    lighter_half = min(loads[id], best.whole - loads[id])
+    if not node.is_pinned and lighter_half > best.lighter_half {
+      best = Halving { link: id, lighter_half, whole: best.whole }
+    }
+  }
+
+  halvings.retain(halving => halving.lighter_half > 0)
+  halvings.sort_by(halving => -halving.whole)
+  halvings.map(halving => halving.link)
+}

@@ -1,0 +1,68 @@
+import treecut { ImpossibleCount, Piece, Tree, join, root }
+import ./model { Sketch, SmallSketch, expect_pieces_of, ids, outcomes, path, star, tree_of }
+
+fn weights(pieces: [Piece<Text>]) -> List<Int> { pieces.map(piece => Int(piece.weight)) }
+
+test "a path is divided where the heaviest piece is lightest" {
+  expect ids(path([1, 2, 3, 4, 5, 6, 7, 8, 9]).split_into(3)) == [[0, 1, 2, 3, 4], [5, 6], [7, 8]]
+}
+
+test "one huge node doesn't leave the other pieces uneven" {
+  expect weights(path([100, 1, 1, 1, 1, 1, 1, 1, 1, 1]).split_into(4)) == [100, 3, 3, 3]
+}
+
+test "a spare piece halves one of the heaviest" {
+  tree = path(List.filled(36, 1))
+  expect weights(tree.split_into(6)) == [6, 6, 6, 6, 6, 6]
+  expect weights(tree.split_into(7)) == [3, 3, 6, 6, 6, 6, 6]
+}
+
+test "weightless children don't use up pieces" {
+  var tree = star([100, 0, 0, 0, 1])
+  for _ in 0..5 { _ = tree.add(tree.nodes.size - 1, "link", 1) }
+  expect weights(tree.split_into(3)) == [100, 3, 3]
+}
+
+test "a weightless tree still gives as many pieces as were asked for" {
+  count = each(1..=5)
+  expect star([0, 0, 0, 0, 0]).split_into(count).size == count
+}
+
+test "weights near the largest Int don't overflow" {
+  half = Int.max_value() / 2
+  expect weights(path([half, 1, half]).split_into(1)) == [Int.max_value()]
+  expect weights(path([half, 1, half]).split_into(2)) == [half, half + 1]
+}
+
+test "a count that the links don't allow is refused" {
+  var tree = star([1, 1])
+  _ = tree.add(root, "pinned", 1, is_pinned: true)
+  count = each(Int.min_value(), -1, 0, 3, Int.max_value())
+  expect tree.split_into(count) fails ImpossibleCount { count, most: 2 }
+}
+
+expect "{ImpossibleCount { count: 3, most: 2 }}"
+  == "the number of pieces must be from 1 to 2, and not 3"
+
+test "at every count, no other cuts make the heaviest piece lighter" (sketch: SmallSketch) {
+  tree = tree_of(sketch)
+  all = outcomes(tree.nodes)
+  for count in 0..=tree.nodes.size + 1 {
+    lightest = all.filter(way => way.count == count).map(way => way.heaviest).min()
+    pieces = tree.split_into(count) catch _ {
+      expect lightest is none
+      continue
+    }
+
+    expect pieces.size == count and weights(pieces).max() == lightest
+    expect_pieces_of(tree, pieces)
+  }
+}
+
+test "a larger tree's balanced pieces join again" (sketch: Sketch, pick: u8) {
+  tree = tree_of(sketch)
+  count = 1 + Int(pick) % tree.most_pieces()
+  pieces = tree.split_into(count)
+  expect pieces.size == count and join(pieces.reversed()) == tree
+  expect_pieces_of(tree, pieces)
+}
