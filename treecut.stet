@@ -3,7 +3,7 @@
 
 pub module
 
-part src/tree, src/split, src/join
+part src/tree, src/rows, src/split, src/join
 
 import ./src/balanced { balanced_cuts }
 import ./src/fewest { fewest_cuts }

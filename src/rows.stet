@@ -1,0 +1,60 @@
+// Making a tree from a table whose rows are in any order.
+
+part of treecut
+
+// `parent` is the index of another row, or none for the root. The root has no link to pin, so its
+// `is_pinned` means nothing.
+pub data Row<T: Owned> { parent: Int?, value: T, weight: Weight, is_pinned: Bool = false }
+
+// A case's number is the index of the first row that has that fault.
+pub type RowsError = no_root | second_root(Size) | unknown_parent(Size) | cycle(Size)
+
+RowsError is Shown {
+  fn text(self) -> Text {
+    match self {
+      :no_root => "no row is the root"
+      :second_root(row) => "row {row} is a second root"
+      :unknown_parent(row) => "the parent of row {row} isn't a row"
+      :cycle(row) => "the parents of row {row} lead into a cycle"
+    }
+  }
+}
+
+// Returns the tree, and the id that each row was given. Children keep the order of their rows.
+pub fn Tree.from_rows<T: Owned + Copy>(rows: [Row<T>]) -> (Tree<T>, List<Id>)
+    fails RowsError | WeightOverflow {
+  (top, children) = link_rows(rows)
+  var tree = Tree<T>.new(rows[top].value, rows[top].weight)
+  var ids = List<Id?>.filled(rows.size, none)
+  ids[top] = root
+
+  // Each of these is a row, and the id of its parent. The next one to add is last.
+  var waiting = children[top].reversed().map(child => (child, root))
+  while waiting.pop() is some((index, parent)) {
+    row = rows[index]
+    id = tree.add(parent, row.value, row.weight, row.is_pinned) catch UnknownParent(_) {
+      panic("a row waits only once its parent has been added")
+    }
+
+    ids[index] = id
+    for child in reverse children[index] { waiting.push((child, id)) }
+  }
+
+  (tree, List.filled_by(rows.size, index => ids[index] else fail RowsError.cycle(index)))
+}
+
+// Returns the root's row, and the rows of each row's children.
+fn link_rows<T: Owned>(rows: [Row<T>]) -> (Size, List<List<Size>>) fails RowsError {
+  var top: Size? = none, children = List.filled(rows.size, List<Size>())
+  for index, row in rows {
+    if row.parent is some(parent) {
+      if not 0 <= parent < rows.size { fail :unknown_parent(index) }
+      children[parent].push(index)
+    } else {
+      if top is not none { fail :second_root(index) }
+      top = index
+    }
+  }
+
+  (top else fail :no_root, children)
+}
