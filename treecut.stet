@@ -5,6 +5,8 @@ pub module
 
 part src/tree, src/rows, src/split, src/join
 
+import bytes { Bytes }
+import json { Json }
 import ./src/balanced { balanced_cuts }
 import ./src/fewest { fewest_cuts }
 import ./src/groups { Groups }

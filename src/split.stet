@@ -6,6 +6,10 @@ part of treecut
 // is less than those of its child pieces. `nodes` is in order of id, so it starts with the top one.
 pub data Piece<T: Owned> { number: Size, weight: Weight, nodes: List<PieceNode<T>> }
 
+// A piece can be stored or sent in either format, if its values can.
+pub Piece<T: Owned + Json> is Json
+pub Piece<T: Owned + Bytes<For>> is Bytes
+
 // `id` is the node's id in the whole tree. All of its children are listed, in their order.
 pub data PieceNode<T: Owned> {
   id: Id,
