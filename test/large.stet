@@ -1,0 +1,76 @@
+// Splits and joins trees of a million nodes, in shapes that would break a recursion or a quadratic
+// step, and prints how long each call took.
+
+import random
+import treecut { Piece, Row, Tree, join }
+
+const size = 1_000_000
+
+type Shape = path | star | binary | bushy | pinned | weightless
+
+fn rows_of(shape: Shape) -> List<Row<Int>> {
+  var rng = random.new(1), rows = List<Row<Int>>()
+  for id in 0..size {
+    parent: Int? = if id == 0 {
+      none
+    } else {
+      match shape {
+        :path => id - 1
+        :star | :weightless => 0
+        :binary => (id - 1) / 2
+        :bushy | :pinned => rng.below(id)
+      }
+    }
+
+    weight = match shape {
+      :path | :binary => 1
+      :star | :bushy | :pinned => 1 + rng.below(1000)
+      :weightless => 0
+    }
+
+    rows.push(Row { parent, value: id, weight, is_pinned: shape is :pinned and rng.below(4) == 0 })
+  }
+
+  rows
+}
+
+data Wrong { what: Text }
+
+fn check(is_right: Bool, what: Str) {
+  if not is_right { fail Wrong { what } }
+}
+
+fn heaviest(pieces: [Piece<Int>]) -> Int {
+  pieces.map(piece => piece.weight).max() else panic("a tree has a piece")
+}
+
+fn try_count(shape: Shape, tree: Tree<Int>, count: Int) {
+  start = Clock.monotonic()
+  balanced = tree.split_into(count)
+  balanced_at = Clock.monotonic()
+  capacity = heaviest(balanced)
+  fewest = tree.split(capacity)
+  split_at = Clock.monotonic()
+  joined = join(balanced.reversed())
+  joined_at = Clock.monotonic()
+
+  check(balanced.size == count, "the number of pieces")
+  check(fewest.size <= count and heaviest(fewest) <= capacity, "the pieces under a capacity")
+  check(joined == tree and join(fewest) == tree, "the joined tree")
+  if capacity > 0 {
+    is_too_small = (tree.split(capacity - 1).size > count) catch _ { true }
+    check(is_too_small, "the heaviest piece")
+  }
+
+  Console.print(
+    "{shape} into {count}: split_into {(balanced_at - start).ms()} ms, "
+      + "split {(split_at - balanced_at).ms()} ms, join {(joined_at - split_at).ms()} ms"
+  )
+}
+
+fn main() {
+  for shape in Shape.all {
+    (tree, _) = Tree.from_rows(rows_of(shape))
+    for count in [16, 600_000] { try_count(shape, tree, count) }
+  }
+}
