@@ -33,7 +33,8 @@ fn shed(
   var load = weight + children.sum(child => loads[child])
   if load <= capacity { return load }
 
-  heaviest_first = children.sorted_by(child => -loads[child])
+  var heaviest_first = copy children
+  heaviest_first.sort_by_int(child => -loads[child])
   for child in heaviest_first {
     if load <= capacity or loads[child] == 0 { break }
     starts[child] = true
