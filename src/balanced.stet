@@ -2,10 +2,12 @@
 
 import ./fewest { fewest_cuts }
 import ./groups { Groups }
-import ./shape { Id, Node, Weight }
+import ./shape { Id, Node, Weight, is_tree }
 
 // There have to be at least `count` groups.
 pub fn balanced_cuts(nodes: [Node], count: Int) -> List<Bool> {
+  proved require is_tree(nodes)
+
   var starts = tightest_cuts(Groups.of(nodes), count)
 
   // Ties can leave pieces to spare. Another cut never makes a piece heavier, so any link would do,

@@ -1,23 +1,56 @@
 // A group is a node that isn't pinned, together with all that's pinned to it from below. It can't
 // be cut, so the search for cuts treats it as one node. It goes by the id of its top node.
 
-import ./shape { Id, Node, Weight }
+import ./shape { Id, Node, Weight, group_above, group_of, group_weight, is_tree }
 
 // Each list is indexed by Id. A pinned node isn't a group, so its weight here is 0 and it has no
 // children.
-pub data Groups {
+pub type Groups {
+  pub readonly nodes: [Node],
   // The group that each node is in.
   tops: List<Id>,
-  weights: List<Weight>,
+  pub readonly weights: List<Weight>,
   // The groups that hang from any node of this one.
-  children: List<List<Id>>,
+  pub readonly children: List<List<Id>>,
+}
+  claim is_tree(@nodes)
+  claim @tops.size == @nodes.size and @weights.size == @nodes.size and @children.size == @nodes.size
+  claim every id in 0..@nodes.size { @tops[id] == group_of(@nodes, id) }
+  claim every group in 0..@nodes.size { @weights[group] == group_weight(@nodes, group) }
+  claim every group in 0..@nodes.size {
+    @children[group] == groups_below(@nodes, group, @nodes.size)
+  }
+
+// The groups that hang from this one, among the ids before `end`.
+pub spec fn groups_below(nodes: [Node], group: Int, end: Int) -> [Int] {
+  claim every child in result { 0 <= child < end and group_above(nodes, child) == group }
+  claim every child in 0..end {
+    if group_above(nodes, child) == group { result.has(child) }
+  }
+
+  decreases max(end, 0)
+
+  if end <= 0 { return [] }
+  earlier = groups_below(nodes, group, end - 1)
+  if group_above(nodes, end - 1) == group { earlier + [end - 1] } else { earlier }
 }
 
 pub fn Groups.of(nodes: [Node]) -> Groups {
+  proved require is_tree(nodes)
+  claim result.nodes == nodes
+
   var tops = List<Id>()
   var weights = List.filled(nodes.size, Weight(0))
   var children = List.filled(nodes.size, List<Id>())
   for id, node in nodes {
+    invariant tops.size == id and every done in 0..id { tops[done] == group_of(nodes, done) }
+    invariant every group in 0..nodes.size {
+      weights[group] == range_list(0, id)
+        .sum(done => if group_of(nodes, done) == group { nodes[done].weight } else { 0 })
+    }
+
+    invariant every group in 0..nodes.size { children[group] == groups_below(nodes, group, id) }
+
     var top = id
     if node.parent is some(parent) {
       if node.is_pinned { top = tops[parent] } else { children[tops[parent]].push(id) }
@@ -27,17 +60,23 @@ pub fn Groups.of(nodes: [Node]) -> Groups {
     weights[top] += node.weight
   }
 
-  Groups { tops, weights, children }
+  Groups { nodes, tops, weights, children }
 }
 
 // If several are as heavy, this is the first of them.
 pub fn Groups.heaviest(self) -> Id {
+  claim result < @nodes.size and every weight in @weights { weight <= @weights[result] }
+
   @weights.find_max_by(weight => weight) else panic("the root is always in a group")
 }
 
 pub fn Groups.members(self, group: Id) -> List<Id> {
+  claim result == range_list(0, @nodes.size).filter(id => group_of(@nodes, id) == group)
+
   var members = List<Id>()
   for id, top in @tops {
+    invariant members == range_list(0, id).filter(done => group_of(@nodes, done) == group)
+
     if top == group { members.push(id) }
   }
 

@@ -3,7 +3,8 @@ fn node(parent: Id?, weight: Weight, is_pinned: Bool = false) -> Node {
 }
 
 test "pinned nodes join their parent's group, and hand it their children" {
-  groups = Groups.of([node(none, 1), node(0, 2), node(1, 4, true), node(2, 8, true), node(3, 9)])
+  nodes = [node(none, 1), node(0, 2), node(1, 4, true), node(2, 8, true), node(3, 9)]
+  groups = Groups.of(nodes)
   expect groups.tops == [0, 1, 1, 1, 4]
   expect groups.weights == [1, 14, 0, 0, 9]
   expect groups.children == [[1], [4], [], [], []]

@@ -48,6 +48,12 @@ fn Piece.has_stub_for(self, number: Size) -> Bool {
 // A node that some link has led to.
 data Arrival { place: Place, parent: Id? }
 
+spec fn parents_come_first(arrivals: [Arrival?]) -> Bool {
+  every id in 1..arrivals.size {
+    if arrivals[id] is some(arrival) { arrival.parent is some(parent) and parent < id }
+  }
+}
+
 // Follows the links down from the root, in order of id. There are as many ids as the pieces have
 // nodes, and each has to be reached exactly once, so no node is left out.
 fn assemble<T: Owned + Copy>(pieces: [Piece<T>]) -> Tree<T> fails JoinError | WeightOverflow {
@@ -60,6 +66,12 @@ fn assemble<T: Owned + Copy>(pieces: [Piece<T>]) -> Tree<T> fails JoinError | We
 
   var nodes = List<Node>(), values = List<T>(), total_weight: Weight = 0
   for id in 0..size {
+    invariant arrivals.size == size and parents_come_first(arrivals)
+    invariant arrivals[root] is some(first)
+      and first.parent is none
+      and first.place == Place { piece: 0, index: 0 }
+    invariant nodes.size == id and values.size == id and (id == 0 or shape.is_tree(nodes))
+
     Arrival { place, parent } =
       arrivals[id] else fail JoinError.mismatched(unreached(pieces, arrivals))
     node = pieces[place.piece].nodes[place.index]
@@ -75,6 +87,10 @@ fn assemble<T: Owned + Copy>(pieces: [Piece<T>]) -> Tree<T> fails JoinError | We
 // Records the arrival of each child of the node at `from`.
 fn follow_links<T: Owned>(pieces: [Piece<T>], from: Place, edit arrivals: [Arrival?])
     fails JoinError {
+  claim arrivals.size == old arrivals.size
+  claim if old arrivals.size > 0 { arrivals[root] == (old arrivals)[root] }
+  claim if parents_come_first(old arrivals) { parents_come_first(arrivals) }
+
   node = pieces[from.piece].nodes[from.index]
 
   // A tree orders children by id, so any other order would silently be lost.

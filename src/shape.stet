@@ -14,3 +14,70 @@ pub spec fn is_tree(nodes: [Node]) -> Bool {
     and not nodes[0].is_pinned
     and every id in 1..nodes.size { nodes[id].parent is some(parent) and parent < id }
 }
+
+// The claims speak of a way to cut a tree as a list `starts`, indexed by Id, that says which nodes
+// start a piece. The root always does, and any other node does if the link to its parent is cut.
+// Every division into connected pieces is one of these.
+pub spec fn is_cutting(nodes: [Node], starts: [Bool]) -> Bool {
+  starts.size == nodes.size
+    and starts.size > 0
+    and starts[0]
+    and every id in 0..nodes.size { not (nodes[id].is_pinned and starts[id]) }
+}
+
+pub spec fn piece_total(starts: [Bool]) -> Int { starts.count(is_start => is_start) }
+
+// A node's parent, or -1 if it has none.
+pub spec fn parent_of(nodes: [Node], id: Int) -> Int {
+  claim result == -1 or 0 <= result < id < nodes.size
+
+  if 0 <= id < nodes.size and nodes[id].parent is some(parent) and parent < id {
+    parent
+  } else {
+    -1
+  }
+}
+
+// The top node of the piece that a node is in.
+pub spec fn top_of(nodes: [Node], starts: [Bool], id: Int) -> Int {
+  claim result <= id and (id < 0 or result >= 0)
+  decreases max(id, 0)
+
+  parent = parent_of(nodes, id)
+  if parent < 0 or starts.get(id) == true { id } else { top_of(nodes, starts, parent) }
+}
+
+pub spec fn piece_weight(nodes: [Node], starts: [Bool], top: Int) -> Int {
+  range_list(0, nodes.size)
+    .sum(id => if top_of(nodes, starts, id) == top { nodes[id].weight } else { 0 })
+}
+
+// No piece weighs more than the capacity.
+pub spec fn fits(nodes: [Node], starts: [Bool], capacity: Int) -> Bool {
+  every top in 0..nodes.size { piece_weight(nodes, starts, top) <= capacity }
+}
+
+// The top node of the uncuttable group that a node is in.
+pub spec fn group_of(nodes: [Node], id: Int) -> Int {
+  claim result <= id and (id < 0 or result >= 0)
+  claim if is_tree(nodes) and 0 <= id < nodes.size { not nodes[result].is_pinned }
+  decreases max(id, 0)
+
+  parent = parent_of(nodes, id)
+  if parent >= 0 and nodes[id].is_pinned { group_of(nodes, parent) } else { id }
+}
+
+pub spec fn group_weight(nodes: [Node], group: Int) -> Int {
+  claim result >= 0
+
+  range_list(0, nodes.size)
+    .sum(id => if group_of(nodes, id) == group { nodes[id].weight } else { 0 })
+}
+
+// The group that a group hangs from. It's -1 for the root, and for a node that's pinned.
+pub spec fn group_above(nodes: [Node], id: Int) -> Int {
+  claim result == -1 or 0 <= result < id < nodes.size
+
+  parent = parent_of(nodes, id)
+  if parent < 0 or nodes[id].is_pinned { -1 } else { group_of(nodes, parent) }
+}
