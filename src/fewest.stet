@@ -3,11 +3,17 @@
 // Cuts are written as a list `starts`, indexed by Id, that says which nodes start a piece. The root
 // always does, and any other node does if the link to its parent is cut.
 
+import /proofs/greedy { is_greedy }
+import /proofs/settling { has_no_repeats, is_settled_from, is_shed, kept_load, settle_one_more }
 import ./groups { Groups }
-import ./shape { Id, Weight }
+import ./shape { Id, Weight, is_cutting }
 
 // A group that's over the capacity by itself gets a piece with no other weight in it.
 pub fn fewest_cuts(groups: Groups, capacity: Weight) -> List<Bool> {
+  spec nodes = groups.nodes
+
+  claim is_cutting(nodes, result) and is_greedy(nodes, result, capacity)
+
   size = groups.weights.size
   var starts = List.filled(size, false)
   starts[0] = true
@@ -15,7 +21,12 @@ pub fn fewest_cuts(groups: Groups, capacity: Weight) -> List<Bool> {
   // A group's load is its own weight, and that of all that's still attached below it.
   var loads = List.filled(size, Weight(0))
   for group in reverse 0..size {
-    loads[group] = shed(groups.weights[group], groups.children[group], loads, capacity, edit starts)
+    invariant is_settled_from(nodes, starts, loads, capacity, group)
+
+    spec before = starts
+    load = shed(groups.weights[group], groups.children[group], loads, capacity, edit starts)
+    proof settle_one_more(nodes, before, starts, loads, capacity, group, load)
+    loads[group] = load
   }
 
   starts
@@ -30,16 +41,29 @@ fn shed(
   capacity: Weight,
   edit starts: [Bool],
 ) -> Weight {
+  proved require loads.size == starts.size and has_no_repeats(children)
+  proved require every child in children { child < starts.size and not starts[child] }
+  claim is_shed(weight, children, loads, capacity, old starts, starts, result)
+
   var load = weight + children.sum(child => loads[child])
   if load <= capacity { return load }
 
   var heaviest_first = copy children
   heaviest_first.sort_by_int(child => -loads[child])
-  for child in heaviest_first {
+  prove has_no_repeats(heaviest_first)
+  for at, child in heaviest_first {
+    invariant every id in 0..starts.size { children.has(id) or starts[id] == (old starts)[id] }
+    invariant every rank, ranked in heaviest_first { starts[ranked] == (rank < at) }
+    invariant load == weight + heaviest_first[at..].sum(kept => loads[kept])
+    invariant at == 0 or load + loads[heaviest_first[at - 1]] > capacity
+
     if load <= capacity or loads[child] == 0 { break }
     starts[child] = true
     load -= loads[child]
   }
 
+  // The children that are kept weigh the same in either order.
+  prove load == weight + kept_load(heaviest_first, loads, starts)
+  prove kept_load(heaviest_first, loads, starts) == kept_load(children, loads, starts)
   load
 }

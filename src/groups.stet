@@ -28,6 +28,10 @@ pub spec fn groups_below(nodes: [Node], group: Int, end: Int) -> [Int] {
     if group_above(nodes, child) == group { result.has(child) }
   }
 
+  claim every j in 0..result.size {
+    every i in 0..j { result[i] < result[j] }
+  }
+
   decreases max(end, 0)
 
   if end <= 0 { return [] }

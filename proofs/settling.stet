@@ -1,0 +1,117 @@
+// Why the loop in `fewest_cuts` leaves every group greedy.
+
+import /src/groups { groups_below }
+import /src/shape { Node, Weight, group_above, group_weight, is_cutting }
+import ./greedy { is_greedy_at }
+import ./loads { attached, children_come_later, cuts_only_lighten, load_of }
+
+pub spec fn has_no_repeats(ids: [Int]) -> Bool {
+  every j in 0..ids.size {
+    every i in 0..j { ids[i] != ids[j] }
+  }
+}
+
+pub spec fn kept_load(children: [Int], loads: [Weight], starts: [Bool]) -> Int {
+  children.sum(child => if starts.get(child) == true { 0 } else { loads.get(child) else 0 })
+}
+
+// What `shed` does, in terms of its own arguments.
+pub spec fn is_shed(
+  weight: Int,
+  children: [Int],
+  loads: [Weight],
+  capacity: Int,
+  before: [Bool],
+  after: [Bool],
+  load: Int,
+) -> Bool {
+  after.size == before.size
+    and loads.size == before.size
+    and (every child in children { 0 <= child < after.size })
+    and (every id in 0..after.size { children.has(id) or after[id] == before[id] })
+    and load == weight + kept_load(children, loads, after)
+    and load <= max(capacity, weight)
+    and every cut in children {
+      if after[cut] {
+        load + loads[cut] > capacity
+          and every kept in children { after[kept] or loads[kept] <= loads[cut] }
+      }
+    }
+}
+
+// The groups from `first` on are done, and no child of an earlier one has been cut.
+pub spec fn is_settled_from(
+  nodes: [Node],
+  starts: [Bool],
+  loads: [Weight],
+  capacity: Int,
+  first: Int,
+) -> Bool {
+  is_cutting(nodes, starts)
+    and loads.size == nodes.size
+    and first >= 0
+    and (every id in 0..nodes.size {
+      if 0 <= group_above(nodes, id) < first { not starts[id] }
+    })
+    and (every group in first..nodes.size { loads[group] == load_of(nodes, starts, group) })
+    and every group in first..nodes.size { is_greedy_at(nodes, starts, capacity, group) }
+}
+
+proof fn kept_load_is_attached(
+  nodes: [Node],
+  starts: [Bool],
+  loads: [Weight],
+  group: Int,
+  end: Int,
+) {
+  require loads.size == nodes.size, 0 <= group, 0 <= end <= nodes.size
+  require every child in group + 1..nodes.size { loads[child] == load_of(nodes, starts, child) }
+  claim kept_load(groups_below(nodes, group, end), loads, starts)
+      + attached(nodes, starts, group, end)
+    == attached(nodes, starts, group, 0)
+  decreases end
+
+  if end > 0 { kept_load_is_attached(nodes, starts, loads, group, end - 1) }
+}
+
+pub proof fn settle_one_more(
+  nodes: [Node],
+  before: [Bool],
+  after: [Bool],
+  loads: [Weight],
+  capacity: Int,
+  group: Int,
+  load: Weight,
+) {
+  require 0 <= group < nodes.size, is_settled_from(nodes, before, loads, capacity, group + 1)
+  require is_shed(
+    group_weight(nodes, group),
+    groups_below(nodes, group, nodes.size),
+    loads,
+    capacity,
+    before,
+    after,
+    load,
+  )
+  claim is_settled_from(nodes, after, loads.with_item_at(group, load), capacity, group)
+
+  prove every id in 0..nodes.size { group_above(nodes, id) == group or after[id] == before[id] }
+  prove is_cutting(nodes, after)
+
+  // The new cuts are all above the groups that were done, so those stay as they were.
+  prove every done in group + 1..nodes.size {
+    load_of(nodes, after, done) == load_of(nodes, before, done)
+  } by {
+    cuts_only_lighten(nodes, before, after, done, done + 1)
+    cuts_only_lighten(nodes, after, before, done, done + 1)
+  }
+
+  prove every done in group + 1..nodes.size { is_greedy_at(nodes, after, capacity, done) } by {
+    prove is_greedy_at(nodes, before, capacity, done)
+  }
+
+  kept_load_is_attached(nodes, after, loads, group, nodes.size)
+  children_come_later(nodes, after, group, 0)
+  prove load == load_of(nodes, after, group)
+  prove is_greedy_at(nodes, after, capacity, group)
+}
