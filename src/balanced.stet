@@ -1,14 +1,20 @@
 // Chooses the cuts for an exact number of pieces, so that the heaviest is as light as possible.
 
+import /proofs/search {
+  bounds_meet, first_bounds, keeps_cuts, more_cuts_stay_lightest, narrower_bounds, needs_at_least,
+  needs_at_most, pieces_and_groups,
+}
 import ./fewest { fewest_cuts }
 import ./groups { Groups }
-import ./shape { Id, Node, Weight, is_tree }
+import ./shape { Id, Node, Weight, is_cutting, is_lightest, is_tree, piece_total, unpinned_total }
 
-// There have to be at least `count` groups.
 pub fn balanced_cuts(nodes: [Node], count: Int) -> List<Bool> {
-  proved require is_tree(nodes)
+  proved require is_tree(nodes) and 1 <= count <= unpinned_total(nodes)
+  claim is_cutting(nodes, result) and piece_total(result) == count
+  claim is_lightest(nodes, result, count)
 
   var starts = tightest_cuts(Groups.of(nodes), count)
+  spec tightest = starts
 
   // Ties can leave pieces to spare. Another cut never makes a piece heavier, so any link would do,
   // but halving the heaviest pieces evens them out best. Only weights of 0 make that too few.
@@ -17,9 +23,13 @@ pub fn balanced_cuts(nodes: [Node], count: Int) -> List<Bool> {
   }
 
   if piece_count(starts) < count {
-    add_cuts(nodes, List.filled_by(nodes.size, id => id), count, edit starts)
+    every_link: List<Id> = List.filled_by(nodes.size, id => id)
+    add_cuts(nodes, every_link, count, edit starts)
+    prove every id in 0..nodes.size { every_link[id] == id and every_link.has(id) }
+    proof pieces_and_groups(nodes, starts)
   }
 
+  proof more_cuts_stay_lightest(nodes, tightest, starts, count)
   starts
 }
 
@@ -28,11 +38,23 @@ fn piece_count(starts: [Bool]) -> Size { starts.count(is_start => is_start) }
 // Searches for the least capacity that needs at most `count` pieces. The search goes on below the
 // weight of the heaviest group, so that one huge node doesn't leave all the other pieces uneven.
 fn tightest_cuts(groups: Groups, count: Int) -> List<Bool> {
-  var low: Weight = 0, high: Weight = groups.weights.sum()
-  var best = fewest_cuts(groups, high)
+  spec nodes = groups.nodes
+
+  proved require count >= 1
+  claim is_cutting(nodes, result) and piece_total(result) <= count
+  claim is_lightest(nodes, result, count)
+
+  var low: Weight = 0, high: Weight = groups.nodes.sum(node => node.weight)
+  var best = List.filled(groups.nodes.size, false)
+  best[0] = true
+  proof first_bounds(nodes, best, count)
   while low < high {
+    invariant is_cutting(nodes, best) and piece_total(best) <= count and low <= high
+    invariant needs_at_least(nodes, count, low) and needs_at_most(nodes, best, high)
+
     capacity = low + (high - low) / 2
     starts = fewest_cuts(groups, capacity)
+    proof narrower_bounds(nodes, starts, count, capacity)
     if piece_count(starts) <= count {
       best = starts
       high = capacity
@@ -41,14 +63,29 @@ fn tightest_cuts(groups: Groups, count: Int) -> List<Bool> {
     }
   }
 
+  proof bounds_meet(nodes, best, count, low)
   best
 }
 
 // Cuts those of the links that it may, in their order, until there are `count` pieces. A link goes
 // by the id of its lower node.
 fn add_cuts(nodes: [Node], links: [Id], count: Int, edit starts: [Bool]) {
+  proved require is_cutting(nodes, starts) and piece_total(starts) <= count
+  claim is_cutting(nodes, starts)
+    and keeps_cuts(old starts, starts)
+    and piece_total(starts) <= count
+  claim piece_total(starts) == count or every link in links {
+    link < nodes.size and (nodes[link].is_pinned or starts[link])
+  }
+
   var made = piece_count(starts)
-  for link in links {
+  for at, link in links {
+    invariant is_cutting(nodes, starts) and keeps_cuts(old starts, starts)
+    invariant made == piece_total(starts) and made <= count
+    invariant every done in links[..at] {
+      done < nodes.size and (nodes[done].is_pinned or starts[done])
+    }
+
     if made >= count { return }
     if starts[link] or nodes[link].is_pinned { continue }
     starts[link] = true

@@ -81,3 +81,17 @@ pub spec fn group_above(nodes: [Node], id: Int) -> Int {
   parent = parent_of(nodes, id)
   if parent < 0 or nodes[id].is_pinned { -1 } else { group_of(nodes, parent) }
 }
+
+// Whatever limit some way of making at most `count` pieces can meet, these cuts meet too.
+pub spec fn is_lightest(nodes: [Node], starts: [Bool], count: Int) -> Bool {
+  every other: List<Bool> {
+    every limit: Int {
+      if is_cutting(nodes, other) and piece_total(other) <= count and fits(nodes, other, limit) {
+        fits(nodes, starts, limit)
+      }
+    }
+  }
+}
+
+// The number of groups.
+pub spec fn unpinned_total(nodes: [Node]) -> Int { nodes.count(node => not node.is_pinned) }
