@@ -3,7 +3,7 @@
 
 pub module
 
-part src/tree, src/rows, src/split, src/join
+part src/tree, src/rows, src/split, src/join, src/rules, proofs/layout
 
 import bytes { Bytes }
 import json { Json }

@@ -95,3 +95,22 @@ pub spec fn is_lightest(nodes: [Node], starts: [Bool], count: Int) -> Bool {
 
 // The number of groups.
 pub spec fn unpinned_total(nodes: [Node]) -> Int { nodes.count(node => not node.is_pinned) }
+
+// A node's children, among the ids before `end`.
+pub spec fn children_of(nodes: [Node], id: Int, end: Int) -> [Int] {
+  claim every child in result { 0 <= child < end and parent_of(nodes, child) == id }
+  claim every child in 0..end {
+    if parent_of(nodes, child) == id { result.has(child) }
+  }
+
+  claim every j in 0..result.size {
+    every i in 0..j { result[i] < result[j] }
+  }
+
+  claim if id >= 0 and end <= id + 1 { result.size == 0 }
+  decreases max(end, 0)
+
+  if end <= 0 { return [] }
+  earlier = children_of(nodes, id, end - 1)
+  if parent_of(nodes, end - 1) == id { earlier + [end - 1] } else { earlier }
+}

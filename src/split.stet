@@ -79,8 +79,28 @@ data Place { piece: Size, index: Size }
 
 // Makes a piece for each node that `starts` marks.
 fn Tree.pieces<T: Owned + Copy>(self, starts: [Bool]) -> List<Piece<T>> {
+  proved require shape.is_cutting(@nodes, starts)
+  claim are_pieces_of(self, result) and result.size == shape.piece_total(starts)
+  claim every piece in result {
+    piece.weight == shape.piece_weight(@nodes, starts, piece.nodes[0].id)
+  }
+
   var pieces = List<Piece<T>>(), places = List<Place>()
   for id, node in @nodes {
+    invariant places.size == id and pieces.size == shape.piece_total(starts[..id])
+    invariant is_numbered(pieces)
+      and (id == 0 or (pieces.size > 0 and pieces[0].nodes[0].id == root))
+    invariant pieces.sum(piece => piece.nodes.size) == id
+    invariant is_placed(pieces, places)
+    invariant follows_cuts(@nodes, starts, places)
+    invariant knows_tops(@nodes, starts, pieces, places)
+    invariant copies_nodes(self, pieces)
+    invariant is_linked(@nodes, pieces, places)
+    invariant every piece in pieces { is_weighed(piece) }
+    invariant every piece in pieces {
+      piece.weight == weight_so_far(@nodes, starts, piece.nodes[0].id, id)
+    }
+
     above = node.parent.map(parent => places[parent])
     number = if above is some(place) and not starts[id] { place.piece } else { pieces.size }
     if number == pieces.size { pieces.push(Piece { number, weight: 0, nodes: [] }) }
@@ -102,5 +122,6 @@ fn Tree.pieces<T: Owned + Copy>(self, starts: [Bool]) -> List<Piece<T>> {
     }
   }
 
+  proof layout_is_whole(self, starts, pieces, places)
   pieces
 }

@@ -1,0 +1,76 @@
+// What it means for some pieces to be a tree's, for the claims on splitting and joining.
+
+part of treecut
+
+// Each piece is at the index of its number, and together they hold the tree and nothing else.
+pub spec fn are_pieces_of<T: Owned>(tree: Tree<T>, pieces: [Piece<T>]) -> Bool {
+  is_numbered(pieces)
+    and pieces.size > 0
+    and pieces[0].nodes[0].id == root
+    and pieces.sum(piece => piece.nodes.size) == tree.nodes.size
+    and has_each_node_once(pieces, tree.nodes.size)
+    and copies_nodes(tree, pieces)
+    and keeps_links(tree.nodes, pieces)
+    and every piece in pieces {
+      is_connected(tree.nodes, piece) and not piece.nodes[0].is_pinned and is_weighed(piece)
+    }
+}
+
+spec fn is_numbered<T: Owned>(pieces: [Piece<T>]) -> Bool {
+  every number, piece in pieces { piece.number == number and piece.nodes.size > 0 }
+}
+
+spec fn is_weighed<T: Owned>(piece: Piece<T>) -> Bool {
+  piece.weight == piece.nodes.sum(node => node.weight)
+}
+
+// The id of the node at a place, or -1 if there is none.
+spec fn id_at<T: Owned>(pieces: [Piece<T>], place: Place) -> Int {
+  if place.piece < pieces.size and place.index < pieces[place.piece].nodes.size {
+    pieces[place.piece].nodes[place.index].id
+  } else {
+    -1
+  }
+}
+
+spec fn has_each_node_once<T: Owned>(pieces: [Piece<T>], size: Int) -> Bool {
+  (every id in 0..size {
+    any place: Place { id_at(pieces, place) == id }
+  })
+    and every a: Place {
+      every b: Place {
+        if id_at(pieces, a) >= 0 and id_at(pieces, a) == id_at(pieces, b) { a == b }
+      }
+    }
+}
+
+spec fn copies_nodes<T: Owned>(tree: Tree<T>, pieces: [Piece<T>]) -> Bool {
+  every piece in pieces {
+    every node in piece.nodes {
+      node.id < tree.nodes.size
+        and identical(node.value, tree.values[node.id])
+        and node.weight == tree.nodes[node.id].weight
+        and node.is_pinned == tree.nodes[node.id].is_pinned
+    }
+  }
+}
+
+// Each node but the top one has its parent in the same piece.
+spec fn is_connected<T: Owned>(nodes: [Node], piece: Piece<T>) -> Bool {
+  every index in 1..piece.nodes.size {
+    any above in piece.nodes { above.id == shape.parent_of(nodes, piece.nodes[index].id) }
+  }
+}
+
+// Each node's links lead to just its children, in their order.
+spec fn keeps_links<T: Owned>(nodes: [Node], pieces: [Piece<T>]) -> Bool {
+  every piece in pieces {
+    every node in piece.nodes {
+      lead_to(pieces, piece.number, node.children, shape.children_of(nodes, node.id, nodes.size))
+    }
+  }
+}
+
+spec fn lead_to<T: Owned>(pieces: [Piece<T>], piece: Size, links: [Child], ids: [Int]) -> Bool {
+  links.size == ids.size and every at, link in links { id_at(pieces, link.place(piece)) == ids[at] }
+}
