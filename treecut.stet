@@ -7,6 +7,7 @@ part src/tree, src/rows, src/split, src/join, src/rules, proofs/layout
 
 import bytes { Bytes }
 import json { Json }
+import ./proofs/greedy
 import ./src/balanced { balanced_cuts }
 import ./src/fewest { fewest_cuts }
 import ./src/groups { Groups }

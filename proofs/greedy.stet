@@ -4,7 +4,10 @@
 // do, and if they cut just as many, they leave the group at least as heavy. That passes from
 // children to parents, and at the root it's the whole count.
 
-import /src/shape { Node, fits, group_above, group_weight, is_cutting, is_tree, piece_total }
+import /src/shape {
+  Node, fits, group_above, group_weight, is_cutting, is_tree, needs_pieces, nothing_fits,
+  piece_total,
+}
 import ./loads { attached, load_of, loads_fit, pieces_fit_when_loads_do }
 
 // The group is as light as it has to be, each child that was cut had to be, and no heavier child
@@ -220,4 +223,32 @@ pub proof fn greedy_is_fewest(nodes: [Node], ours: [Bool], other: [Bool], capaci
   every_cut_is_counted(nodes, other, 1)
   prove cuts_below_all(nodes, ours, 1, 1) == cuts_below(nodes, ours, 0, 1)
   prove cuts_below_all(nodes, other, 1, 1) == cuts_below(nodes, other, 0, 1)
+}
+
+pub proof fn greedy_is_best(nodes: [Node], ours: [Bool], capacity: Int) {
+  require is_tree(nodes), is_cutting(nodes, ours), is_greedy(nodes, ours, capacity)
+  require every group in 0..nodes.size { group_weight(nodes, group) <= capacity }
+  claim fits(nodes, ours, capacity) and needs_pieces(nodes, capacity, piece_total(ours))
+
+  greedy_fits(nodes, ours, capacity, capacity)
+  prove every other: List<Bool> {
+    if is_cutting(nodes, other) and fits(nodes, other, capacity) {
+      piece_total(ours) <= piece_total(other)
+    }
+  } by {
+    greedy_is_fewest(nodes, ours, other, capacity)
+  }
+}
+
+pub proof fn heavy_group_never_fits(nodes: [Node], group: Int, capacity: Int) {
+  require 0 <= group < nodes.size, group_weight(nodes, group) > capacity
+  claim nothing_fits(nodes, capacity)
+
+  prove every other: List<Bool> {
+    not (is_cutting(nodes, other) and fits(nodes, other, capacity))
+  } by {
+    if is_cutting(nodes, other) and fits(nodes, other, capacity) {
+      groups_must_fit(nodes, other, capacity)
+    }
+  }
 }

@@ -74,3 +74,13 @@ spec fn keeps_links<T: Owned>(nodes: [Node], pieces: [Piece<T>]) -> Bool {
 spec fn lead_to<T: Owned>(pieces: [Piece<T>], piece: Size, links: [Child], ids: [Int]) -> Bool {
   links.size == ids.size and every at, link in links { id_at(pieces, link.place(piece)) == ids[at] }
 }
+
+// It lists all of one group's nodes, gives their weight, and no other group weighs more.
+pub spec fn names_heaviest_group(nodes: [Node], named: Overweight) -> Bool {
+  (every group in 0..nodes.size { shape.group_weight(nodes, group) <= named.weight })
+    and any group in 0..nodes.size {
+      named.weight == shape.group_weight(nodes, group)
+        and named.nodes
+          == range_list(0, nodes.size).filter(id => shape.group_of(nodes, id) == group)
+    }
+}

@@ -82,6 +82,20 @@ pub spec fn group_above(nodes: [Node], id: Int) -> Int {
   if parent < 0 or nodes[id].is_pinned { -1 } else { group_of(nodes, parent) }
 }
 
+// No way of cutting the tree keeps every piece within the capacity.
+pub spec fn nothing_fits(nodes: [Node], capacity: Int) -> Bool {
+  every other: List<Bool> {
+    not (is_cutting(nodes, other) and fits(nodes, other, capacity))
+  }
+}
+
+// Any way that does keep within it makes at least `count` pieces.
+pub spec fn needs_pieces(nodes: [Node], capacity: Int, count: Int) -> Bool {
+  every other: List<Bool> {
+    if is_cutting(nodes, other) and fits(nodes, other, capacity) { count <= piece_total(other) }
+  }
+}
+
 // Whatever limit some way of making at most `count` pieces can meet, these cuts meet too.
 pub spec fn is_lightest(nodes: [Node], starts: [Bool], count: Int) -> Bool {
   every other: List<Bool> {

@@ -42,14 +42,29 @@ Overweight is Shown {
 // Splits a tree into the fewest connected pieces that each weigh at most `capacity`. Each piece is
 // at the index of its number.
 pub fn Tree.split<T: Owned + Copy>(self, capacity: Weight) -> List<Piece<T>> fails Overweight {
+  claim if succeeds { are_pieces_of(self, result) }
+  claim if succeeds {
+    every piece in result { piece.weight <= capacity }
+  }
+
+  claim if succeeds { shape.needs_pieces(@nodes, capacity, result.size) }
+  claim if fails { shape.nothing_fits(@nodes, capacity) }
+  claim if fails Overweight(named) {
+    named.capacity == capacity and named.weight > capacity and names_heaviest_group(@nodes, named)
+  }
+
   groups = Groups.of(@nodes)
   heaviest = groups.heaviest()
   weight = groups.weights[heaviest]
+  prove every group in 0..@nodes.size { shape.group_weight(@nodes, group) <= weight }
   if weight > capacity {
+    proof greedy.heavy_group_never_fits(@nodes, heaviest, capacity)
     fail Overweight { nodes: groups.members(heaviest), weight, capacity }
   }
 
-  @pieces(fewest_cuts(groups, capacity))
+  starts = fewest_cuts(groups, capacity)
+  proof greedy.greedy_is_best(@nodes, starts, capacity)
+  @pieces(starts)
 }
 
 // A tree can be split into any number of pieces from 1 to `most`, which is one more than the number
@@ -65,6 +80,21 @@ ImpossibleCount is Shown {
 // Splits a tree into exactly `count` connected pieces, of which the heaviest is as light as it can
 // be. Each piece is at the index of its number.
 pub fn Tree.split_into<T: Owned + Copy>(self, count: Int) -> List<Piece<T>> fails ImpossibleCount {
+  claim succeeds == (1 <= count <= @nodes.count(node => not node.is_pinned))
+  claim if succeeds { are_pieces_of(self, result) and result.size == count }
+
+  // Whatever limit some other cuts could meet with that many pieces, or fewer, these meet too.
+  claim every other: List<Bool> {
+    every limit: Int {
+      if succeeds
+          and shape.is_cutting(@nodes, other)
+          and shape.piece_total(other) <= count
+          and shape.fits(@nodes, other, limit) {
+        every piece in result { piece.weight <= limit }
+      }
+    }
+  }
+
   most = @most_pieces()
   if not 1 <= count <= most { fail ImpossibleCount { count, most } }
 
