@@ -3,7 +3,7 @@
 
 pub module
 
-part src/tree, src/rows, src/split, src/join, src/rules, proofs/layout
+part src/tree, src/rows, src/split, src/join, src/rules, proofs/layout, proofs/rejoining
 
 import bytes { Bytes }
 import json { Json }

@@ -21,15 +21,45 @@ JoinError is Shown {
 // It reads the nodes' own weights, and not a piece's total.
 pub fn join<T: Owned + Copy>(take pieces: List<Piece<T>>) -> Tree<T>
     fails JoinError | WeightOverflow {
+  claim every tree: Tree<T> {
+    every original: List<Piece<T>> {
+      if are_pieces_of(tree, original) and is_permutation(old pieces, original) {
+        succeeds and identical(result, tree)
+      }
+    }
+  }
+
   pieces.sort_by(piece => piece.number)
+  prove every original: List<Piece<T>> {
+    if is_numbered(original) and is_permutation(old pieces, original) {
+      identical(pieces, original)
+    }
+  } by {
+    sorting_restores_order(original, pieces)
+  }
+
   check_numbers(pieces)
   assemble(pieces)
 }
 
 // Fails unless these pieces, which are sorted by number, are a whole set.
 fn check_numbers<T: Owned>(pieces: [Piece<T>]) fails JoinError {
+  claim every tree: Tree<T> {
+    if are_pieces_of(tree, pieces) { succeeds }
+  }
+
+  prove every tree: Tree<T> {
+    if are_pieces_of(tree, pieces) {
+      every piece in pieces { not piece.has_stub_for(pieces.size) }
+    }
+  } by {
+    no_stub_dangles(tree, pieces)
+  }
+
   var next: Size = 0
-  for piece in pieces {
+  for at, piece in pieces {
+    invariant next == at
+
     if piece.number < next { fail :repeated(piece.number) }
     if piece.number > next { break }
     if piece.nodes.is_empty() { fail :mismatched(piece.number) }
@@ -57,6 +87,10 @@ spec fn parents_come_first(arrivals: [Arrival?]) -> Bool {
 // Follows the links down from the root, in order of id. There are as many ids as the pieces have
 // nodes, and each has to be reached exactly once, so no node is left out.
 fn assemble<T: Owned + Copy>(pieces: [Piece<T>]) -> Tree<T> fails JoinError | WeightOverflow {
+  claim every tree: Tree<T> {
+    if are_pieces_of(tree, pieces) { succeeds and identical(result, tree) }
+  }
+
   size = pieces.sum(piece => piece.nodes.size)
   top = pieces[0].nodes[0]
   if top.id != root or top.is_pinned { fail JoinError.mismatched(0) }
@@ -71,6 +105,25 @@ fn assemble<T: Owned + Copy>(pieces: [Piece<T>]) -> Tree<T> fails JoinError | We
       and first.parent is none
       and first.place == Place { piece: 0, index: 0 }
     invariant nodes.size == id and values.size == id and (id == 0 or shape.is_tree(nodes))
+    invariant total_weight == nodes.sum(node => node.weight)
+    invariant every tree: Tree<T> {
+      if are_pieces_of(tree, pieces) {
+        has_arrived(tree.nodes, pieces, arrivals, id, id)
+          and nodes == tree.nodes[..id]
+          and identical(values, tree.values[..id])
+      }
+    }
+
+    prove every tree: Tree<T> {
+      if are_pieces_of(tree, pieces) {
+        arrivals[id] is some(arrival)
+          and id_at(pieces, arrival.place) == id
+          and has_children(tree.nodes, pieces, arrival.place)
+          and total_weight + tree.nodes[id].weight <= tree.total_weight
+      }
+    } by {
+      next_has_arrived(tree, pieces, arrivals, id)
+    }
 
     Arrival { place, parent } =
       arrivals[id] else fail JoinError.mismatched(unreached(pieces, arrivals))
@@ -91,11 +144,27 @@ fn follow_links<T: Owned>(pieces: [Piece<T>], from: Place, edit arrivals: [Arriv
   claim if old arrivals.size > 0 { arrivals[root] == (old arrivals)[root] }
   claim if parents_come_first(old arrivals) { parents_come_first(arrivals) }
 
+  spec id = id_at(pieces, from)
+
+  claim every nodes: List<Node> {
+    if has_children(nodes, pieces, from) and has_arrived(nodes, pieces, old arrivals, id, id) {
+      succeeds and has_arrived(nodes, pieces, arrivals, id + 1, id + 1)
+    }
+  }
+
   node = pieces[from.piece].nodes[from.index]
 
   // A tree orders children by id, so any other order would silently be lost.
   var previous = node.id
-  for child in node.children {
+  for at, child in node.children {
+    invariant every nodes: List<Node> {
+      if has_children(nodes, pieces, from) and has_arrived(nodes, pieces, old arrivals, id, id) {
+        has_arrived(nodes, pieces, arrivals, id, previous)
+          and previous
+            == if at == 0 { id } else { shape.children_of(nodes, id, nodes.size)[at - 1] }
+      }
+    }
+
     place = child.place(from.piece)
     below = node_at(pieces, place) else fail :mismatched(from.piece)
     is_new = previous < below.id < arrivals.size and arrivals[below.id] is none

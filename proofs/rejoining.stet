@@ -1,0 +1,74 @@
+// Why joining a tree's pieces gives that tree.
+
+part of treecut
+
+// Links have led to just the root, the children of the nodes before `parent`, and those children of
+// `parent` whose ids are at most `last`. Each has led to the right node.
+spec fn has_arrived<T: Owned>(
+  nodes: [Node],
+  pieces: [Piece<T>],
+  arrivals: [Arrival?],
+  parent: Int,
+  last: Int,
+) -> Bool {
+  arrivals.size == nodes.size and every id in 0..nodes.size {
+    (arrivals[id] is not none)
+        == (shape.parent_of(nodes, id) < parent
+          or (shape.parent_of(nodes, id) == parent and id <= last))
+      and if arrivals[id] is some(arrival) {
+        id_at(pieces, arrival.place) == id and arrival.parent == nodes[id].parent
+      }
+  }
+}
+
+// The node at `from` has these children, and no stub of its leads to a pinned node.
+spec fn has_children<T: Owned>(nodes: [Node], pieces: [Piece<T>], from: Place) -> Bool {
+  shape.is_tree(nodes)
+    and 0 <= id_at(pieces, from) < nodes.size
+    and lead_to(
+      pieces,
+      from.piece,
+      pieces[from.piece].nodes[from.index].children,
+      shape.children_of(nodes, id_at(pieces, from), nodes.size),
+    )
+    and every piece in pieces { piece.nodes.size > 0 and not piece.nodes[0].is_pinned }
+}
+
+// The numbers leave only one sorted order.
+proof fn sorting_restores_order<T: Owned>(original: [Piece<T>], sorted: [Piece<T>]) {
+  require is_numbered(original), is_permutation(sorted, original)
+  require every j in 0..sorted.size {
+    every i in 0..j { sorted[i].number <= sorted[j].number }
+  }
+
+  claim identical(sorted, original)
+
+  permutation_sorted(sorted, original, (a, b) => a.number < b.number)
+}
+
+proof fn no_stub_dangles<T: Owned>(tree: Tree<T>, pieces: [Piece<T>]) {
+  require are_pieces_of(tree, pieces)
+  claim every piece in pieces {
+    every node in piece.nodes {
+      every child in node.children {
+        if child is :stub(number) { number < pieces.size }
+      }
+    }
+  }
+}
+
+// The next node in order of id has arrived, it's the tree's, and there's room for its weight.
+proof fn next_has_arrived<T: Owned>(
+  tree: Tree<T>,
+  pieces: [Piece<T>],
+  arrivals: [Arrival?],
+  id: Int,
+) {
+  require are_pieces_of(tree, pieces),
+    0 <= id < tree.nodes.size,
+    has_arrived(tree.nodes, pieces, arrivals, id, id)
+  claim arrivals[id] is some(arrival)
+    and id_at(pieces, arrival.place) == id
+    and has_children(tree.nodes, pieces, arrival.place)
+  claim tree.nodes[..id].sum(node => node.weight) + tree.nodes[id].weight <= tree.total_weight
+}

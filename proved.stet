@@ -1,0 +1,20 @@
+// Laws about splitting and then joining. This file has no "pub module" line, so the package's users
+// can't import it.
+
+import ./treecut { Piece, Tree, Weight, join }
+
+pub fn join_pages(tree: Tree<Text>, capacity: Weight, shuffled: List<Piece<Text>>) -> Tree<Text> {
+  claim if tree.split(capacity) returns pieces and is_permutation(shuffled, pieces) {
+    succeeds and result == tree
+  }
+
+  join(shuffled)
+}
+
+pub fn join_shares(tree: Tree<Text>, count: Int, shuffled: List<Piece<Text>>) -> Tree<Text> {
+  claim if tree.split_into(count) returns pieces and is_permutation(shuffled, pieces) {
+    succeeds and result == tree
+  }
+
+  join(shuffled)
+}
