@@ -81,15 +81,6 @@ proof fn a_cut_is_worth_the_bar(
 
   if from < nodes.size {
     a_cut_is_worth_the_bar(nodes, ours, other, group, bar, from + 1)
-    if group_above(nodes, from) == group {
-      spec extra = extra_cuts(nodes, ours, other, from, from + 1)
-      spec here = extra + Int(other[from]) - Int(ours[from])
-      prove is_ahead(nodes, ours, other, from)
-      prove extra_cuts(nodes, ours, other, group, from)
-        == extra_cuts(nodes, ours, other, group, from + 1) + here
-      prove (if ours[from] { 0 } else { load_of(nodes, ours, from) })
-        <= (if other[from] { 0 } else { load_of(nodes, other, from) }) + bar * here
-    }
   }
 }
 
@@ -129,10 +120,10 @@ proof fn greedy_stays_ahead(nodes: [Node], ours: [Bool], other: [Bool], capacity
 
   spec bar = lightest_cut(nodes, ours, group, capacity + 1, nodes.size)
   prove is_greedy_at(nodes, ours, capacity, group)
-  prove bar >= 0 and load_of(nodes, ours, group) + bar > capacity
-  prove divides(nodes, ours, group, bar)
+
+  // So with fewer cuts, the other would leave this group at least a bar heavier, which doesn't fit.
+  prove divides(nodes, ours, group, bar) and load_of(nodes, ours, group) + bar > capacity
   a_cut_is_worth_the_bar(nodes, ours, other, group, bar, group + 1)
-  prove load_of(nodes, other, group) <= capacity
 }
 
 // The sum of `cuts_below` over the first `end` groups.
@@ -191,10 +182,6 @@ pub proof fn greedy_fits(nodes: [Node], ours: [Bool], capacity: Int, limit: Int)
   require every group in 0..nodes.size { group_weight(nodes, group) <= limit }
   claim fits(nodes, ours, limit)
 
-  prove every group in 0..nodes.size { load_of(nodes, ours, group) <= limit } by {
-    prove is_greedy_at(nodes, ours, capacity, group)
-  }
-
   pieces_fit_when_loads_do(nodes, ours, limit)
 }
 
@@ -204,9 +191,6 @@ pub proof fn groups_must_fit(nodes: [Node], starts: [Bool], capacity: Int) {
   claim every group in 0..nodes.size { group_weight(nodes, group) <= capacity }
 
   pieces_fit_when_loads_do(nodes, starts, capacity)
-  prove every group in 0..nodes.size { group_weight(nodes, group) <= capacity } by {
-    prove load_of(nodes, starts, group) <= capacity
-  }
 }
 
 pub proof fn greedy_is_fewest(nodes: [Node], ours: [Bool], other: [Bool], capacity: Int) {
@@ -215,14 +199,10 @@ pub proof fn greedy_is_fewest(nodes: [Node], ours: [Bool], other: [Bool], capaci
   claim piece_total(ours) <= piece_total(other)
 
   groups_must_fit(nodes, other, capacity)
-  greedy_fits(nodes, ours, capacity, capacity)
   pieces_fit_when_loads_do(nodes, ours, capacity)
-  pieces_fit_when_loads_do(nodes, other, capacity)
   greedy_stays_ahead(nodes, ours, other, capacity, 0)
   every_cut_is_counted(nodes, ours, 1)
   every_cut_is_counted(nodes, other, 1)
-  prove cuts_below_all(nodes, ours, 1, 1) == cuts_below(nodes, ours, 0, 1)
-  prove cuts_below_all(nodes, other, 1, 1) == cuts_below(nodes, other, 0, 1)
 }
 
 pub proof fn greedy_is_best(nodes: [Node], ours: [Bool], capacity: Int) {
@@ -230,7 +210,6 @@ pub proof fn greedy_is_best(nodes: [Node], ours: [Bool], capacity: Int) {
   require every group in 0..nodes.size { group_weight(nodes, group) <= capacity }
   claim fits(nodes, ours, capacity) and needs_pieces(nodes, capacity, piece_total(ours))
 
-  greedy_fits(nodes, ours, capacity, capacity)
   prove every other: List<Bool> {
     if is_cutting(nodes, other) and fits(nodes, other, capacity) {
       piece_total(ours) <= piece_total(other)

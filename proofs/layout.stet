@@ -66,6 +66,4 @@ proof fn layout_is_whole<T: Owned>(
   claim every piece in pieces {
     is_connected(tree.nodes, piece) and not piece.nodes[0].is_pinned
   }
-
-  prove every id in 0..places.size { id_at(pieces, places[id]) == id }
 }

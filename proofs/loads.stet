@@ -55,14 +55,6 @@ proof fn holder_at_first(nodes: [Node], starts: [Bool], from: Int, id: Int) {
   if parent_of(nodes, id) >= 0 { holder_at_first(nodes, starts, from, parent_of(nodes, id)) }
 }
 
-proof fn holder_at_last(nodes: [Node], starts: [Bool], id: Int) {
-  require is_cutting(nodes, starts), 0 <= id
-  claim holder(nodes, starts, 0, id) == top_of(nodes, starts, id)
-  decreases id
-
-  if parent_of(nodes, id) >= 0 { holder_at_last(nodes, starts, parent_of(nodes, id)) }
-}
-
 proof fn holder_step(nodes: [Node], starts: [Bool], from: Int, id: Int) {
   require 0 <= id, 0 <= from
 
@@ -130,9 +122,7 @@ proof fn held_is_load(nodes: [Node], starts: [Bool], from: Int, group: Int) {
   decreases nodes.size - from
 
   if from == nodes.size {
-    prove every id in 0..nodes.size { holder(nodes, starts, from, id) == group_of(nodes, id) } by {
-      holder_at_first(nodes, starts, from, id)
-    }
+    prove every id in 0..nodes.size { holder(nodes, starts, from, id) == group_of(nodes, id) }
   } else {
     held_is_load(nodes, starts, from + 1, group)
     held_is_load(nodes, starts, from + 1, from)
@@ -148,9 +138,7 @@ pub proof fn piece_weight_is_load(nodes: [Node], starts: [Bool], group: Int) {
 
   held_is_load(nodes, starts, 0, group)
   children_come_later(nodes, starts, group, 0)
-  prove every id in 0..nodes.size { holder(nodes, starts, 0, id) == top_of(nodes, starts, id) } by {
-    holder_at_last(nodes, starts, id)
-  }
+  prove every id in 0..nodes.size { holder(nodes, starts, 0, id) == top_of(nodes, starts, id) }
 }
 
 // An uncut child's load is part of its parent's.
@@ -191,7 +179,6 @@ pub proof fn pieces_fit_when_loads_do(nodes: [Node], starts: [Bool], capacity: I
   if loads_fit(nodes, starts, capacity) {
     prove every top in 0..nodes.size { piece_weight(nodes, starts, top) <= capacity } by {
       piece_weight_is_load(nodes, starts, top)
-      prove 0 <= load_of(nodes, starts, top) <= capacity
     }
   }
 }

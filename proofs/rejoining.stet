@@ -34,29 +34,6 @@ spec fn has_children<T: Owned>(nodes: [Node], pieces: [Piece<T>], from: Place) -
     and every piece in pieces { piece.nodes.size > 0 and not piece.nodes[0].is_pinned }
 }
 
-// The numbers leave only one sorted order.
-proof fn sorting_restores_order<T: Owned>(original: [Piece<T>], sorted: [Piece<T>]) {
-  require is_numbered(original), is_permutation(sorted, original)
-  require every j in 0..sorted.size {
-    every i in 0..j { sorted[i].number <= sorted[j].number }
-  }
-
-  claim identical(sorted, original)
-
-  permutation_sorted(sorted, original, (a, b) => a.number < b.number)
-}
-
-proof fn no_stub_dangles<T: Owned>(tree: Tree<T>, pieces: [Piece<T>]) {
-  require are_pieces_of(tree, pieces)
-  claim every piece in pieces {
-    every node in piece.nodes {
-      every child in node.children {
-        if child is :stub(number) { number < pieces.size }
-      }
-    }
-  }
-}
-
 // The next node in order of id has arrived, it's the tree's, and there's room for its weight.
 proof fn next_has_arrived<T: Owned>(
   tree: Tree<T>,

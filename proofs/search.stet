@@ -31,25 +31,12 @@ pub proof fn first_bounds(nodes: [Node], starts: [Bool], count: Int) {
   require is_tree(nodes)
   claim needs_at_least(nodes, count, 0)
   claim needs_at_most(nodes, starts, nodes.sum(node => node.weight))
-
-  prove every other: List<Bool> { piece_weight(nodes, other, 0) >= 0 }
-  prove every top in 0..nodes.size {
-    piece_weight(nodes, starts, top) <= nodes.sum(node => node.weight)
-  }
 }
 
 pub proof fn narrower_bounds(nodes: [Node], starts: [Bool], count: Int, capacity: Int) {
   require is_tree(nodes), is_cutting(nodes, starts), is_greedy(nodes, starts, capacity)
   claim needs_at_most(nodes, starts, capacity)
   claim if piece_total(starts) > count { needs_at_least(nodes, count, capacity + 1) }
-
-  prove every limit: Int {
-    if limit >= capacity and every group in 0..nodes.size { group_weight(nodes, group) <= limit } {
-      fits(nodes, starts, limit)
-    }
-  } by {
-    greedy_fits(nodes, starts, capacity, limit)
-  }
 
   prove every other: List<Bool> {
     if is_cutting(nodes, other) and fits(nodes, other, capacity) {
@@ -89,10 +76,7 @@ proof fn more_cuts_still_fit(nodes: [Node], fewer: [Bool], more: [Bool], limit: 
   pieces_fit_when_loads_do(nodes, fewer, limit)
   prove every group in 0..nodes.size { load_of(nodes, more, group) <= limit } by {
     cuts_only_lighten(nodes, fewer, more, group, group + 1)
-    prove load_of(nodes, fewer, group) <= limit
   }
-
-  pieces_fit_when_loads_do(nodes, more, limit)
 }
 
 pub proof fn more_cuts_stay_lightest(nodes: [Node], fewer: [Bool], more: [Bool], count: Int) {

@@ -95,9 +95,6 @@ pub proof fn settle_one_more(
   )
   claim is_settled_from(nodes, after, loads.with_item_at(group, load), capacity, group)
 
-  prove every id in 0..nodes.size { group_above(nodes, id) == group or after[id] == before[id] }
-  prove is_cutting(nodes, after)
-
   // The new cuts are all above the groups that were done, so those stay as they were.
   prove every done in group + 1..nodes.size {
     load_of(nodes, after, done) == load_of(nodes, before, done)
@@ -106,12 +103,7 @@ pub proof fn settle_one_more(
     cuts_only_lighten(nodes, after, before, done, done + 1)
   }
 
-  prove every done in group + 1..nodes.size { is_greedy_at(nodes, after, capacity, done) } by {
-    prove is_greedy_at(nodes, before, capacity, done)
-  }
-
   kept_load_is_attached(nodes, after, loads, group, nodes.size)
   children_come_later(nodes, after, group, 0)
-  prove load == load_of(nodes, after, group)
   prove is_greedy_at(nodes, after, capacity, group)
 }

@@ -49,7 +49,7 @@ fn tightest_cuts(groups: Groups, count: Int) -> List<Bool> {
   best[0] = true
   proof first_bounds(nodes, best, count)
   while low < high {
-    invariant is_cutting(nodes, best) and piece_total(best) <= count and low <= high
+    // Nothing can meet a limit under `low`, and `best` meets `high` if every group does.
     invariant needs_at_least(nodes, count, low) and needs_at_most(nodes, best, high)
 
     capacity = low + (high - low) / 2
@@ -79,12 +79,8 @@ fn add_cuts(nodes: [Node], links: [Id], count: Int, edit starts: [Bool]) {
   }
 
   var made = piece_count(starts)
-  for at, link in links {
-    invariant is_cutting(nodes, starts) and keeps_cuts(old starts, starts)
+  for link in links {
     invariant made == piece_total(starts) and made <= count
-    invariant every done in links[..at] {
-      done < nodes.size and (nodes[done].is_pinned or starts[done])
-    }
 
     if made >= count { return }
     if starts[link] or nodes[link].is_pinned { continue }

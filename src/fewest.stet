@@ -1,7 +1,5 @@
 // Chooses the fewest cuts that keep every piece within a capacity, by Kundu and Misra's method.
-//
-// Cuts are written as a list `starts`, indexed by Id, that says which nodes start a piece. The root
-// always does, and any other node does if the link to its parent is cut.
+// The result says which nodes start a piece, as `shape.is_cutting` describes.
 
 import /proofs/greedy { is_greedy }
 import /proofs/settling { has_no_repeats, is_settled_from, is_shed, kept_load, settle_one_more }
@@ -52,8 +50,9 @@ fn shed(
   heaviest_first.sort_by_int(child => -loads[child])
   prove has_no_repeats(heaviest_first)
   for at, child in heaviest_first {
-    invariant every id in 0..starts.size { children.has(id) or starts[id] == (old starts)[id] }
     invariant every rank, ranked in heaviest_first { starts[ranked] == (rank < at) }
+
+    // The load is what hasn't been cut yet, and the last cut was needed.
     invariant load == weight + heaviest_first[at..].sum(kept => loads[kept])
     invariant at == 0 or load + loads[heaviest_first[at - 1]] > capacity
 

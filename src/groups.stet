@@ -79,8 +79,6 @@ pub fn Groups.members(self, group: Id) -> List<Id> {
 
   var members = List<Id>()
   for id, top in @tops {
-    invariant members == range_list(0, id).filter(done => group_of(@nodes, done) == group)
-
     if top == group { members.push(id) }
   }
 

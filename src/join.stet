@@ -34,8 +34,6 @@ pub fn join<T: Owned + Copy>(take pieces: List<Piece<T>>) -> Tree<T>
     if is_numbered(original) and is_permutation(old pieces, original) {
       identical(pieces, original)
     }
-  } by {
-    sorting_restores_order(original, pieces)
   }
 
   check_numbers(pieces)
@@ -52,14 +50,10 @@ fn check_numbers<T: Owned>(pieces: [Piece<T>]) fails JoinError {
     if are_pieces_of(tree, pieces) {
       every piece in pieces { not piece.has_stub_for(pieces.size) }
     }
-  } by {
-    no_stub_dangles(tree, pieces)
   }
 
   var next: Size = 0
-  for at, piece in pieces {
-    invariant next == at
-
+  for piece in pieces {
     if piece.number < next { fail :repeated(piece.number) }
     if piece.number > next { break }
     if piece.nodes.is_empty() { fail :mismatched(piece.number) }
@@ -100,7 +94,6 @@ fn assemble<T: Owned + Copy>(pieces: [Piece<T>]) -> Tree<T> fails JoinError | We
 
   var nodes = List<Node>(), values = List<T>(), total_weight: Weight = 0
   for id in 0..size {
-    invariant arrivals.size == size and parents_come_first(arrivals)
     invariant arrivals[root] is some(first)
       and first.parent is none
       and first.place == Place { piece: 0, index: 0 }
