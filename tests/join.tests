@@ -58,6 +58,19 @@ test "children in the wrong order are refused" {
   expect join(pieces) fails JoinError.mismatched(0)
 }
 
+test "a node with two parents is refused" {
+  var pieces = path([1, 1, 1]).split(3)
+  pieces[0].nodes[0].children.push(:here(2))
+  expect join(pieces) fails JoinError.mismatched(0)
+}
+
+test "a pinned node at the top of a piece is refused" {
+  var pieces = path([1, 1]).split(1)
+  number = each(0, 1)
+  pieces[number].nodes[0].is_pinned = true
+  expect join(pieces) fails JoinError.mismatched(number)
+}
+
 test "values and weights may be changed between splitting and joining" {
   var pieces = path([1, 1]).split(1)
   pieces[1].nodes[0].value = "done"
