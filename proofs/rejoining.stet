@@ -31,7 +31,7 @@ spec fn has_children<T: Owned>(nodes: [Node], pieces: [Piece<T>], from: Place) -
       pieces[from.piece].nodes[from.index].children,
       shape.children_of(nodes, id_at(pieces, from), nodes.size),
     )
-    and every piece in pieces { piece.nodes.size > 0 and not piece.nodes[0].is_pinned }
+    and every piece in pieces { knows_parent(nodes, piece) and not piece.nodes[0].is_pinned }
 }
 
 // The next node in order of id has arrived, it's the tree's, and there's room for its weight.

@@ -87,7 +87,9 @@ fn assemble<T: Owned + Copy>(pieces: [Piece<T>]) -> Tree<T> fails JoinError | We
 
   size = pieces.sum(piece => piece.nodes.size)
   top = pieces[0].nodes[0]
-  if top.id != root or top.is_pinned { fail JoinError.mismatched(0) }
+  if top.id != root or top.is_pinned or pieces[0].parent is not none {
+    fail JoinError.mismatched(0)
+  }
 
   var arrivals = List<Arrival?>.filled(size, none)
   arrivals[root] = Arrival { place: Place { piece: 0, index: 0 }, parent: none }
@@ -161,7 +163,8 @@ fn follow_links<T: Owned>(pieces: [Piece<T>], from: Place, edit arrivals: [Arriv
     place = child.place(from.piece)
     below = node_at(pieces, place) else fail :mismatched(from.piece)
     is_new = previous < below.id < arrivals.size and arrivals[below.id] is none
-    if not is_new or (child is :stub(_) and below.is_pinned) { fail :mismatched(place.piece) }
+    is_bad_stub = child is :stub(_) and (below.is_pinned or pieces[place.piece].parent != node.id)
+    if not is_new or is_bad_stub { fail :mismatched(place.piece) }
     arrivals[below.id] = Arrival { place, parent: node.id }
     previous = below.id
   }

@@ -12,7 +12,10 @@ pub spec fn are_pieces_of<T: Owned>(tree: Tree<T>, pieces: [Piece<T>]) -> Bool {
     and copies_nodes(tree, pieces)
     and keeps_links(tree.nodes, pieces)
     and every piece in pieces {
-      is_connected(tree.nodes, piece) and not piece.nodes[0].is_pinned and is_weighed(piece)
+      is_connected(tree.nodes, piece)
+        and not piece.nodes[0].is_pinned
+        and is_weighed(piece)
+        and knows_parent(tree.nodes, piece)
     }
 }
 
@@ -22,6 +25,10 @@ spec fn is_numbered<T: Owned>(pieces: [Piece<T>]) -> Bool {
 
 spec fn is_weighed<T: Owned>(piece: Piece<T>) -> Bool {
   piece.weight == piece.nodes.sum(node => node.weight)
+}
+
+spec fn knows_parent<T: Owned>(nodes: [Node], piece: Piece<T>) -> Bool {
+  piece.nodes.first() is some(top) and top.id < nodes.size and piece.parent == nodes[top.id].parent
 }
 
 // The id of the node at a place, or -1 if there is none.

@@ -4,7 +4,8 @@ part of treecut
 
 // A connected part of a tree. Pieces are numbered from 0, which has the root, and a piece's number
 // is less than those of its child pieces. `nodes` is in order of id, so it starts with the top one.
-pub data Piece<T: Owned> { number: Size, weight: Weight, nodes: List<PieceNode<T>> }
+// `parent` is the id of that node's parent, which has the stub for this piece.
+pub data Piece<T: Owned> { number: Size, parent: Id?, weight: Weight, nodes: List<PieceNode<T>> }
 
 // A piece can be stored or sent in either format, if its values can.
 pub Piece<T: Owned + Json> is Json
@@ -126,14 +127,16 @@ fn Tree.pieces<T: Owned + Copy>(self, starts: [Bool]) -> List<Piece<T>> {
     invariant knows_tops(@nodes, starts, pieces, places)
     invariant copies_nodes(self, pieces)
     invariant is_linked(@nodes, pieces, places)
-    invariant every piece in pieces { is_weighed(piece) }
+    invariant every piece in pieces { is_weighed(piece) and knows_parent(@nodes, piece) }
     invariant every piece in pieces {
       piece.weight == weight_so_far(@nodes, starts, piece.nodes[0].id, id)
     }
 
     above = node.parent.map(parent => places[parent])
     number = if above is some(place) and not starts[id] { place.piece } else { pieces.size }
-    if number == pieces.size { pieces.push(Piece { number, weight: 0, nodes: [] }) }
+    if number == pieces.size {
+      pieces.push(Piece { number, parent: node.parent, weight: 0, nodes: [] })
+    }
 
     index = pieces[number].nodes.size
     places.push(Place { piece: number, index })

@@ -52,6 +52,25 @@ test "pieces that overlap, from two splits of one tree, are refused" {
   expect join([tree.split(2)[0], tree.split(3)[1]]) fails JoinError.mismatched(1)
 }
 
+test "pieces that have traded numbers aren't hung from each other's parents" {
+  var tree = star([1, 1, 2])
+  _ = tree.add(1, "n3", 2)
+  var pieces = tree.split(2)
+  (pieces[1].number, pieces[2].number) = (2, 1)
+  expect join(pieces) fails JoinError.mismatched(1)
+}
+
+test "a mix of one tree's splits never makes another tree" (sketch: SmallSketch, picks: [u8; 10]) {
+  tree = tree_of(sketch)
+  var mixed = List<Piece<Text>>()
+  for number in 0..tree.most_pieces() {
+    count = number + 1 + Int(picks[number]) % (tree.most_pieces() - number)
+    mixed.push(tree.split_into(count)[number])
+    joined = join(mixed) catch JoinError(_) { continue }
+    expect joined == tree
+  }
+}
+
 test "children in the wrong order are refused" {
   var pieces = star([1, 1, 1]).split(3)
   pieces[0].nodes[0].children.reverse()
@@ -62,6 +81,11 @@ test "a node with two parents is refused" {
   var pieces = path([1, 1, 1]).split(3)
   pieces[0].nodes[0].children.push(:here(2))
   expect join(pieces) fails JoinError.mismatched(0)
+}
+
+test "a first piece that has a parent is refused" {
+  whole = path([1, 1]).split(2)[0]
+  expect join([Piece { ..whole, parent: 0 }]) fails JoinError.mismatched(0)
 }
 
 test "a pinned node at the top of a piece is refused" {

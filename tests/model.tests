@@ -92,6 +92,7 @@ pub fn expect_pieces_of(tree: Tree<Text>, pieces: [Piece<Text>]) {
   expect met.size == tree.nodes.size and pieces.sum(piece => piece.nodes.size) == met.size
   for number, piece in pieces {
     expect piece.number == number and piece.weight == piece.nodes.sum(node => node.weight)
+    expect piece.parent == tree.nodes[piece.nodes[0].id].parent
     expect not piece.nodes.is_empty() and piece.nodes.map(node => node.id).is_sorted()
   }
 }
