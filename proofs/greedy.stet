@@ -4,7 +4,7 @@
 // do, and if they cut just as many, they leave the group at least as heavy. That passes from
 // children to parents, and at the root it's the whole count.
 
-import /src/shape {
+import ../src/shape {
   Node, fits, group_above, group_weight, is_cutting, is_tree, needs_pieces, nothing_fits,
   piece_total,
 }

@@ -1,7 +1,7 @@
 // The search works from the leaves upward, on loads, while the claims are about the weights of
 // pieces. These lemmas tie the two together, for any way to cut a tree.
 
-import /src/shape {
+import ../src/shape {
   Node, fits, group_above, group_of, group_weight, is_cutting, parent_of, piece_weight, top_of,
 }
 

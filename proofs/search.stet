@@ -1,6 +1,6 @@
 // Why the search over capacities ends at the lightest pieces, and why spare cuts keep them so.
 
-import /src/shape {
+import ../src/shape {
   Node, fits, group_weight, is_cutting, is_lightest, is_tree, piece_total, piece_weight, top_of,
   unpinned_total,
 }

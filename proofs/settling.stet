@@ -1,7 +1,7 @@
 // Why the loop in `fewest_cuts` leaves every group greedy.
 
-import /src/groups { groups_below }
-import /src/shape { Node, Weight, group_above, group_weight, is_cutting }
+import ../src/groups { groups_below }
+import ../src/shape { Node, Weight, group_above, group_weight, is_cutting }
 import ./greedy { is_greedy_at }
 import ./loads { attached, children_come_later, cuts_only_lighten, load_of }
 

@@ -1,6 +1,6 @@
 // Chooses the cuts for an exact number of pieces, so that the heaviest is as light as possible.
 
-import /proofs/search {
+import ../proofs/search {
   bounds_meet, first_bounds, keeps_cuts, more_cuts_stay_lightest, narrower_bounds, needs_at_least,
   needs_at_most, pieces_and_groups,
 }

@@ -1,8 +1,8 @@
 // Chooses the fewest cuts that keep every piece within a capacity, by Kundu and Misra's method.
 // The result says which nodes start a piece, as `shape.is_cutting` describes.
 
-import /proofs/greedy { is_greedy }
-import /proofs/settling { has_no_repeats, is_settled_from, is_shed, kept_load, settle_one_more }
+import ../proofs/greedy { is_greedy }
+import ../proofs/settling { has_no_repeats, is_settled_from, is_shed, kept_load, settle_one_more }
 import ./groups { Groups }
 import ./shape { Id, Weight, is_cutting }
 
