@@ -22,3 +22,4 @@
 - If several uncuttable groups are too heavy, the heaviest is named, and the first of those in a tie.
 - If several pieces are lost, the one with the lowest number is named.
 - The same tree and the same limit always give the same pieces.
+- `from_rows` numbers the nodes depth first, and ignores a pin on the root, which has no link.

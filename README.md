@@ -1,4 +1,90 @@
 # treecut
 
 Cuts a weighted tree into the fewest connected pieces under a size limit, or into a given number of
-balanced ones, and joins them again.
+balanced ones, and joins them again. Use it to store a large tree in pages, send it in messages or
+hand it out to workers.
+
+Add it to a Stet project with `stet add PATH/TO/THIS/FOLDER trees/treecut`.
+
+```stet
+import trees/treecut { Tree, root }
+
+fn main() {
+  var book = Tree<Text>.new("Book", 1)  // A node has a value and a weight.
+  chapter = book.add(root, "Chapter", 4)
+  figure = book.add(chapter, "Figure", 6)
+  _ = book.add(figure, "Caption", 1, is_pinned: true)  // Its link to the figure is never cut.
+  _ = book.add(root, "Index", 3)
+
+  pages = book.split(8)
+  for page in pages {
+    Console.print("{page.number}: {page.nodes.map(node => node.value).join(", ")}")
+  }
+
+  Console.print("{treecut.join(pages.reversed()) == book}")
+}
+```
+```text
+0: Book, Chapter, Index
+1: Figure, Caption
+true
+```
+[demo/main.stet](demo/main.stet) also follows stubs, handles a refusal and sends pieces as JSON.
+
+## Calls
+
+| Call | What it does | Fails with |
+|-|-|-|
+| `Tree<T>.new(value, weight)` | Starts a tree, whose one node has the id `root`. | |
+| `tree.add(parent, value, weight, is_pinned: false)` | Adds a last child, and returns its id. | `UnknownParent`, `WeightOverflow` |
+| `Tree.from_rows(rows)` | Makes a tree from rows in any order, and also returns each row's id. | `RowsError`, `WeightOverflow` |
+| `tree.split(capacity)` | Makes the fewest pieces that each weigh at most `capacity`. | `Overweight`, which lists the heaviest uncuttable group |
+| `tree.split_into(count)` | Makes exactly `count` pieces, with the heaviest as light as it can be. | `ImpossibleCount`, unless it's from 1 to `tree.most_pieces()` |
+| `join(pieces)` | Restores the tree from its pieces, in any order. | `JoinError`, `WeightOverflow` |
+
+Read a tree by id, from `tree.values`, `tree.nodes` and `tree.children()`. A weight is a whole number
+from 0 up, and a tree's weights have to add up to an Int.
+
+## Pieces
+
+A `Piece` is plain data, and can be written as JSON or as bytes if its values can. It has a `number`,
+a `weight`, its `nodes` with the top one first, and the id of that node's `parent`. Piece 0 has the
+root. Each node lists all its children in order, and each child is one of these:
+
+- `:here(index)` is at that index of the same piece's `nodes`.
+- `:stub(number)` was cut off, and is the top node of the piece with that number.
+
+Stubs weigh nothing. If links take up room in your pages, add a link's size to a node's weight for
+each of its children.
+
+`join` checks that the pieces make one whole tree, and names one that's missing, repeated or doesn't
+fit. It takes values and weights as it finds them, so workers may change them. That also means that
+it can't tell a piece from that of another tree with the same shape.
+
+## What's proved
+
+These hold for every tree, in any call that returns or fails. The proofs are checked for trees of
+Text. [src/shape.stet](src/shape.stet) and [src/rules.stet](src/rules.stet) define their terms.
+
+- Both ways of splitting put every node in exactly one piece, with its value and its weight. Each
+  piece is connected, each node's links lead to just its children, and no pinned link is cut.
+- After `split`, no piece is overweight, and no fewer connected pieces would do.
+- `split` fails only if no cuts would do. It then lists the heaviest uncuttable group, with its weight.
+- `split_into` fails only if the count is under 1 or the pins rule it out. Otherwise it makes that
+  many pieces, and no other cuts would make the heaviest lighter.
+- Joining the pieces of either split, in any order, succeeds and gives the same tree.
+
+## What's only tested
+
+- `join` refuses lost, repeated and damaged pieces, and a mix of one tree's splits never makes a
+  different tree.
+- `from_rows`, `children`, the two formats, and the evenness of the pieces other than the heaviest.
+- Every call ends, and none panics. Some indexes and sums are checked at run time.
+
+The tests also compare both splits with a search of all the ways to cut trees of up to ten nodes.
+
+## Speed
+
+For n nodes of total weight W, `split` and `join` take O(n log n) time, and `split_into` takes
+O(n log n log W). Nothing recurses, so a tree may be any depth. On trees of a million nodes
+([test/large.stet](test/large.stet)), `split` and `join` each took up to about 0.2 s, and `split_into` up to 1.3 s.
