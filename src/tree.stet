@@ -33,6 +33,9 @@ WeightOverflow is Shown {
 
 // Makes a tree that has only a root.
 pub fn Tree.new(take value: T, weight: Weight) -> Tree<T> {
+  claim result.nodes == [Node { parent: none, weight, is_pinned: false }]
+  claim identical(result.values, [old value])
+
   Tree {
     nodes: [Node { parent: none, weight, is_pinned: false }],
     values: [value],
