@@ -58,8 +58,16 @@ Stubs weigh nothing. If links take up room in your pages, add a link's size to a
 each of its children.
 
 `join` checks that the pieces make one whole tree, and names one that's missing, repeated or doesn't
-fit. It takes values and weights as it finds them, so workers may change them. That also means that
-it can't tell a piece from that of another tree with the same shape.
+fit. It takes values and weights as it finds them, so workers may change them.
+
+**It can't check that this is the tree that you split.** A piece doesn't record which tree it came
+from, or how many nodes that tree had, so any pieces whose numbers, ids and links fit together are
+joined. A piece of a different tree can stand in for a lost one, whatever that tree's shape or size,
+and the result may be neither tree. For example, cut a path of three nodes below its root, and
+replace piece 1 with another tree's piece 1 that is just a leaf with id 1. They join into a tree of
+two nodes. Damage that leaves a whole tree isn't noticed either, such as a changed value, or the
+loss of the last node along with the link to it. If pieces of several trees can meet, or can be
+damaged, store each with a name for its tree and a checksum, and check those before you join.
 
 ## What's proved
 

@@ -1,6 +1,6 @@
 import random
 import treecut { Child, JoinError, Piece, PieceNode, Tree, WeightOverflow, join }
-import ./model { Sketch, SmallSketch, expect_pieces_of, path, star, tree_of }
+import ./model { Sketch, SmallSketch, expect_pieces_of, ids, path, star, tree_of }
 
 // Splits a tree at a capacity that's a little over the least that will do.
 fn pieces_of(tree: Tree<Text>, spare: u8) -> List<Piece<Text>> {
@@ -104,6 +104,23 @@ test "values and weights may be changed between splitting and joining" {
 
   pieces[1].nodes[0].weight = Int.max_value()
   expect join(pieces) fails WeightOverflow {}
+}
+
+// These two are the limit that README.md gives: any pieces that make a whole tree are joined.
+test "another tree's piece is joined if it fits, even into a tree that is neither" {
+  ours = path([2, 1, 1]).split(2)
+  theirs = star([9, 7, 8]).split(9)
+  expect ids(ours) == [[0], [1, 2]] and ids(theirs) == [[0], [1], [2]]
+  expect join([ours[0], theirs[1]]) == path([2, 7])
+}
+
+test "the loss of the last node goes unnoticed only if its link is lost too" {
+  var pieces = path([1, 2, 3]).split(6)
+  _ = pieces[0].nodes.pop()
+  expect join(pieces) fails JoinError.mismatched(0)
+
+  _ = pieces[0].nodes[1].children.pop()
+  expect join(pieces) == path([1, 2])
 }
 
 type Few = Size where it <= 11
