@@ -16,6 +16,8 @@ pub spec fn are_pieces_of<T: Owned>(tree: Tree<T>, pieces: [Piece<T>]) -> Bool {
         and not piece.nodes[0].is_pinned
         and is_weighed(piece)
         and knows_parent(tree.nodes, piece)
+        and is_in_order_of_id(piece)
+        and has_only_later_stubs(piece)
     }
 }
 
@@ -25,6 +27,19 @@ spec fn is_numbered<T: Owned>(pieces: [Piece<T>]) -> Bool {
 
 spec fn is_weighed<T: Owned>(piece: Piece<T>) -> Bool {
   piece.weight == piece.nodes.sum(node => node.weight)
+}
+
+spec fn is_in_order_of_id<T: Owned>(piece: Piece<T>) -> Bool {
+  every later in 0..piece.nodes.size {
+    every earlier in 0..later { piece.nodes[earlier].id < piece.nodes[later].id }
+  }
+}
+
+// Its number is less than those of its child pieces.
+spec fn has_only_later_stubs<T: Owned>(piece: Piece<T>) -> Bool {
+  every node in piece.nodes {
+    every link in node.children { if link is :stub(number) { number > piece.number } }
+  }
 }
 
 spec fn knows_parent<T: Owned>(nodes: [Node], piece: Piece<T>) -> Bool {

@@ -128,6 +128,7 @@ fn Tree.pieces<T: Owned + Copy>(self, starts: [Bool]) -> List<Piece<T>> {
     invariant copies_nodes(self, pieces)
     invariant is_linked(@nodes, pieces, places)
     invariant every piece in pieces { is_weighed(piece) and knows_parent(@nodes, piece) }
+    invariant every piece in pieces { is_in_order_of_id(piece) and has_only_later_stubs(piece) }
     invariant every piece in pieces {
       piece.weight == weight_so_far(@nodes, starts, piece.nodes[0].id, id)
     }
