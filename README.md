@@ -81,10 +81,12 @@ Text. [src/shape.stet](src/shape.stet) and [src/rules.stet](src/rules.stet) defi
 - `split_into` fails only if the count is under 1 or the pins rule it out. Otherwise it makes that
   many pieces, and no other cuts would make the heaviest lighter.
 - Joining the pieces of either split, in any order, succeeds and gives the same tree.
+- If any of a split's pieces are lost or repeated, `join` fails. It names the one with the lowest
+  number, and says which happened to it.
 
 ## What's only tested
 
-- `join` refuses lost, repeated and damaged pieces, and a mix of one tree's splits never makes a
+- `join` refuses damaged pieces, and a mix of one tree's splits never makes a
   different tree.
 - `from_rows`, `children`, the two formats, and the evenness of the pieces other than the heaviest.
 - Every call ends, and none panics. Some indexes and sums are checked at run time.

@@ -3,7 +3,14 @@
 
 pub module
 
-part src/tree, src/rows, src/split, src/join, src/rules, proofs/layout, proofs/rejoining
+part src/tree
+part src/rows
+part src/split
+part src/join
+part src/rules
+part proofs/layout
+part proofs/rejoining
+part proofs/numbering
 
 import bytes { Bytes }
 import json { Json }

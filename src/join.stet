@@ -29,11 +29,50 @@ pub fn join<T: Owned + Copy>(take pieces: List<Piece<T>>) -> Tree<T>
     }
   }
 
+  // Whichever pieces are lost or repeated, it never gives part of the tree.
+  claim every tree: Tree<T> {
+    every original: List<Piece<T>> {
+      if succeeds and are_pieces_of(tree, original) and are_among(old pieces, original) {
+        is_permutation(old pieces, original) and identical(result, tree)
+      }
+    }
+  }
+
+  // It names the first piece that's lost or repeated, and says which.
+  claim every tree: Tree<T> {
+    every original: List<Piece<T>> {
+      every number in 0..original.size {
+        if are_pieces_of(tree, original)
+            and are_among(old pieces, original)
+            and has_one_of_each_below(old pieces, number) {
+          (if times_given(old pieces, number) == 0 { fails JoinError.missing(number) })
+            and if times_given(old pieces, number) > 1 { fails JoinError.repeated(number) }
+        }
+      }
+    }
+  }
+
   pieces.sort_by(piece => piece.number)
+  prove every number: Int {
+    times_given(pieces, number) == times_given(old pieces, number)
+  }
+
+  prove every original: List<Piece<T>> {
+    if are_among(old pieces, original) { are_among(pieces, original) }
+  }
+
   prove every original: List<Piece<T>> {
     if is_numbered(original) and is_permutation(old pieces, original) {
       identical(pieces, original)
     }
+  }
+
+  prove every tree: Tree<T> {
+    every original: List<Piece<T>> {
+      if are_pieces_of(tree, original) { has_earlier_stubs(original) }
+    }
+  } by {
+    stubs_come_earlier(tree, original)
   }
 
   check_numbers(pieces)
@@ -42,8 +81,27 @@ pub fn join<T: Owned + Copy>(take pieces: List<Piece<T>>) -> Tree<T>
 
 // Fails unless these pieces, which are sorted by number, are a whole set.
 fn check_numbers<T: Owned>(pieces: [Piece<T>]) fails JoinError {
+  proved require is_sorted_by_number(pieces)
   claim every tree: Tree<T> {
     if are_pieces_of(tree, pieces) { succeeds }
+  }
+
+  claim if succeeds { pieces.size > 0 and is_numbered(pieces) }
+  claim every original: List<Piece<T>> {
+    if succeeds and has_earlier_stubs(original) and are_among(pieces, original) {
+      identical(pieces, original)
+    }
+  }
+
+  claim every original: List<Piece<T>> {
+    every number in 0..original.size {
+      if has_earlier_stubs(original)
+          and are_among(pieces, original)
+          and has_one_of_each_below(pieces, number) {
+        (if times_given(pieces, number) == 0 { fails JoinError.missing(number) })
+          and if times_given(pieces, number) > 1 { fails JoinError.repeated(number) }
+      }
+    }
   }
 
   prove every tree: Tree<T> {
@@ -53,12 +111,17 @@ fn check_numbers<T: Owned>(pieces: [Piece<T>]) fails JoinError {
   }
 
   var next: Size = 0
-  for piece in pieces {
+  for at, piece in pieces {
+    invariant next == at and is_numbered(pieces[..at])
+
+    proof count_sorted(pieces, next)
     if piece.number < next { fail :repeated(piece.number) }
     if piece.number > next { break }
     if piece.nodes.is_empty() { fail :mismatched(piece.number) }
     next += 1
   }
+
+  proof count_sorted(pieces, next)
 
   // A piece's parent has a lower number, so the first piece that's lost still has its stub here.
   if next == 0 or pieces.any(piece => piece.has_stub_for(next)) { fail :missing(next) }

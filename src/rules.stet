@@ -38,7 +38,9 @@ spec fn is_in_order_of_id<T: Owned>(piece: Piece<T>) -> Bool {
 // Its number is less than those of its child pieces.
 spec fn has_only_later_stubs<T: Owned>(piece: Piece<T>) -> Bool {
   every node in piece.nodes {
-    every link in node.children { if link is :stub(number) { number > piece.number } }
+    every link in node.children {
+      if link is :stub(number) { number > piece.number }
+    }
   }
 }
 
@@ -95,6 +97,22 @@ spec fn keeps_links<T: Owned>(nodes: [Node], pieces: [Piece<T>]) -> Bool {
 
 spec fn lead_to<T: Owned>(pieces: [Piece<T>], piece: Size, links: [Child], ids: [Int]) -> Bool {
   links.size == ids.size and every at, link in links { id_at(pieces, link.place(piece)) == ids[at] }
+}
+
+// Each of these is one of the original pieces. Some may be left out, and some repeated.
+pub spec fn are_among<T: Owned>(pieces: [Piece<T>], original: [Piece<T>]) -> Bool {
+  every piece in pieces {
+    piece.number < original.size and identical(piece, original[piece.number])
+  }
+}
+
+// How many of the pieces have this number.
+pub spec fn times_given<T: Owned>(pieces: [Piece<T>], number: Int) -> Int {
+  pieces.count(piece => piece.number == number)
+}
+
+pub spec fn has_one_of_each_below<T: Owned>(pieces: [Piece<T>], end: Int) -> Bool {
+  every number in 0..end { times_given(pieces, number) == 1 }
 }
 
 // It lists all of one group's nodes, gives their weight, and no other group weighs more.

@@ -40,6 +40,17 @@ test "of several lost pieces, the first is named" {
   expect join(List<Piece<Text>>()) fails JoinError.missing(0)
 }
 
+test "whichever pieces are lost or repeated, the first of them is named" {
+  tree = each(path([1, 1, 1, 1]), star([1, 1, 1, 1]))
+  times = [each(0..=2), each(0..=2), each(0..=2), each(0..=2)]
+  given = tree.split(1).flat_map(piece => List.filled(times[piece.number], piece)).reversed()
+  match times.find_where(count => count != 1) {
+    some(first) if times[first] == 0 => { expect join(given) fails JoinError.missing(first) }
+    some(first) => { expect join(given) fails JoinError.repeated(first) }
+    none => { expect join(given) == tree }
+  }
+}
+
 test "a piece that no stub points to is refused" {
   pieces = path([1, 1]).split(1)
   number = each(2, 99)

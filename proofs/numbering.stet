@@ -1,0 +1,59 @@
+// Why `check_numbers` finds the first piece that's lost or repeated.
+
+part of treecut
+
+spec fn is_sorted_by_number<T: Owned>(pieces: [Piece<T>]) -> Bool {
+  every later in 0..pieces.size {
+    every earlier in 0..later { pieces[earlier].number <= pieces[later].number }
+  }
+}
+
+// Each piece but the first has its stub in an earlier one, so it can't be lost without a trace.
+spec fn has_earlier_stubs<T: Owned>(pieces: [Piece<T>]) -> Bool {
+  is_numbered(pieces) and every number in 1..pieces.size {
+    any earlier in 0..number { pieces[earlier].has_stub_for(number) }
+  }
+}
+
+proof fn stubs_come_earlier<T: Owned>(tree: Tree<T>, pieces: [Piece<T>]) {
+  require are_pieces_of(tree, pieces)
+  claim has_earlier_stubs(pieces)
+
+  prove every number in 1..pieces.size {
+    any earlier in 0..number { pieces[earlier].has_stub_for(number) }
+  } by {
+    top = pieces[number].nodes[0].id
+    prove id_at(pieces, Place { piece: number, index: 0 }) == top
+    prove id_at(pieces, Place { piece: 0, index: 0 }) == 0
+    parent = shape.parent_of(tree.nodes, top)
+    prove 0 <= parent < top
+    prove every place: Place {
+      if id_at(pieces, place) == parent {
+        place.piece < number and pieces[place.piece].has_stub_for(number)
+      }
+    } by {
+      children = shape.children_of(tree.nodes, parent, tree.nodes.size)
+      prove children.has(top)
+      if children.find(top) is some(at) {
+        link = pieces[place.piece].nodes[place.index].children[at]
+        prove id_at(pieces, link.place(place.piece)) == top
+        prove link == :stub(number)
+      }
+    }
+  }
+}
+
+// If a sorted list starts with the numbers below `next`, its next item settles the counts.
+proof fn count_sorted<T: Owned>(pieces: [Piece<T>], next: Int) {
+  require is_sorted_by_number(pieces), 0 <= next <= pieces.size
+  require every at in 0..next { pieces[at].number == at }
+  claim has_one_of_each_below(pieces, next - 1)
+  claim if next == pieces.size or pieces[next].number >= next {
+    has_one_of_each_below(pieces, next)
+  } else {
+    pieces[next].number == next - 1 and times_given(pieces, next - 1) > 1
+  }
+
+  claim if next == pieces.size or pieces[next].number > next { times_given(pieces, next) == 0 }
+  claim if next < pieces.size and pieces[next].number == next { times_given(pieces, next) > 0 }
+}
