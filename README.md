@@ -80,7 +80,9 @@ Text. [src/shape.stet](src/shape.stet) and [src/rules.stet](src/rules.stet) defi
 - `split` fails only if no cuts would do. It then lists the heaviest uncuttable group, with its weight.
 - `split_into` fails only if the count is under 1 or the pins rule it out. Otherwise it makes that
   many pieces, and no other cuts would make the heaviest lighter.
-- Joining the pieces of either split, in any order, succeeds and gives the same tree.
+- Joining the pieces of either split, in any order, succeeds and gives the same tree. If
+  workers have changed values or weights, it gives the tree with those changes, so long as its
+  weights add up to an Int.
 - If any of a split's pieces are lost or repeated, `join` fails. It names the one with the lowest
   number, and says which happened to it.
 

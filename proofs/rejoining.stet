@@ -41,7 +41,7 @@ proof fn next_has_arrived<T: Owned>(
   arrivals: [Arrival?],
   id: Int,
 ) {
-  require are_pieces_of(tree, pieces),
+  require hold_tree(tree, pieces),
     0 <= id < tree.nodes.size,
     has_arrived(tree.nodes, pieces, arrivals, id, id)
   claim arrivals[id] is some(arrival)

@@ -23,7 +23,7 @@ pub fn join<T: Owned + Copy>(take pieces: List<Piece<T>>) -> Tree<T>
     fails JoinError | WeightOverflow {
   claim every tree: Tree<T> {
     every original: List<Piece<T>> {
-      if are_pieces_of(tree, original) and is_permutation(old pieces, original) {
+      if hold_tree(tree, original) and is_permutation(old pieces, original) {
         succeeds and identical(result, tree)
       }
     }
@@ -83,7 +83,7 @@ pub fn join<T: Owned + Copy>(take pieces: List<Piece<T>>) -> Tree<T>
 fn check_numbers<T: Owned>(pieces: [Piece<T>]) fails JoinError {
   proved require is_sorted_by_number(pieces)
   claim every tree: Tree<T> {
-    if are_pieces_of(tree, pieces) { succeeds }
+    if hold_tree(tree, pieces) { succeeds }
   }
 
   claim if succeeds { pieces.size > 0 and is_numbered(pieces) }
@@ -105,7 +105,7 @@ fn check_numbers<T: Owned>(pieces: [Piece<T>]) fails JoinError {
   }
 
   prove every tree: Tree<T> {
-    if are_pieces_of(tree, pieces) {
+    if hold_tree(tree, pieces) {
       every piece in pieces { not piece.has_stub_for(pieces.size) }
     }
   }
@@ -145,7 +145,7 @@ spec fn parents_come_first(arrivals: [Arrival?]) -> Bool {
 // nodes, and each has to be reached exactly once, so no node is left out.
 fn assemble<T: Owned + Copy>(pieces: [Piece<T>]) -> Tree<T> fails JoinError | WeightOverflow {
   claim every tree: Tree<T> {
-    if are_pieces_of(tree, pieces) { succeeds and identical(result, tree) }
+    if hold_tree(tree, pieces) { succeeds and identical(result, tree) }
   }
 
   size = pieces.sum(piece => piece.nodes.size)
@@ -165,7 +165,7 @@ fn assemble<T: Owned + Copy>(pieces: [Piece<T>]) -> Tree<T> fails JoinError | We
     invariant nodes.size == id and values.size == id and (id == 0 or shape.is_tree(nodes))
     invariant total_weight == nodes.sum(node => node.weight)
     invariant every tree: Tree<T> {
-      if are_pieces_of(tree, pieces) {
+      if hold_tree(tree, pieces) {
         has_arrived(tree.nodes, pieces, arrivals, id, id)
           and nodes == tree.nodes[..id]
           and identical(values, tree.values[..id])
@@ -173,7 +173,7 @@ fn assemble<T: Owned + Copy>(pieces: [Piece<T>]) -> Tree<T> fails JoinError | We
     }
 
     prove every tree: Tree<T> {
-      if are_pieces_of(tree, pieces) {
+      if hold_tree(tree, pieces) {
         arrivals[id] is some(arrival)
           and id_at(pieces, arrival.place) == id
           and has_children(tree.nodes, pieces, arrival.place)

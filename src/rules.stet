@@ -2,8 +2,15 @@
 
 part of treecut
 
-// Each piece is at the index of its number, and together they hold the tree and nothing else.
+// The pieces hold the tree, and are just as splitting leaves them.
 pub spec fn are_pieces_of<T: Owned>(tree: Tree<T>, pieces: [Piece<T>]) -> Bool {
+  hold_tree(tree, pieces) and every piece in pieces {
+    is_weighed(piece) and is_in_order_of_id(piece) and has_only_later_stubs(piece)
+  }
+}
+
+// Each piece is at the index of its number, and together they hold the tree and nothing else.
+pub spec fn hold_tree<T: Owned>(tree: Tree<T>, pieces: [Piece<T>]) -> Bool {
   is_numbered(pieces)
     and pieces.size > 0
     and pieces[0].nodes[0].id == root
@@ -14,10 +21,7 @@ pub spec fn are_pieces_of<T: Owned>(tree: Tree<T>, pieces: [Piece<T>]) -> Bool {
     and every piece in pieces {
       is_connected(tree.nodes, piece)
         and not piece.nodes[0].is_pinned
-        and is_weighed(piece)
         and knows_parent(tree.nodes, piece)
-        and is_in_order_of_id(piece)
-        and has_only_later_stubs(piece)
     }
 }
 
