@@ -3,14 +3,8 @@
 
 pub module
 
-part src/tree
-part src/rows
-part src/split
-part src/join
-part src/rules
-part proofs/layout
-part proofs/rejoining
-part proofs/numbering
+part src/tree, src/rows, src/split, src/join, src/rules
+part proofs/layout, proofs/numbering, proofs/rejoining, proofs/assembly
 
 import bytes { Bytes }
 import json { Json }

@@ -29,6 +29,13 @@ pub fn join<T: Owned + Copy>(take pieces: List<Piece<T>>) -> Tree<T>
     }
   }
 
+  // Whatever it's given, a tree that it returns has all that's in the pieces, and nothing else.
+  claim if succeeds {
+    any sorted: List<Piece<T>> {
+      is_permutation(old pieces, sorted) and hold_tree(result, sorted)
+    }
+  }
+
   // Whichever pieces are lost or repeated, it never gives part of the tree.
   claim every tree: Tree<T> {
     every original: List<Piece<T>> {
@@ -144,6 +151,8 @@ spec fn parents_come_first(arrivals: [Arrival?]) -> Bool {
 // Follows the links down from the root, in order of id. There are as many ids as the pieces have
 // nodes, and each has to be reached exactly once, so no node is left out.
 fn assemble<T: Owned + Copy>(pieces: [Piece<T>]) -> Tree<T> fails JoinError | WeightOverflow {
+  proved require pieces.size > 0 and is_numbered(pieces)
+  claim if succeeds { hold_tree(result, pieces) }
   claim every tree: Tree<T> {
     if hold_tree(tree, pieces) { succeeds and identical(result, tree) }
   }
@@ -164,6 +173,8 @@ fn assemble<T: Owned + Copy>(pieces: [Piece<T>]) -> Tree<T> fails JoinError | We
       and first.place == Place { piece: 0, index: 0 }
     invariant nodes.size == id and values.size == id and (id == 0 or shape.is_tree(nodes))
     invariant total_weight == nodes.sum(node => node.weight)
+    invariant are_sound(pieces, arrivals) and has_followed(pieces, arrivals, id)
+    invariant has_copied(pieces, arrivals, nodes, values)
     invariant every tree: Tree<T> {
       if hold_tree(tree, pieces) {
         has_arrived(tree.nodes, pieces, arrivals, id, id)
@@ -189,21 +200,31 @@ fn assemble<T: Owned + Copy>(pieces: [Piece<T>]) -> Tree<T> fails JoinError | We
     total_weight = total_weight.checked_add(node.weight) else fail WeightOverflow {}
     nodes.push(Node { parent, weight: node.weight, is_pinned: node.is_pinned })
     values.push(node.value)
+
+    spec before = arrivals
     follow_links(pieces, place, edit arrivals)
+    proof follow_one_more(pieces, before, arrivals, id, place)
   }
 
-  Tree { nodes, values, total_weight }
+  joined = Tree { nodes, values, total_weight }
+  proof assembly_is_whole(joined, pieces, arrivals)
+  joined
 }
 
 // Records the arrival of each child of the node at `from`.
 fn follow_links<T: Owned>(pieces: [Piece<T>], from: Place, edit arrivals: [Arrival?])
     fails JoinError {
+  proved require id_at(pieces, from) >= 0 and has_entered(pieces, arrivals, from.piece)
+  proved require are_sound(pieces, arrivals)
   claim arrivals.size == old arrivals.size
   claim if old arrivals.size > 0 { arrivals[root] == (old arrivals)[root] }
   claim if parents_come_first(old arrivals) { parents_come_first(arrivals) }
 
   spec id = id_at(pieces, from)
+  spec ids = linked_ids(pieces, from)
 
+  claim are_sound(pieces, arrivals)
+  claim if succeeds { adds_arrivals(old arrivals, arrivals, id, ids) }
   claim every nodes: List<Node> {
     if has_children(nodes, pieces, from) and has_arrived(nodes, pieces, old arrivals, id, id) {
       succeeds and has_arrived(nodes, pieces, arrivals, id + 1, id + 1)
@@ -215,6 +236,9 @@ fn follow_links<T: Owned>(pieces: [Piece<T>], from: Place, edit arrivals: [Arriv
   // A tree orders children by id, so any other order would silently be lost.
   var previous = node.id
   for at, child in node.children {
+    invariant are_sound(pieces, arrivals) and has_entered(pieces, arrivals, from.piece)
+    invariant adds_arrivals(old arrivals, arrivals, id, ids[..at])
+    invariant previous >= id and every done in ids[..at] { done <= previous }
     invariant every nodes: List<Node> {
       if has_children(nodes, pieces, from) and has_arrived(nodes, pieces, old arrivals, id, id) {
         has_arrived(nodes, pieces, arrivals, id, previous)
