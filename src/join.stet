@@ -21,6 +21,8 @@ JoinError is Shown {
 // It reads the nodes' own weights, and not a piece's total.
 pub fn join<T: Owned + Copy>(take pieces: List<Piece<T>>) -> Tree<T>
     fails JoinError | WeightOverflow {
+  claim never panics
+  claim terminates
   claim every tree: Tree<T> {
     every original: List<Piece<T>> {
       if hold_tree(tree, original) and is_permutation(old pieces, original) {
@@ -157,7 +159,7 @@ fn assemble<T: Owned + Copy>(pieces: [Piece<T>]) -> Tree<T> fails JoinError | We
     if hold_tree(tree, pieces) { succeeds and identical(result, tree) }
   }
 
-  size = pieces.sum(piece => piece.nodes.size)
+  size = count_nodes(pieces)
   top = pieces[0].nodes[0]
   if top.id != root or top.is_pinned or pieces[0].parent is not none {
     fail JoinError.mismatched(0)
@@ -209,6 +211,23 @@ fn assemble<T: Owned + Copy>(pieces: [Piece<T>]) -> Tree<T> fails JoinError | We
   joined = Tree { nodes, values, total_weight }
   proof assembly_is_whole(joined, pieces, arrivals)
   joined
+}
+
+// No tree has more nodes than an Int can count. Memory runs out long before that, but refusing it
+// here leaves `join` with no way to panic.
+fn count_nodes<T: Owned>(pieces: [Piece<T>]) -> Int fails JoinError {
+  spec total = pieces.sum(piece => piece.nodes.size)
+
+  claim if total <= Int.max_value() { succeeds and result == total } else { fails }
+
+  var count = 0
+  for number, piece in pieces {
+    invariant count == pieces[..number].sum(counted => counted.nodes.size)
+
+    count = count.checked_add(piece.nodes.size) else fail :mismatched(number)
+  }
+
+  count
 }
 
 // Records the arrival of each child of the node at `from`.
@@ -271,12 +290,22 @@ fn node_at<T: Owned>(pieces: [Piece<T>], place: Place) -> read PieceNode<T>? {
 
 // Returns the first piece that holds a node which no link has led to.
 fn unreached<T: Owned>(pieces: [Piece<T>], arrivals: [Arrival?]) -> Size {
+  proved require are_sound(pieces, arrivals) and arrivals.has(none)
+  proved require arrivals.size == pieces.sum(piece => piece.nodes.size)
+  claim never panics
+
   var reached = List.filled(pieces.size, 0)
-  for arrival in arrivals {
+  for id, arrival in arrivals {
+    invariant every count in reached { 0 <= count <= id }
+    invariant reached.sum() == arrivals[..id].count(found => found is not none)
+
     if arrival is some(found) { reached[found.place.piece] += 1 }
   }
 
+  prove reached.sum() < arrivals.size
   for number, piece in pieces {
+    invariant reached[..number].sum() >= pieces[..number].sum(full => full.nodes.size)
+
     if reached[number] < piece.nodes.size { return number }
   }
 
