@@ -16,7 +16,7 @@ spec fn has_earlier_stubs<T: Owned>(pieces: [Piece<T>]) -> Bool {
 }
 
 proof fn stubs_come_earlier<T: Owned>(tree: Tree<T>, pieces: [Piece<T>]) {
-  require are_pieces_of(tree, pieces)
+  require hold_in_order(tree, pieces)
   claim has_earlier_stubs(pieces)
 
   prove every number in 1..pieces.size {

@@ -41,7 +41,7 @@ pub fn join<T: Owned + Copy>(take pieces: List<Piece<T>>) -> Tree<T>
   // Whichever pieces are lost or repeated, it never gives part of the tree.
   claim every tree: Tree<T> {
     every original: List<Piece<T>> {
-      if succeeds and are_pieces_of(tree, original) and are_among(old pieces, original) {
+      if succeeds and hold_in_order(tree, original) and are_among(old pieces, original) {
         is_permutation(old pieces, original) and identical(result, tree)
       }
     }
@@ -51,7 +51,7 @@ pub fn join<T: Owned + Copy>(take pieces: List<Piece<T>>) -> Tree<T>
   claim every tree: Tree<T> {
     every original: List<Piece<T>> {
       every number in 0..original.size {
-        if are_pieces_of(tree, original)
+        if hold_in_order(tree, original)
             and are_among(old pieces, original)
             and has_one_of_each_below(old pieces, number) {
           (if times_given(old pieces, number) == 0 { fails JoinError.missing(number) })
@@ -78,7 +78,7 @@ pub fn join<T: Owned + Copy>(take pieces: List<Piece<T>>) -> Tree<T>
 
   prove every tree: Tree<T> {
     every original: List<Piece<T>> {
-      if are_pieces_of(tree, original) { has_earlier_stubs(original) }
+      if hold_in_order(tree, original) { has_earlier_stubs(original) }
     }
   } by {
     stubs_come_earlier(tree, original)

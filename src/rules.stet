@@ -4,9 +4,13 @@ part of treecut
 
 // The pieces hold the tree, and are just as splitting leaves them.
 pub spec fn are_pieces_of<T: Owned>(tree: Tree<T>, pieces: [Piece<T>]) -> Bool {
-  hold_tree(tree, pieces) and every piece in pieces {
-    is_weighed(piece) and is_in_order_of_id(piece) and has_only_later_stubs(piece)
-  }
+  hold_in_order(tree, pieces) and every piece in pieces { is_weighed(piece) }
+}
+
+// This is still true, of the changed tree, after workers have changed values and weights.
+pub spec fn hold_in_order<T: Owned>(tree: Tree<T>, pieces: [Piece<T>]) -> Bool {
+  hold_tree(tree, pieces)
+    and every piece in pieces { is_in_order_of_id(piece) and has_only_later_stubs(piece) }
 }
 
 // Each piece is at the index of its number, and together they hold the tree and nothing else.
