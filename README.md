@@ -85,12 +85,12 @@ Text. [src/shape.stet](src/shape.stet) and [src/rules.stet](src/rules.stet) defi
   weights add up to an Int.
 - If any of a split's pieces are lost or repeated, `join` fails. It names the one with the lowest
   number, and says which happened to it.
+- A mix of pieces from different splits of one tree is refused, or else gives that same tree.
 - Whatever `join` is given, a tree that it returns has each node of the pieces once, with its value,
   weight, pin and links, and has no other node. It always ends, and never panics.
 
 ## What's only tested
 
-- A mix of one tree's splits never makes a different tree.
 - `from_rows`, `children`, the two formats, and the evenness of the pieces other than the heaviest.
 - Every other call ends, and none panics. Some indexes and sums are checked at run time.
 

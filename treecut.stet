@@ -4,7 +4,7 @@
 pub module
 
 part src/tree, src/rows, src/split, src/join, src/rules
-part proofs/layout, proofs/numbering, proofs/rejoining, proofs/assembly
+part proofs/layout, proofs/numbering, proofs/rejoining, proofs/assembly, proofs/mixing
 
 import bytes { Bytes }
 import json { Json }

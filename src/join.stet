@@ -47,6 +47,13 @@ pub fn join<T: Owned + Copy>(take pieces: List<Piece<T>>) -> Tree<T>
     }
   }
 
+  // Nor does a mix of different splits of one tree give any tree but that one.
+  claim every tree: Tree<T> {
+    if succeeds and every piece in old pieces { is_a_piece_of(tree, piece) } {
+      identical(result, tree)
+    }
+  }
+
   // It names the first piece that's lost or repeated, and says which.
   claim every tree: Tree<T> {
     every original: List<Piece<T>> {
@@ -85,7 +92,14 @@ pub fn join<T: Owned + Copy>(take pieces: List<Piece<T>>) -> Tree<T>
   }
 
   check_numbers(pieces)
-  assemble(pieces)
+  joined = assemble(pieces)
+  prove every tree: Tree<T> {
+    if every piece in old pieces { is_a_piece_of(tree, piece) } { identical(joined, tree) }
+  } by {
+    mix_is_same_tree(tree, joined, pieces)
+  }
+
+  joined
 }
 
 // Fails unless these pieces, which are sorted by number, are a whole set.

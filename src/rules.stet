@@ -114,6 +114,11 @@ pub spec fn are_among<T: Owned>(pieces: [Piece<T>], original: [Piece<T>]) -> Boo
   }
 }
 
+// It's from some split of the tree.
+pub spec fn is_a_piece_of<T: Owned>(tree: Tree<T>, piece: Piece<T>) -> Bool {
+  any pieces: List<Piece<T>> { hold_tree(tree, pieces) and are_among([piece], pieces) }
+}
+
 // How many of the pieces have this number.
 pub spec fn times_given<T: Owned>(pieces: [Piece<T>], number: Int) -> Int {
   pieces.count(piece => piece.number == number)
