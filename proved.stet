@@ -1,7 +1,7 @@
 // Laws about splitting and then joining. This file has no "pub module" line, so the package's users
 // can't import it.
 
-import ./treecut { Piece, Tree, Weight, join }
+import ./treecut { Id, Piece, Tree, Weight, join }
 
 pub fn join_pages(tree: Tree<Text>, capacity: Weight, shuffled: List<Piece<Text>>) -> Tree<Text> {
   claim if tree.split(capacity) returns pieces and is_permutation(shuffled, pieces) {
@@ -18,3 +18,6 @@ pub fn join_shares(tree: Tree<Text>, count: Int, shuffled: List<Piece<Text>>) ->
 
   join(shuffled)
 }
+
+// A generic function is only proved for the types that something calls it with.
+pub fn list_children(tree: Tree<Text>) -> List<List<Id>> { tree.children() }

@@ -71,6 +71,10 @@ pub fn Tree.add(
 
 // Lists the children of every node, in the order that they were added. It's indexed by Id.
 pub fn Tree.children(self) -> List<List<Id>> {
+  claim never panics
+  claim result.size == @nodes.size
+  claim every id, listed in result { listed == shape.children_of(@nodes, id, @nodes.size) }
+
   var children = List.filled(@nodes.size, List<Id>())
   for id, node in @nodes {
     if node.parent is some(parent) { children[parent].push(id) }
