@@ -74,6 +74,8 @@ damaged, store each with a name for its tree and a checksum, and check those bef
 These hold for every tree, in any call that returns or fails. The proofs are checked for trees of
 Text. [src/shape.stet](src/shape.stet) and [src/rules.stet](src/rules.stet) define their terms.
 
+- A tree from `from_rows` has one node for each row and no others, with that row's parent, value,
+  weight and pin. The root's pin is ignored.
 - `children` lists just each node's children, in order of id.
 - Both ways of splitting put every node in exactly one piece, with its value and its weight. Each
   piece is connected, each node's links lead to just its children, and no pinned link is cut.
@@ -92,7 +94,7 @@ Text. [src/shape.stet](src/shape.stet) and [src/rules.stet](src/rules.stet) defi
 
 ## What's only tested
 
-- `from_rows`, the two formats, and the evenness of the pieces other than the heaviest.
+- The order of the ids that `from_rows` gives and its refusals, the two formats, and the evenness of the pieces other than the heaviest.
 - Every other call ends, and none panics. Some indexes and sums are checked at run time.
 
 The tests also compare both splits with a search of all the ways to cut trees of up to ten nodes.

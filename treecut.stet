@@ -3,8 +3,9 @@
 
 pub module
 
-part src/tree, src/rows, src/split, src/join, src/rules
-part proofs/layout, proofs/numbering, proofs/rejoining, proofs/assembly, proofs/mixing
+part src/tree, src/rows, src/split, src/join, src/rules, src/row_rules
+part proofs/walking, proofs/layout
+part proofs/numbering, proofs/rejoining, proofs/assembly, proofs/mixing
 
 import bytes { Bytes }
 import json { Json }

@@ -23,6 +23,8 @@ RowsError is Shown {
 // Returns the tree, and the id that each row was given. Children keep the order of their rows.
 pub fn Tree.from_rows<T: Owned + Copy>(rows: [Row<T>]) -> (Tree<T>, List<Id>)
     fails RowsError | WeightOverflow {
+  claim if succeeds { is_made_from(result.0, rows, result.1) }
+
   (top, children) = link_rows(rows)
   var tree = Tree<T>.new(rows[top].value, rows[top].weight)
   var ids = List<Id?>.filled(rows.size, none)
@@ -30,7 +32,12 @@ pub fn Tree.from_rows<T: Owned + Copy>(rows: [Row<T>]) -> (Tree<T>, List<Id>)
 
   // Each of these is a row, and the id of its parent. The next one to add is last.
   var waiting = children[top].reversed().map(child => (child, root))
+  proof first_frontier(rows, children, ids, top, waiting)
   while waiting.pop() is some((index, parent)) {
+    invariant has_added(tree, rows, ids) and is_frontier(rows, ids, waiting) and ids[top] == root
+
+    spec before = waiting + [(index, parent)]
+    spec earlier_ids = ids
     row = rows[index]
     id = tree.add(parent, row.value, row.weight, row.is_pinned) catch UnknownParent(_) {
       panic("a row waits only once its parent has been added")
@@ -38,15 +45,37 @@ pub fn Tree.from_rows<T: Owned + Copy>(rows: [Row<T>]) -> (Tree<T>, List<Id>)
 
     ids[index] = id
     for child in reverse children[index] { waiting.push((child, id)) }
+    proof next_frontier(rows, children, earlier_ids, before, waiting, index, id)
   }
 
-  (tree, List.filled_by(rows.size, index => ids[index] else fail RowsError.cycle(index)))
+  (tree, all_ids(ids))
+}
+
+// A row that the walk from the root never reached has a cycle above it.
+fn all_ids(ids: [Id?]) -> List<Id> fails RowsError {
+  claim if succeeds {
+    result.size == ids.size and every index, id in result { ids[index] == id }
+  }
+
+  var found = List<Id>()
+  for index, id in ids { found.push(id else fail :cycle(index)) }
+  found
 }
 
 // Returns the root's row, and the rows of each row's children.
 fn link_rows<T: Owned>(rows: [Row<T>]) -> (Size, List<List<Size>>) fails RowsError {
+  claim if succeeds { lists_children(rows, result.1, rows.size) }
+  claim if succeeds {
+    result.0 < rows.size
+      and every index, row in rows { (row.parent is none) == (index == result.0) }
+  }
+
   var top: Size? = none, children = List.filled(rows.size, List<Size>())
   for index, row in rows {
+    invariant lists_children(rows, children, index)
+    invariant top is none or (top is some(found) and found < index)
+    invariant every done in 0..index { (rows[done].parent is none) == (top == done) }
+
     if row.parent is some(parent) {
       if not 0 <= parent < rows.size { fail :unknown_parent(index) }
       children[parent].push(index)

@@ -1,0 +1,24 @@
+// What it means for a tree to be made from some rows, for the claims on `from_rows`.
+
+part of treecut
+
+// Each row has a node of its own, with the id that `ids` gives, and there are no other nodes.
+pub spec fn is_made_from<T: Owned>(tree: Tree<T>, rows: [Row<T>], ids: [Id]) -> Bool {
+  tree.nodes.size == rows.size
+    and ids.size == rows.size
+    and ids.all_distinct(id => id)
+    and every index, row in rows {
+      copies_row(tree, ids[index], row) and match row.parent {
+        some(parent) => 0 <= parent < rows.size and tree.nodes[ids[index]].parent == ids[parent]
+        none => ids[index] == root
+      }
+    }
+}
+
+// The node has the row's value, weight and pin, except that the root is never pinned.
+spec fn copies_row<T: Owned>(tree: Tree<T>, id: Id, row: Row<T>) -> Bool {
+  id < tree.nodes.size
+    and identical(tree.values[id], row.value)
+    and tree.nodes[id].weight == row.weight
+    and tree.nodes[id].is_pinned == (row.is_pinned and row.parent is not none)
+}
