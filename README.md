@@ -75,7 +75,8 @@ These hold for every tree, in any call that returns or fails. The proofs are che
 Text. [src/shape.stet](src/shape.stet) and [src/rules.stet](src/rules.stet) define their terms.
 
 - A tree from `from_rows` has one node for each row and no others, with that row's parent, value,
-  weight and pin. The root's pin is ignored.
+  weight and pin. The root's pin is ignored. Ids are given depth first, and children keep the order
+  of their rows.
 - `children` lists just each node's children, in order of id.
 - Both ways of splitting put every node in exactly one piece, with its value and its weight. Each
   piece is connected, each node's links lead to just its children, and no pinned link is cut.
@@ -94,7 +95,7 @@ Text. [src/shape.stet](src/shape.stet) and [src/rules.stet](src/rules.stet) defi
 
 ## What's only tested
 
-- The order of the ids that `from_rows` gives and its refusals, the two formats, and the evenness of the pieces other than the heaviest.
+- The refusals of `from_rows`, the two formats, and the evenness of the pieces other than the heaviest.
 - Every other call ends, and none panics. Some indexes and sums are checked at run time.
 
 The tests also compare both splits with a search of all the ways to cut trees of up to ten nodes.

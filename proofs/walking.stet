@@ -122,3 +122,60 @@ proof fn next_frontier<T: Owned>(
   prove every at, child in children[index] { after[after.size - 1 - at].0 == child }
   prove every at in 0..before.size - 1 { after[at] == before[at] and before[at].0 != index }
 }
+
+// A row is only added after the earlier rows that have its parent.
+spec fn has_added_in_order<T: Owned>(rows: [Row<T>], ids: [Id?]) -> Bool {
+  every later in 0..rows.size {
+    every earlier in 0..later {
+      if rows[earlier].parent == rows[later].parent and id_of(ids, later) >= 0 {
+        0 <= id_of(ids, earlier) < id_of(ids, later)
+      }
+    }
+  }
+}
+
+proof fn next_is_in_order<T: Owned>(
+  rows: [Row<T>],
+  ids: [Id?],
+  waiting: [(Size, Id)],
+  index: Size,
+  id: Id,
+) {
+  require ids.size == rows.size, has_added_in_order(rows, ids)
+  require is_frontier(rows, ids, waiting), waiting.size > 0, waiting[waiting.size - 1].0 == index
+  require every other in 0..rows.size { id_of(ids, other) < id }
+  claim has_added_in_order(rows, ids.with_item_at(index, id))
+
+  prove every earlier in 0..index {
+    if rows[earlier].parent == rows[index].parent { id_of(ids, earlier) >= 0 }
+  }
+}
+
+// The walk is still below the parent of each waiting row.
+spec fn is_below_waiting(nodes: [Node], waiting: [(Size, Id)]) -> Bool {
+  every entry in waiting {
+    entry.1 < nodes.size and are_descendants(nodes, entry.1, nodes.size)
+  }
+}
+
+proof fn next_is_depth_first(
+  nodes: [Node],
+  grown: [Node],
+  before: [(Size, Id)],
+  after: [(Size, Id)],
+  children: [Size],
+  id: Id,
+) {
+  require is_depth_first(nodes),
+    is_below_waiting(nodes, before),
+    is_stacked(before),
+    before.size > 0
+  require id == nodes.size, grown.size == id + 1, nodes.is_prefix_of(grown)
+  require grown[id].parent == before[before.size - 1].1
+  require stacks_children(before[..before.size - 1], after, children, id)
+  claim is_depth_first(grown) and is_below_waiting(grown, after)
+
+  prove every old_id in 0..id {
+    shape.parent_of(grown, old_id) == shape.parent_of(nodes, old_id)
+  }
+}

@@ -22,3 +22,22 @@ spec fn copies_row<T: Owned>(tree: Tree<T>, id: Id, row: Row<T>) -> Bool {
     and tree.nodes[id].weight == row.weight
     and tree.nodes[id].is_pinned == (row.is_pinned and row.parent is not none)
 }
+
+// Of two rows with the same parent, the earlier has the lower id.
+pub spec fn keeps_row_order<T: Owned>(rows: [Row<T>], ids: [Id]) -> Bool {
+  ids.size == rows.size and every later in 0..rows.size {
+    every earlier in 0..later {
+      if rows[earlier].parent == rows[later].parent { ids[earlier] < ids[later] }
+    }
+  }
+}
+
+// Between a node and its parent come only that parent's other descendants.
+pub spec fn is_depth_first(nodes: [Node]) -> Bool {
+  every id in 1..nodes.size { are_descendants(nodes, shape.parent_of(nodes, id), id) }
+}
+
+// Each node after `top` and before `end` hangs from `top`, or from another of those nodes.
+spec fn are_descendants(nodes: [Node], top: Int, end: Int) -> Bool {
+  every between in top + 1..end { shape.parent_of(nodes, between) >= top }
+}

@@ -24,6 +24,9 @@ RowsError is Shown {
 pub fn Tree.from_rows<T: Owned + Copy>(rows: [Row<T>]) -> (Tree<T>, List<Id>)
     fails RowsError | WeightOverflow {
   claim if succeeds { is_made_from(result.0, rows, result.1) }
+  claim if succeeds {
+    keeps_row_order(rows, result.1) and is_depth_first(result.0.nodes)
+  }
 
   (top, children) = link_rows(rows)
   var tree = Tree<T>.new(rows[top].value, rows[top].weight)
@@ -35,9 +38,12 @@ pub fn Tree.from_rows<T: Owned + Copy>(rows: [Row<T>]) -> (Tree<T>, List<Id>)
   proof first_frontier(rows, children, ids, top, waiting)
   while waiting.pop() is some((index, parent)) {
     invariant has_added(tree, rows, ids) and is_frontier(rows, ids, waiting) and ids[top] == root
+    invariant has_added_in_order(rows, ids)
+    invariant is_depth_first(tree.nodes) and is_below_waiting(tree.nodes, waiting)
 
     spec before = waiting + [(index, parent)]
     spec earlier_ids = ids
+    spec earlier_nodes = tree.nodes
     row = rows[index]
     id = tree.add(parent, row.value, row.weight, row.is_pinned) catch UnknownParent(_) {
       panic("a row waits only once its parent has been added")
@@ -46,6 +52,8 @@ pub fn Tree.from_rows<T: Owned + Copy>(rows: [Row<T>]) -> (Tree<T>, List<Id>)
     ids[index] = id
     for child in reverse children[index] { waiting.push((child, id)) }
     proof next_frontier(rows, children, earlier_ids, before, waiting, index, id)
+    proof next_is_in_order(rows, earlier_ids, before, index, id)
+    proof next_is_depth_first(earlier_nodes, tree.nodes, before, waiting, children[index], id)
   }
 
   (tree, all_ids(ids))

@@ -15,6 +15,11 @@ test "children may come before their parents, and keep their order" {
   expect tree.values == ["r3", "r1", "r2", "r0"] and ids == [3, 1, 2, 0]
 }
 
+test "a node's descendants come before its next sibling" {
+  (_, ids) = Tree.from_rows(rows_under([none, 0, 0, 1, 3, 2]))
+  expect ids == [0, 1, 4, 2, 3, 5]
+}
+
 test "rows that aren't a tree are refused" {
   expect Tree.from_rows(rows_under([])) fails RowsError.no_root
   expect Tree.from_rows(rows_under([1, 0])) fails RowsError.no_root
