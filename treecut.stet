@@ -4,7 +4,7 @@
 pub module
 
 part src/tree, src/rows, src/split, src/join, src/rules, src/row_rules
-part proofs/walking, proofs/layout
+part proofs/walking, proofs/refusing, proofs/layout
 part proofs/numbering, proofs/rejoining, proofs/assembly, proofs/mixing
 
 import bytes { Bytes }

@@ -23,6 +23,11 @@ RowsError is Shown {
 // Returns the tree, and the id that each row was given. Children keep the order of their rows.
 pub fn Tree.from_rows<T: Owned + Copy>(rows: [Row<T>]) -> (Tree<T>, List<Id>)
     fails RowsError | WeightOverflow {
+  spec is_too_heavy = rows.sum(row => row.weight) > Int.max_value()
+
+  claim succeeds == (form_tree(rows) and not is_too_heavy)
+  claim if fails RowsError(fault) { is_first_fault(rows, fault) }
+  claim if fails WeightOverflow(_) { is_too_heavy }
   claim if succeeds { is_made_from(result.0, rows, result.1) }
   claim if succeeds {
     keeps_row_order(rows, result.1) and is_depth_first(result.0.nodes)
@@ -38,12 +43,13 @@ pub fn Tree.from_rows<T: Owned + Copy>(rows: [Row<T>]) -> (Tree<T>, List<Id>)
   proof first_frontier(rows, children, ids, top, waiting)
   while waiting.pop() is some((index, parent)) {
     invariant has_added(tree, rows, ids) and is_frontier(rows, ids, waiting) and ids[top] == root
-    invariant has_added_in_order(rows, ids)
+    invariant has_added_in_order(rows, ids) and tree.total_weight == weight_added(rows, ids)
     invariant is_depth_first(tree.nodes) and is_below_waiting(tree.nodes, waiting)
 
     spec before = waiting + [(index, parent)]
     spec earlier_ids = ids
     spec earlier_nodes = tree.nodes
+    proof adds_weight(rows, ids, index, tree.nodes.size)
     row = rows[index]
     id = tree.add(parent, row.value, row.weight, row.is_pinned) catch UnknownParent(_) {
       panic("a row waits only once its parent has been added")
@@ -56,6 +62,7 @@ pub fn Tree.from_rows<T: Owned + Copy>(rows: [Row<T>]) -> (Tree<T>, List<Id>)
     proof next_is_depth_first(earlier_nodes, tree.nodes, before, waiting, children[index], id)
   }
 
+  proof walk_is_complete(tree, rows, ids)
   (tree, all_ids(ids))
 }
 
@@ -65,6 +72,8 @@ fn all_ids(ids: [Id?]) -> List<Id> fails RowsError {
     result.size == ids.size and every index, id in result { ids[index] == id }
   }
 
+  claim if fails RowsError(fault) { fault is :cycle(index) and ids.find(none) == index }
+
   var found = List<Id>()
   for index, id in ids { found.push(id else fail :cycle(index)) }
   found
@@ -72,6 +81,8 @@ fn all_ids(ids: [Id?]) -> List<Id> fails RowsError {
 
 // Returns the root's row, and the rows of each row's children.
 fn link_rows<T: Owned>(rows: [Row<T>]) -> (Size, List<List<Size>>) fails RowsError {
+  claim if fails RowsError(fault) { is_first_fault(rows, fault) and not form_tree(rows) }
+  claim if succeeds { rows.count(row => row.parent is none) == 1 }
   claim if succeeds { lists_children(rows, result.1, rows.size) }
   claim if succeeds {
     result.0 < rows.size
@@ -83,6 +94,7 @@ fn link_rows<T: Owned>(rows: [Row<T>]) -> (Size, List<List<Size>>) fails RowsErr
     invariant lists_children(rows, children, index)
     invariant top is none or (top is some(found) and found < index)
     invariant every done in 0..index { (rows[done].parent is none) == (top == done) }
+    invariant rows[..index].count(done => done.parent is none) == if top is none { 0 } else { 1 }
 
     if row.parent is some(parent) {
       if not 0 <= parent < rows.size { fail :unknown_parent(index) }
