@@ -74,6 +74,7 @@ damaged, store each with a name for its tree and a checksum, and check those bef
 These hold for every tree, in any call that returns or fails. The proofs are checked for trees of
 Text. [src/shape.stet](src/shape.stet) and [src/rules.stet](src/rules.stet) define their terms.
 
+- `new`, `add`, `from_rows` and `children` always end, and never panic.
 - `from_rows` fails only if the rows aren't one tree, or their weights don't add up to an Int. The
   fault that it names is real, and no earlier row has it.
 - A tree from `from_rows` has one node for each row and no others, with that row's parent, value,
@@ -98,7 +99,7 @@ Text. [src/shape.stet](src/shape.stet) and [src/rules.stet](src/rules.stet) defi
 ## What's only tested
 
 - The two formats, and the evenness of the pieces other than the heaviest.
-- Every other call ends, and none panics. Some indexes and sums are checked at run time.
+- `split` and `split_into` end, and don't panic. Some indexes and sums are checked at run time.
 
 The tests also compare both splits with a search of all the ways to cut trees of up to ten nodes.
 

@@ -25,6 +25,8 @@ pub fn Tree.from_rows<T: Owned + Copy>(rows: [Row<T>]) -> (Tree<T>, List<Id>)
     fails RowsError | WeightOverflow {
   spec is_too_heavy = rows.sum(row => row.weight) > Int.max_value()
 
+  claim never panics
+  claim terminates
   claim succeeds == (form_tree(rows) and not is_too_heavy)
   claim if fails RowsError(fault) { is_first_fault(rows, fault) }
   claim if fails WeightOverflow(_) { is_too_heavy }
@@ -45,6 +47,7 @@ pub fn Tree.from_rows<T: Owned + Copy>(rows: [Row<T>]) -> (Tree<T>, List<Id>)
     invariant has_added(tree, rows, ids) and is_frontier(rows, ids, waiting) and ids[top] == root
     invariant has_added_in_order(rows, ids) and tree.total_weight == weight_added(rows, ids)
     invariant is_depth_first(tree.nodes) and is_below_waiting(tree.nodes, waiting)
+    decreases rows.size - tree.nodes.size
 
     spec before = waiting + [(index, parent)]
     spec earlier_ids = ids

@@ -33,6 +33,8 @@ WeightOverflow is Shown {
 
 // Makes a tree that has only a root.
 pub fn Tree.new(take value: T, weight: Weight) -> Tree<T> {
+  claim never panics
+  claim terminates
   claim result.nodes == [Node { parent: none, weight, is_pinned: false }]
   claim identical(result.values, [old value])
 
@@ -52,6 +54,8 @@ pub fn Tree.add(
   weight: Weight,
   is_pinned: Bool = false,
 ) -> Id fails UnknownParent | WeightOverflow {
+  claim never panics
+  claim terminates
   claim fails UnknownParent == not 0 <= parent < old @nodes.size
   claim succeeds
     == (0 <= parent < old @nodes.size and old @total_weight + weight <= Int.max_value())
@@ -72,6 +76,7 @@ pub fn Tree.add(
 // Lists the children of every node, in the order that they were added. It's indexed by Id.
 pub fn Tree.children(self) -> List<List<Id>> {
   claim never panics
+  claim terminates
   claim result.size == @nodes.size
   claim every id, listed in result { listed == shape.children_of(@nodes, id, @nodes.size) }
 
