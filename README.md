@@ -74,7 +74,7 @@ damaged, store each with a name for its tree and a checksum, and check those bef
 These hold for every tree, in any call that returns or fails. The proofs are checked for trees of
 Text. [src/shape.stet](src/shape.stet) and [src/rules.stet](src/rules.stet) define their terms.
 
-- `new`, `add`, `from_rows` and `children` always end, and never panic.
+- Each of these calls always ends, and never panics.
 - `from_rows` fails only if the rows aren't one tree, or their weights don't add up to an Int. The
   fault that it names is real, and no earlier row has it.
 - A tree from `from_rows` has one node for each row and no others, with that row's parent, value,
@@ -94,12 +94,11 @@ Text. [src/shape.stet](src/shape.stet) and [src/rules.stet](src/rules.stet) defi
   number, and says which happened to it.
 - A mix of pieces from different splits of one tree is refused, or else gives that same tree.
 - Whatever `join` is given, a tree that it returns has each node of the pieces once, with its value,
-  weight, pin and links, and has no other node. It always ends, and never panics.
+  weight, pin and links, and has no other node.
 
 ## What's only tested
 
 - The two formats, and the evenness of the pieces other than the heaviest.
-- `split` and `split_into` end, and don't panic. Some indexes and sums are checked at run time.
 
 The tests also compare both splits with a search of all the ways to cut trees of up to ten nodes.
 

@@ -154,7 +154,7 @@ pub spec fn loads_fit(nodes: [Node], starts: [Bool], capacity: Int) -> Bool {
   every group in 0..nodes.size { load_of(nodes, starts, group) <= capacity }
 }
 
-proof fn load_fits(nodes: [Node], starts: [Bool], capacity: Int, group: Int) {
+pub proof fn load_fits(nodes: [Node], starts: [Bool], capacity: Int, group: Int) {
   require is_cutting(nodes, starts), fits(nodes, starts, capacity), 0 <= group < nodes.size
   claim load_of(nodes, starts, group) <= capacity
   decreases group

@@ -1,9 +1,11 @@
 // Why the loop in `fewest_cuts` leaves every group greedy.
 
 import ../src/groups { groups_below }
-import ../src/shape { Node, Weight, group_above, group_weight, is_cutting }
+import ../src/shape {
+  Node, Weight, group_above, group_weight, has_int_total, is_cutting, piece_weight,
+}
 import ./greedy { is_greedy_at }
-import ./loads { attached, children_come_later, cuts_only_lighten, load_of }
+import ./loads { attached, children_come_later, cuts_only_lighten, load_fits, load_of }
 
 pub spec fn has_no_repeats(ids: [Int]) -> Bool {
   every j in 0..ids.size {
@@ -72,6 +74,29 @@ proof fn kept_load_is_attached(
   decreases end
 
   if end > 0 { kept_load_is_attached(nodes, starts, loads, group, end - 1) }
+}
+
+// Before a group sheds any children, its load is at most the whole tree's weight.
+pub proof fn load_is_an_int(
+  nodes: [Node],
+  starts: [Bool],
+  loads: [Weight],
+  capacity: Int,
+  group: Int,
+) {
+  require has_int_total(nodes), 0 <= group < nodes.size
+  require is_settled_from(nodes, starts, loads, capacity, group + 1)
+
+  spec children = groups_below(nodes, group, nodes.size)
+  claim group_weight(nodes, group) + children.sum(child => loads.get(child) else 0)
+    <= Int.max_value()
+
+  total = nodes.sum(node => node.weight)
+  prove every top in 0..nodes.size { piece_weight(nodes, starts, top) <= total }
+  load_fits(nodes, starts, total, group)
+  kept_load_is_attached(nodes, starts, loads, group, nodes.size)
+  children_come_later(nodes, starts, group, 0)
+  prove kept_load(children, loads, starts) == children.sum(child => loads.get(child) else 0)
 }
 
 pub proof fn settle_one_more(

@@ -6,10 +6,13 @@ import ../proofs/search {
 }
 import ./fewest { fewest_cuts }
 import ./groups { Groups }
-import ./shape { Id, Node, Weight, is_cutting, is_lightest, is_tree, piece_total, unpinned_total }
+import ./shape {
+  Id, Node, Weight, has_int_total, is_cutting, is_lightest, is_tree, piece_total, unpinned_total,
+}
 
 pub fn balanced_cuts(nodes: [Node], count: Int) -> List<Bool> {
-  proved require is_tree(nodes) and 1 <= count <= unpinned_total(nodes)
+  proved require is_tree(nodes) and has_int_total(nodes) and 1 <= count <= unpinned_total(nodes)
+  claim never panics
   claim is_cutting(nodes, result) and piece_total(result) == count
   claim is_lightest(nodes, result, count)
 
@@ -41,6 +44,7 @@ fn tightest_cuts(groups: Groups, count: Int) -> List<Bool> {
   spec nodes = groups.nodes
 
   proved require count >= 1
+  claim never panics
   claim is_cutting(nodes, result) and piece_total(result) <= count
   claim is_lightest(nodes, result, count)
 
@@ -71,6 +75,8 @@ fn tightest_cuts(groups: Groups, count: Int) -> List<Bool> {
 // by the id of its lower node.
 fn add_cuts(nodes: [Node], links: [Id], count: Int, edit starts: [Bool]) {
   proved require is_cutting(nodes, starts) and piece_total(starts) <= count
+  proved require every link in links { link < nodes.size }
+  claim never panics
   claim is_cutting(nodes, starts)
     and keeps_cuts(old starts, starts)
     and piece_total(starts) <= count
@@ -95,13 +101,22 @@ data Halving { link: Id, lighter_half: Weight, whole: Weight }
 // Finds the link that divides each piece most evenly, and lists them from the heaviest piece down.
 // It leaves out a piece that can't be divided into two that both have weight.
 fn halving_links(nodes: [Node], starts: [Bool]) -> List<Id> {
+  proved require is_tree(nodes) and has_int_total(nodes) and starts.size == nodes.size
+  claim never panics
+  claim every link in result { link < nodes.size }
+
   var loads = nodes.map(node => node.weight)
   for id, node in reverse nodes {
+    invariant loads.size == nodes.size and loads[..id].sum() <= Int.max_value()
+
     if node.parent is some(parent) and not starts[id] { loads[parent] += loads[id] }
   }
 
   var halvings = List<Halving>(), piece_of = List<Size>()
   for id, node in nodes {
+    invariant piece_of.size == id and every piece in piece_of { piece < halvings.size }
+    invariant every halving in halvings { halving.link < nodes.size }
+
     if node.parent is some(parent) and not starts[id] {
       piece_of.push(piece_of[parent])
     } else {

@@ -2,7 +2,9 @@
 // The result says which nodes start a piece, as `shape.is_cutting` describes.
 
 import ../proofs/greedy { is_greedy }
-import ../proofs/settling { has_no_repeats, is_settled_from, is_shed, kept_load, settle_one_more }
+import ../proofs/settling {
+  has_no_repeats, is_settled_from, is_shed, kept_load, load_is_an_int, settle_one_more,
+}
 import ./groups { Groups }
 import ./shape { Id, Weight, is_cutting }
 
@@ -10,6 +12,7 @@ import ./shape { Id, Weight, is_cutting }
 pub fn fewest_cuts(groups: Groups, capacity: Weight) -> List<Bool> {
   spec nodes = groups.nodes
 
+  claim never panics
   claim is_cutting(nodes, result) and is_greedy(nodes, result, capacity)
 
   size = groups.weights.size
@@ -22,6 +25,7 @@ pub fn fewest_cuts(groups: Groups, capacity: Weight) -> List<Bool> {
     invariant is_settled_from(nodes, starts, loads, capacity, group)
 
     spec before = starts
+    proof load_is_an_int(nodes, starts, loads, capacity, group)
     load = shed(groups.weights[group], groups.children[group], loads, capacity, edit starts)
     proof settle_one_more(nodes, before, starts, loads, capacity, group, load)
     loads[group] = load
@@ -41,6 +45,8 @@ fn shed(
 ) -> Weight {
   proved require loads.size == starts.size and has_no_repeats(children)
   proved require every child in children { child < starts.size and not starts[child] }
+  proved require weight + children.sum(child => loads.get(child) else 0) <= Int.max_value()
+  claim never panics
   claim is_shed(weight, children, loads, capacity, old starts, starts, result)
 
   var load = weight + children.sum(child => loads[child])

@@ -1,7 +1,7 @@
 // A group is a node that isn't pinned, together with all that's pinned to it from below. It can't
 // be cut, so the search for cuts treats it as one node. It goes by the id of its top node.
 
-import ./shape { Id, Node, Weight, group_above, group_of, group_weight, is_tree }
+import ./shape { Id, Node, Weight, group_above, group_of, group_weight, has_int_total, is_tree }
 
 // Each list is indexed by Id. A pinned node isn't a group, so its weight here is 0 and it has no
 // children.
@@ -13,7 +13,7 @@ pub type Groups {
   // The groups that hang from any node of this one.
   pub readonly children: List<List<Id>>,
 }
-  claim is_tree(@nodes)
+  claim is_tree(@nodes) and has_int_total(@nodes)
   claim @tops.size == @nodes.size and @weights.size == @nodes.size and @children.size == @nodes.size
   claim every id in 0..@nodes.size { @tops[id] == group_of(@nodes, id) }
   claim every group in 0..@nodes.size { @weights[group] == group_weight(@nodes, group) }
@@ -40,7 +40,8 @@ pub spec fn groups_below(nodes: [Node], group: Int, end: Int) -> [Int] {
 }
 
 pub fn Groups.of(nodes: [Node]) -> Groups {
-  proved require is_tree(nodes)
+  proved require is_tree(nodes) and has_int_total(nodes)
+  claim never panics
   claim result.nodes == nodes
 
   var tops = List<Id>()
@@ -54,6 +55,7 @@ pub fn Groups.of(nodes: [Node]) -> Groups {
     }
 
     invariant every group in 0..nodes.size { children[group] == groups_below(nodes, group, id) }
+    invariant every weight in weights { weight <= nodes[..id].sum(done => done.weight) }
 
     var top = id
     if node.parent is some(parent) {

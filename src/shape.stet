@@ -15,6 +15,11 @@ pub spec fn is_tree(nodes: [Node]) -> Bool {
     and every id in 1..nodes.size { nodes[id].parent is some(parent) and parent < id }
 }
 
+// The weights add up to an Int, so no sum of some of them can overflow.
+pub spec fn has_int_total(nodes: [Node]) -> Bool {
+  nodes.sum(node => node.weight) <= Int.max_value()
+}
+
 // The claims speak of a way to cut a tree as a list `starts`, indexed by Id, that says which nodes
 // start a piece. The root always does, and any other node does if the link to its parent is cut.
 // Every division into connected pieces is one of these.

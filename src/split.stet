@@ -43,6 +43,8 @@ Overweight is Shown {
 // Splits a tree into the fewest connected pieces that each weigh at most `capacity`. Each piece is
 // at the index of its number.
 pub fn Tree.split<T: Owned + Copy>(self, capacity: Weight) -> List<Piece<T>> fails Overweight {
+  claim never panics
+  claim terminates
   claim if succeeds { are_pieces_of(self, result) }
   claim if succeeds {
     every piece in result { piece.weight <= capacity }
@@ -81,6 +83,8 @@ ImpossibleCount is Shown {
 // Splits a tree into exactly `count` connected pieces, of which the heaviest is as light as it can
 // be. Each piece is at the index of its number.
 pub fn Tree.split_into<T: Owned + Copy>(self, count: Int) -> List<Piece<T>> fails ImpossibleCount {
+  claim never panics
+  claim terminates
   claim succeeds == (1 <= count <= @nodes.count(node => not node.is_pinned))
   claim if succeeds { are_pieces_of(self, result) and result.size == count }
 
@@ -111,6 +115,7 @@ data Place { piece: Size, index: Size }
 // Makes a piece for each node that `starts` marks.
 fn Tree.pieces<T: Owned + Copy>(self, starts: [Bool]) -> List<Piece<T>> {
   proved require shape.is_cutting(@nodes, starts)
+  claim never panics
   claim are_pieces_of(self, result) and result.size == shape.piece_total(starts)
   claim every piece in result {
     piece.weight == shape.piece_weight(@nodes, starts, piece.nodes[0].id)
@@ -122,6 +127,7 @@ fn Tree.pieces<T: Owned + Copy>(self, starts: [Bool]) -> List<Piece<T>> {
     invariant is_numbered(pieces)
       and (id == 0 or (pieces.size > 0 and pieces[0].nodes[0].id == root))
     invariant pieces.sum(piece => piece.nodes.size) == id
+    invariant every piece in pieces { piece.weight <= @nodes[..id].sum(done => done.weight) }
     invariant is_placed(pieces, places)
     invariant follows_cuts(@nodes, starts, places)
     invariant knows_tops(@nodes, starts, pieces, places)
