@@ -40,7 +40,9 @@ spec fn came_from(arrivals: [Arrival?], id: Int) -> Int {
 // The ids that the links of the node at `from` lead to.
 spec fn linked_ids<T: Owned>(pieces: [Piece<T>], from: Place) -> [Int] {
   if id_at(pieces, from) < 0 { return [] }
-  pieces[from.piece].nodes[from.index].children.map(link => id_at(pieces, link.place(from.piece)))
+  pieces[from.piece].nodes[from.index].children.map(
+    link => id_at(pieces, target_of(link, from.piece))
+  )
 }
 
 spec fn is_rising(ids: [Int]) -> Bool { ids.strictly_sorted((a, b) => a < b) }

@@ -49,7 +49,8 @@ spec fn is_linked<T: Owned>(nodes: [Node], pieces: [Piece<T>], places: [Place]) 
 }
 
 spec fn points_at(places: [Place], piece: Size, links: [Child], ids: [Int]) -> Bool {
-  links.size == ids.size and every at, link in links { places.get(ids[at]) == link.place(piece) }
+  links.size == ids.size
+    and every at, link in links { places.get(ids[at]) == target_of(link, piece) }
 }
 
 proof fn layout_is_whole<T: Owned>(

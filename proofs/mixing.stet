@@ -39,7 +39,7 @@ proof fn piece_agrees<T: Owned>(tree: Tree<T>, piece: Piece<T>) {
       prove id_at(pieces, Place { piece: piece.number, index }) == id
       if piece.nodes.first_where(node => node.id == parent) is some(above)
           and shape.children_of(tree.nodes, parent, tree.nodes.size).find(id) is some(at) {
-        prove id_at(pieces, above.children[at].place(piece.number)) == id
+        prove id_at(pieces, target_of(above.children[at], piece.number)) == id
         prove above.children[at] == :here(index)
       }
     }

@@ -8,10 +8,14 @@ spec fn is_sorted_by_number<T: Owned>(pieces: [Piece<T>]) -> Bool {
   }
 }
 
+spec fn points_to_piece<T: Owned>(piece: Piece<T>, number: Size) -> Bool {
+  any node in piece.nodes { node.children.has(:stub(number)) }
+}
+
 // Each piece but the first has its stub in an earlier one, so it can't be lost without a trace.
 spec fn has_earlier_stubs<T: Owned>(pieces: [Piece<T>]) -> Bool {
   is_numbered(pieces) and every number in 1..pieces.size {
-    any earlier in 0..number { pieces[earlier].has_stub_for(number) }
+    any earlier in 0..number { points_to_piece(pieces[earlier], number) }
   }
 }
 
@@ -20,7 +24,7 @@ proof fn stubs_come_earlier<T: Owned>(tree: Tree<T>, pieces: [Piece<T>]) {
   claim has_earlier_stubs(pieces)
 
   prove every number in 1..pieces.size {
-    any earlier in 0..number { pieces[earlier].has_stub_for(number) }
+    any earlier in 0..number { points_to_piece(pieces[earlier], number) }
   } by {
     top = pieces[number].nodes[0].id
     prove id_at(pieces, Place { piece: number, index: 0 }) == top
@@ -29,14 +33,14 @@ proof fn stubs_come_earlier<T: Owned>(tree: Tree<T>, pieces: [Piece<T>]) {
     prove 0 <= parent < top
     prove every place: Place {
       if id_at(pieces, place) == parent {
-        place.piece < number and pieces[place.piece].has_stub_for(number)
+        place.piece < number and points_to_piece(pieces[place.piece], number)
       }
     } by {
       children = shape.children_of(tree.nodes, parent, tree.nodes.size)
       prove children.has(top)
       if children.find(top) is some(at) {
         link = pieces[place.piece].nodes[place.index].children[at]
-        prove id_at(pieces, link.place(place.piece)) == top
+        prove id_at(pieces, target_of(link, place.piece)) == top
         prove link == :stub(number)
       }
     }

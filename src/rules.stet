@@ -103,8 +103,17 @@ spec fn keeps_links<T: Owned>(nodes: [Node], pieces: [Piece<T>]) -> Bool {
   }
 }
 
+// Where a link leads, as README.md defines it. `join` has its own version, which this one checks.
+spec fn target_of(link: Child, piece: Size) -> Place {
+  match link {
+    :here(index) => Place { piece, index }
+    :stub(number) => Place { piece: number, index: 0 }
+  }
+}
+
 spec fn lead_to<T: Owned>(pieces: [Piece<T>], piece: Size, links: [Child], ids: [Int]) -> Bool {
-  links.size == ids.size and every at, link in links { id_at(pieces, link.place(piece)) == ids[at] }
+  links.size == ids.size
+    and every at, link in links { id_at(pieces, target_of(link, piece)) == ids[at] }
 }
 
 // Each of these is one of the original pieces. Some may be left out, and some repeated.
