@@ -85,8 +85,9 @@ Text. [src/shape.stet](src/shape.stet) and [src/rules.stet](src/rules.stet) defi
   piece is connected, each node's links lead to just its children, and no pinned link is cut.
 - After `split`, no piece is overweight, and no fewer connected pieces would do.
 - `split` fails only if no cuts would do. It then lists the heaviest uncuttable group, with its weight.
-- `split_into` fails only if the count is under 1 or the pins rule it out. Otherwise it makes that
-  many pieces, and no other cuts would make the heaviest lighter.
+  In a tie, that's the first of them.
+- `split_into` fails only if the count is under 1 or the pins rule it out, and then gives the most
+  that would do. Otherwise it makes that many pieces, and no other cuts would make the heaviest lighter.
 - Joining the pieces of either split, in any order, succeeds and gives the same tree. If
   workers have changed values or weights, it gives the tree with those changes, so long as its
   weights add up to an Int.

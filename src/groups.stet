@@ -72,6 +72,7 @@ pub fn Groups.of(nodes: [Node]) -> Groups {
 // If several are as heavy, this is the first of them.
 pub fn Groups.heaviest(self) -> Id {
   claim result < @nodes.size and every weight in @weights { weight <= @weights[result] }
+  claim every earlier in 0..result { @weights[earlier] < @weights[result] }
 
   @weights.find_max_by(weight => weight) else panic("the root is always in a group")
 }

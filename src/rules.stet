@@ -137,11 +137,13 @@ pub spec fn has_one_of_each_below<T: Owned>(pieces: [Piece<T>], end: Int) -> Boo
   every number in 0..end { times_given(pieces, number) == 1 }
 }
 
-// It lists all of one group's nodes, gives their weight, and no other group weighs more.
+// It lists all of one group's nodes, gives their weight, and no other group weighs more. In a tie,
+// it's the first.
 pub spec fn names_heaviest_group(nodes: [Node], named: Overweight) -> Bool {
   (every group in 0..nodes.size { shape.group_weight(nodes, group) <= named.weight })
     and any group in 0..nodes.size {
       named.weight == shape.group_weight(nodes, group)
+        and (every earlier in 0..group { shape.group_weight(nodes, earlier) < named.weight })
         and named.nodes
           == range_list(0, nodes.size).filter(id => shape.group_of(nodes, id) == group)
     }

@@ -87,6 +87,9 @@ pub fn Tree.split_into<T: Owned + Copy>(self, count: Int) -> List<Piece<T>> fail
   claim terminates
   claim succeeds == (1 <= count <= @nodes.count(node => not node.is_pinned))
   claim if succeeds { are_pieces_of(self, result) and result.size == count }
+  claim if fails ImpossibleCount(refusal) {
+    refusal.count == count and refusal.most == shape.unpinned_total(@nodes)
+  }
 
   // Whatever limit some other cuts could meet with that many pieces, or fewer, these meet too.
   claim every other: List<Bool> {
@@ -107,7 +110,13 @@ pub fn Tree.split_into<T: Owned + Copy>(self, count: Int) -> List<Piece<T>> fail
 }
 
 // The number of pieces that there would be if every link were cut that may be.
-pub fn Tree.most_pieces(self) -> Size { @nodes.count(node => not node.is_pinned) }
+pub fn Tree.most_pieces(self) -> Size {
+  claim never panics
+  claim terminates
+  claim result == shape.unpinned_total(@nodes)
+
+  @nodes.count(node => not node.is_pinned)
+}
 
 // Where a node is: the number of its piece, and its index among that piece's nodes.
 data Place { piece: Size, index: Size }
