@@ -88,6 +88,12 @@ test "children in the wrong order are refused" {
   expect join(pieces) fails JoinError.mismatched(0)
 }
 
+test "a link that leads nowhere is blamed on the piece that has it" {
+  var pieces = path([1, 1, 1]).split(1)
+  pieces[1].nodes[0].children.push(each(Child.here(1), :stub(9)))
+  expect join(pieces) fails JoinError.mismatched(1)
+}
+
 test "a node with two parents is refused" {
   var pieces = path([1, 1, 1]).split(3)
   pieces[0].nodes[0].children.push(:here(2))

@@ -17,10 +17,24 @@ test "a spare piece halves one of the heaviest" {
   expect weights(tree.split_into(7)) == [3, 3, 6, 6, 6, 6, 6]
 }
 
+test "spare pieces leave a lighter piece whole" {
+  tree = path(List.filled(17, 1))
+  expect weights(tree.split_into(6)) == [2, 3, 3, 3, 3, 3]
+  expect weights(tree.split_into(7)).sorted() == [1, 2, 2, 3, 3, 3, 3]
+  expect weights(tree.split_into(8)).sorted() == [1, 1, 2, 2, 2, 3, 3, 3]
+}
+
+test "a piece whose middle link is pinned is halved at the next best" {
+  var tree = path([1])
+  for id in 1..36 { _ = tree.add(id - 1, "n{id}", 1, is_pinned: id % 6 == 3) }
+  expect weights(tree.split_into(7)).sorted() == [2, 4, 6, 6, 6, 6, 6]
+}
+
 test "weightless children don't use up pieces" {
   var tree = star([100, 0, 0, 0, 1])
   for _ in 0..5 { _ = tree.add(tree.nodes.size - 1, "link", 1) }
   expect weights(tree.split_into(3)) == [100, 3, 3]
+  expect weights(tree.split_into(4)) == [100, 2, 2, 2]
 }
 
 test "a weightless tree still gives as many pieces as were asked for" {

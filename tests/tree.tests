@@ -25,3 +25,6 @@ test "weights may add up to the largest Int, and no further" {
   expect tree.add(root, "too much", 1) fails WeightOverflow {}
   expect tree.values == ["book", "fits"] and tree.total_weight == Int.max_value()
 }
+
+expect "{UnknownParent { parent: 7 }}" == "there is no node 7 to be a parent"
+expect "{WeightOverflow {}}" == "the tree's weights add up to more than 9223372036854775807"
