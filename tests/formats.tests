@@ -1,6 +1,7 @@
 import bytes
+import codec
 import json
-import treecut { Piece, join }
+import treecut { Child, Piece, PieceNode, join }
 import ./model { Sketch, path, tree_of }
 
 test "pieces that were sent as JSON or as bytes join again" (sketch: Sketch, pick: u8) {
@@ -16,6 +17,27 @@ test "a piece's JSON shows its links" {
     == `{"number":0,"weight":3,"nodes":[`
       + `{"id":0,"value":"n0","weight":1,"is_pinned":false,"children":[{"here":1}]},`
       + `{"id":1,"value":"n1","weight":2,"is_pinned":false,"children":[{"stub":1}]}]}`
+}
+
+// Users keep pieces on disk, and a round trip wouldn't notice a renamed field or case.
+fn stored_piece() -> Piece<Text> {
+  children: List<Child> = [:here(1), :stub(3)]
+  top = PieceNode<Text> { id: 5, value: "a", weight: 6, is_pinned: false, children }
+  leaf = PieceNode<Text> { id: 8, value: "b", weight: 7, is_pinned: true, children: [] }
+  Piece { number: 2, parent: 4, weight: 13, nodes: [top, leaf] }
+}
+
+test "a piece that was stored as JSON can still be read" {
+  stored = `{"number":2,"parent":4,"weight":13,"nodes":[`
+    + `{"id":5,"value":"a","weight":6,"is_pinned":false,"children":[{"here":1},{"stub":3}]},`
+    + `{"id":8,"value":"b","weight":7,"is_pinned":true,"children":[]}]}`
+  expect json.decode<Piece<Text>>(stored) == stored_piece()
+}
+
+test "a piece that was stored as bytes can still be read" {
+  hex = "843016766b14c119ce0402a2054a2bd85d94917bae19ce0005416162c1f04401c1b90103060108416260070d"
+  stored = codec.from_hex(hex) else panic("the sample is valid hex")
+  expect bytes.try_decode<Piece<Text>>(stored) == stored_piece()
 }
 
 test "a negative weight can't be read" {
