@@ -1,5 +1,5 @@
-// Laws about splitting and then joining. This file has no "pub module" line, so the package's users
-// can't import it.
+// Laws about splitting and then joining, and the other calls at the type that they're proved for.
+// This file has no "pub module" line, so the package's users can't import it.
 
 import ./treecut { Id, Piece, Row, Tree, Weight, join }
 

@@ -111,12 +111,6 @@ spec fn offset_of<T: Owned>(pieces: [Piece<T>], place: Place) -> Int {
   pieces[..min(place.piece, pieces.size)].sum(piece => piece.nodes.size) + place.index
 }
 
-proof fn offsets_differ<T: Owned>(pieces: [Piece<T>], a: Place, b: Place) {
-  require id_at(pieces, a) >= 0, id_at(pieces, b) >= 0
-  claim 0 <= offset_of(pieces, a) < pieces.sum(piece => piece.nodes.size)
-  claim if offset_of(pieces, a) == offset_of(pieces, b) { a == b }
-}
-
 // There are as many ids as places, and each id has a place of its own, so no place is left over.
 proof fn every_place_is_reached<T: Owned>(pieces: [Piece<T>], arrivals: [Arrival?], place: Place) {
   require arrivals.size == pieces.sum(piece => piece.nodes.size), id_at(pieces, place) >= 0
@@ -129,20 +123,7 @@ proof fn every_place_is_reached<T: Owned>(pieces: [Piece<T>], arrivals: [Arrival
     and arrival.place == place
 
   places = arrivals.map(found => if found is some(arrival) { arrival.place } else { place })
-  prove every id in 0..places.size { id_at(pieces, places[id]) == id }
-  prove every a: Place {
-    every b: Place {
-      if id_at(pieces, a) >= 0 and id_at(pieces, b) >= 0 {
-        0 <= offset_of(pieces, a) < arrivals.size
-          and (offset_of(pieces, a) != offset_of(pieces, b) or a == b)
-      }
-    }
-  } by {
-    offsets_differ(pieces, a, b)
-  }
-
   pigeonhole_in_range(places, used => offset_of(pieces, used), 0, arrivals.size)
-  offsets_differ(pieces, place, place)
   prove any used in places { offset_of(pieces, used) == offset_of(pieces, place) }
 }
 
@@ -189,7 +170,5 @@ proof fn assembly_is_whole<T: Owned>(tree: Tree<T>, pieces: [Piece<T>], arrivals
   }
 
   prove has_each_node_once(pieces, tree.nodes.size)
-  prove copies_nodes(tree, pieces)
-  prove keeps_links(tree.nodes, pieces)
   prove every piece in pieces { is_connected(tree.nodes, piece) }
 }

@@ -122,6 +122,7 @@ proof fn held_is_load(nodes: [Node], starts: [Bool], from: Int, group: Int) {
   decreases nodes.size - from
 
   if from == nodes.size {
+    // Nothing has been handed up yet, so each group holds just its own nodes.
     prove every id in 0..nodes.size { holder(nodes, starts, from, id) == group_of(nodes, id) }
   } else {
     held_is_load(nodes, starts, from + 1, group)

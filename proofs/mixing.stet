@@ -30,7 +30,6 @@ proof fn piece_agrees<T: Owned>(tree: Tree<T>, piece: Piece<T>) {
   prove every pieces: List<Piece<T>> {
     if hold_tree(tree, pieces) and are_among([piece], pieces) { agrees_with(tree, piece) }
   } by {
-    prove identical(pieces[piece.number], piece)
     prove every index in 1..piece.nodes.size {
       is_linked_from(piece, index, shape.parent_of(tree.nodes, piece.nodes[index].id))
     } by {
@@ -40,7 +39,6 @@ proof fn piece_agrees<T: Owned>(tree: Tree<T>, piece: Piece<T>) {
       if piece.nodes.first_where(node => node.id == parent) is some(above)
           and shape.children_of(tree.nodes, parent, tree.nodes.size).find(id) is some(at) {
         prove id_at(pieces, target_of(above.children[at], piece.number)) == id
-        prove above.children[at] == :here(index)
       }
     }
   }
@@ -114,15 +112,10 @@ proof fn mix_is_same_tree<T: Owned>(tree: Tree<T>, joined: Tree<T>, pieces: [Pie
     id < tree.nodes.size and joined.nodes[id] == tree.nodes[id]
   }
 
-  prove joined.nodes.size <= tree.nodes.size by { prove joined.nodes.size - 1 < tree.nodes.size }
-  prove joined.nodes.is_prefix_of(tree.nodes)
-
   // If a node were left out, the first such node's parent would have a link too many.
   if joined.nodes.size < tree.nodes.size {
     parent = shape.parent_of(tree.nodes, joined.nodes.size)
     children_only_grow(joined.nodes, tree.nodes, parent, tree.nodes.size)
     prove any place: Place { id_at(pieces, place) == parent }
   }
-
-  prove joined.nodes == tree.nodes and identical(joined.values, tree.values)
 }

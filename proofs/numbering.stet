@@ -37,11 +37,9 @@ proof fn stubs_come_earlier<T: Owned>(tree: Tree<T>, pieces: [Piece<T>]) {
       }
     } by {
       children = shape.children_of(tree.nodes, parent, tree.nodes.size)
-      prove children.has(top)
       if children.find(top) is some(at) {
         link = pieces[place.piece].nodes[place.index].children[at]
         prove id_at(pieces, target_of(link, place.piece)) == top
-        prove link == :stub(number)
       }
     }
   }

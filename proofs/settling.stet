@@ -92,11 +92,9 @@ pub proof fn load_is_an_int(
     <= Int.max_value()
 
   total = nodes.sum(node => node.weight)
-  prove every top in 0..nodes.size { piece_weight(nodes, starts, top) <= total }
   load_fits(nodes, starts, total, group)
   kept_load_is_attached(nodes, starts, loads, group, nodes.size)
   children_come_later(nodes, starts, group, 0)
-  prove kept_load(children, loads, starts) == children.sum(child => loads.get(child) else 0)
 }
 
 pub proof fn settle_one_more(

@@ -96,8 +96,6 @@ proof fn first_frontier<T: Owned>(
 
   require stacks_children([], waiting, children[top], root)
   claim is_frontier(rows, ids, waiting)
-
-  prove every at, child in children[top] { waiting[waiting.size - 1 - at].0 == child }
 }
 
 proof fn next_frontier<T: Owned>(
@@ -118,9 +116,6 @@ proof fn next_frontier<T: Owned>(
 
   require stacks_children(before[..before.size - 1], after, children[index], id)
   claim is_frontier(rows, ids.with_item_at(index, id), after)
-
-  prove every at, child in children[index] { after[after.size - 1 - at].0 == child }
-  prove every at in 0..before.size - 1 { after[at] == before[at] and before[at].0 != index }
 }
 
 // A row is only added after the earlier rows that have its parent.
@@ -145,10 +140,6 @@ proof fn next_is_in_order<T: Owned>(
   require is_frontier(rows, ids, waiting), waiting.size > 0, waiting[waiting.size - 1].0 == index
   require every other in 0..rows.size { id_of(ids, other) < id }
   claim has_added_in_order(rows, ids.with_item_at(index, id))
-
-  prove every earlier in 0..index {
-    if rows[earlier].parent == rows[index].parent { id_of(ids, earlier) >= 0 }
-  }
 }
 
 // The walk is still below the parent of each waiting row.
@@ -174,8 +165,4 @@ proof fn next_is_depth_first(
   require grown[id].parent == before[before.size - 1].1
   require stacks_children(before[..before.size - 1], after, children, id)
   claim is_depth_first(grown) and is_below_waiting(grown, after)
-
-  prove every old_id in 0..id {
-    shape.parent_of(grown, old_id) == shape.parent_of(nodes, old_id)
-  }
 }

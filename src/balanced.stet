@@ -28,7 +28,6 @@ pub fn balanced_cuts(nodes: [Node], count: Int) -> List<Bool> {
   if piece_count(starts) < count {
     every_link: List<Id> = List.filled_by(nodes.size, id => id)
     add_cuts(nodes, every_link, count, edit starts)
-    prove every id in 0..nodes.size { every_link[id] == id and every_link.has(id) }
     proof pieces_and_groups(nodes, starts)
   }
 

@@ -22,6 +22,7 @@ pub fn fewest_cuts(groups: Groups, capacity: Weight) -> List<Bool> {
   // A group's load is its own weight, and that of all that's still attached below it.
   var loads = List.filled(size, Weight(0))
   for group in reverse 0..size {
+    // The groups below are done, so the loads of this one's children are final.
     invariant is_settled_from(nodes, starts, loads, capacity, group)
 
     spec before = starts

@@ -184,9 +184,6 @@ fn assemble<T: Owned + Copy>(pieces: [Piece<T>]) -> Tree<T> fails JoinError | We
 
   var nodes = List<Node>(), values = List<T>(), total_weight: Weight = 0
   for id in 0..size {
-    invariant arrivals[root] is some(first)
-      and first.parent is none
-      and first.place == Place { piece: 0, index: 0 }
     invariant nodes.size == id and values.size == id and (id == 0 or shape.is_tree(nodes))
     invariant total_weight == nodes.sum(node => node.weight)
     invariant are_sound(pieces, arrivals) and has_followed(pieces, arrivals, id)
@@ -236,8 +233,6 @@ fn count_nodes<T: Owned>(pieces: [Piece<T>]) -> Int fails JoinError {
 
   var count = 0
   for number, piece in pieces {
-    invariant count == pieces[..number].sum(counted => counted.nodes.size)
-
     count = count.checked_add(piece.nodes.size) else fail :mismatched(number)
   }
 
@@ -269,7 +264,6 @@ fn follow_links<T: Owned>(pieces: [Piece<T>], from: Place, edit arrivals: [Arriv
   // A tree orders children by id, so any other order would silently be lost.
   var previous = node.id
   for at, child in node.children {
-    invariant are_sound(pieces, arrivals) and has_entered(pieces, arrivals, from.piece)
     invariant adds_arrivals(old arrivals, arrivals, id, ids[..at])
     invariant previous >= id and every done in ids[..at] { done <= previous }
     invariant every nodes: List<Node> {
@@ -310,12 +304,12 @@ fn unreached<T: Owned>(pieces: [Piece<T>], arrivals: [Arrival?]) -> Size {
 
   var reached = List.filled(pieces.size, 0)
   for id, arrival in arrivals {
-    invariant every count in reached { 0 <= count <= id }
     invariant reached.sum() == arrivals[..id].count(found => found is not none)
 
     if arrival is some(found) { reached[found.place.piece] += 1 }
   }
 
+  // Some id wasn't reached, so the pieces can't all have been reached in full.
   prove reached.sum() < arrivals.size
   for number, piece in pieces {
     invariant reached[..number].sum() >= pieces[..number].sum(full => full.nodes.size)
