@@ -5,6 +5,9 @@
   node has one link for each child, cut or not, so a caller can count links in the node's weight.
 - **Is "a given number" of pieces exact, or an upper limit?** It's taken as exact, even where fewer
   pieces would be as light. If too few links may be cut to make that many, the call fails.
+- **Should a piece say which tree it's from?** SPEC.md doesn't ask for that, so it doesn't. If another
+  tree's piece takes the place of a lost one and fits, joining can't tell, and rule 7 doesn't help.
+  Catching that would take a new field in every stored piece.
 
 ## Rules that must always hold
 1. Every node lands in exactly one piece, and each piece is connected.
@@ -20,6 +23,6 @@
 - Balancing goes on among the other pieces when one uncuttable group is the heaviest piece by itself.
 - If ties leave pieces to spare, the heaviest pieces are halved to make up the number.
 - If several uncuttable groups are too heavy, the heaviest is named, and the first of those in a tie.
-- If several pieces are lost, the one with the lowest number is named.
+- If several pieces are lost or repeated, the one with the lowest number is named.
 - The same tree and the same limit always give the same pieces.
 - `from_rows` numbers the nodes depth first, and ignores a pin on the root, which has no link.

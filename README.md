@@ -71,37 +71,55 @@ damaged, store each with a name for its tree and a checksum, and check those bef
 
 ## What's proved
 
-These hold for every tree, in any call that returns or fails. The proofs are checked for trees of
-Text. [src/shape.stet](src/shape.stet) and [src/rules.stet](src/rules.stet) define their terms.
+[src/shape.stet](src/shape.stet), [src/rules.stet](src/rules.stet) and
+[src/row_rules.stet](src/row_rules.stet) define the terms that the claims use.
 
-- Each of these calls always ends, and never panics.
+Each call in the table above, and `children` and `most_pieces`, ends without a panic on every input.
+
+**Building a tree**
+- `new` and `add` store just the node that they're given. `add` fails only for an unknown parent or
+  a total weight that's too large, and then changes nothing.
 - `from_rows` fails only if the rows aren't one tree, or their weights don't add up to an Int. The
   fault that it names is real, and no earlier row has it.
-- A tree from `from_rows` has one node for each row and no others, with that row's parent, value,
-  weight and pin. The root's pin is ignored. Ids are given depth first, and children keep the order
-  of their rows.
+- Otherwise its tree has one node for each row and no others, with that row's parent, value, weight
+  and pin, though the root is never pinned. Ids go depth first, and children keep their rows' order.
 - `children` lists just each node's children, in order of id.
-- Both ways of splitting put every node in exactly one piece, with its value and its weight. Each
-  piece is connected, each node's links lead to just its children, and no pinned link is cut.
+
+**Splitting**
+- Both ways put every node in exactly one piece, with its value and its weight. Each piece is
+  connected, each node's links lead to just its children, and no pinned link is cut.
+- A piece's nodes are in order of id, and its number is less than those of its child pieces.
 - After `split`, no piece is overweight, and no fewer connected pieces would do.
-- `split` fails only if no cuts would do. It then lists the heaviest uncuttable group, with its weight.
-  In a tie, that's the first of them.
-- `split_into` fails only if the count is under 1 or the pins rule it out, and then gives the most
-  that would do. Otherwise it makes that many pieces, and no other cuts would make the heaviest lighter.
-- Joining the pieces of either split, in any order, succeeds and gives the same tree. If
-  workers have changed values or weights, it gives the tree with those changes, so long as its
-  weights add up to an Int.
-- If any of a split's pieces are lost or repeated, `join` fails. It names the one with the lowest
-  number, and says which happened to it.
-- A mix of pieces from different splits of one tree is refused, or else gives that same tree.
+- `split` fails only if no cuts would do. It then lists the heaviest uncuttable group, or the first
+  of those in a tie, with its weight.
+- `split_into` fails only if the count is under 1 or the pins rule it out. Otherwise it makes that
+  many pieces, and no other cuts would make the heaviest lighter.
+
+**Joining**
+- Joining the pieces of either split, in any order, succeeds and gives the same tree.
+- Given only one split's pieces, with any of them lost or repeated, `join` fails. It names the
+  lowest such number, and says whether that piece is missing or repeated.
+- Both of those still hold after workers change values and weights, if the weights add up to an Int.
+  The tree then has their changes.
+- A mix of unchanged pieces from different splits of one tree is refused, or gives that same tree.
 - Whatever `join` is given, a tree that it returns has each node of the pieces once, with its value,
   weight, pin and links, and has no other node.
 
+**Where the proofs stop**
+- If a piece is damaged or from another tree, the result needn't be the tree that you split. See
+  [Pieces](#pieces).
+- They're checked for values of Text and of Int, and not for your own type.
+- They assume that memory doesn't run out, and that Stet's standard library does what it claims.
+
 ## What's only tested
 
-- The two formats, and the evenness of the pieces other than the heaviest.
+- Pieces read back from JSON and from bytes, and a stored sample of each can still be read.
+- Which piece a `mismatched` error names, and the wording of every error.
+- The evenness of the pieces other than the heaviest.
+- The example above builds, and prints what's shown, in a new project that adds the package.
 
 The tests also compare both splits with a search of all the ways to cut trees of up to ten nodes.
+The times below are measured, and their bounds aren't proved.
 
 ## Speed
 
