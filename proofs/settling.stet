@@ -17,6 +17,19 @@ pub spec fn kept_load(children: [Int], loads: [Weight], starts: [Bool]) -> Int {
   children.sum(child => if starts.get(child) == true { 0 } else { loads.get(child) else 0 })
 }
 
+// If just the first `count` children are cut, the kept load is that of the rest.
+pub proof fn rest_are_kept(children: [Int], loads: [Weight], starts: [Bool], count: Int) {
+  require 0 <= count <= children.size, loads.size == starts.size
+  require every rank, child in children {
+    0 <= child < starts.size and starts[child] == (rank < count)
+  }
+
+  claim kept_load(children, loads, starts) == children[count..].sum(kept => loads[kept])
+
+  prove kept_load(children[..count], loads, starts) == 0
+  prove kept_load(children[count..], loads, starts) == children[count..].sum(kept => loads[kept])
+}
+
 // What `shed` does, in terms of its own arguments.
 pub spec fn is_shed(
   weight: Int,

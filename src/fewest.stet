@@ -3,7 +3,8 @@
 
 import ../proofs/greedy { is_greedy }
 import ../proofs/settling {
-  has_no_repeats, is_settled_from, is_shed, kept_load, load_is_an_int, settle_one_more,
+  has_no_repeats, is_settled_from, is_shed, kept_load, load_is_an_int, rest_are_kept,
+  settle_one_more,
 }
 import ./groups { Groups }
 import ./shape { Id, Weight, is_cutting }
@@ -56,7 +57,9 @@ fn shed(
   var heaviest_first = copy children
   heaviest_first.sort_by_int(child => -loads[child])
   prove has_no_repeats(heaviest_first)
+  spec var cut_count = 0
   for at, child in heaviest_first {
+    invariant cut_count == at
     invariant every rank, ranked in heaviest_first { starts[ranked] == (rank < at) }
 
     // The load is what hasn't been cut yet, and the last cut was needed.
@@ -66,7 +69,10 @@ fn shed(
     if load <= capacity or loads[child] == 0 { break }
     starts[child] = true
     load -= loads[child]
+    spec cut_count += 1
   }
+
+  proof rest_are_kept(heaviest_first, loads, starts, cut_count)
 
   // The children that are kept weigh the same in either order.
   prove load == weight + kept_load(heaviest_first, loads, starts)
