@@ -25,9 +25,6 @@ pub proof fn rest_are_kept(children: [Int], loads: [Weight], starts: [Bool], cou
   }
 
   claim kept_load(children, loads, starts) == children[count..].sum(kept => loads[kept])
-
-  prove kept_load(children[..count], loads, starts) == 0
-  prove kept_load(children[count..], loads, starts) == children[count..].sum(kept => loads[kept])
 }
 
 // What `shed` does, in terms of its own arguments.

@@ -59,7 +59,6 @@ fn shed(
   prove has_no_repeats(heaviest_first)
   spec var cut_count = 0
   for at, child in heaviest_first {
-    invariant cut_count == at
     invariant every rank, ranked in heaviest_first { starts[ranked] == (rank < at) }
 
     // The load is what hasn't been cut yet, and the last cut was needed.

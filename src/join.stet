@@ -186,8 +186,12 @@ fn assemble<T: Owned + Copy>(pieces: [Piece<T>]) -> Tree<T> fails JoinError | We
   for id in 0..size {
     invariant nodes.size == id and values.size == id and (id == 0 or shape.is_tree(nodes))
     invariant total_weight == nodes.sum(node => node.weight)
-    invariant are_sound(pieces, arrivals) and has_followed(pieces, arrivals, id)
-    invariant has_copied(pieces, arrivals, nodes, values)
+
+    // Whatever the pieces are, the tree so far has their links and their nodes.
+    invariant are_sound(pieces, arrivals)
+      and has_followed(pieces, arrivals, id)
+      and has_copied(pieces, arrivals, nodes, values)
+
     invariant every tree: Tree<T> {
       if hold_tree(tree, pieces) {
         has_arrived(tree.nodes, pieces, arrivals, id, id)
@@ -312,8 +316,6 @@ fn unreached<T: Owned>(pieces: [Piece<T>], arrivals: [Arrival?]) -> Size {
   // Some id wasn't reached, so the pieces can't all have been reached in full.
   prove reached.sum() < arrivals.size
   for number, piece in pieces {
-    invariant reached[..number].sum() >= pieces[..number].sum(full => full.nodes.size)
-
     if reached[number] < piece.nodes.size { return number }
   }
 
