@@ -1,5 +1,5 @@
 import random
-import treecut { Child, JoinError, Piece, PieceNode, Tree, WeightOverflow, join }
+import treecut { Child, JoinError, Piece, PieceNode, Tree, WeightOverflow, join, root }
 import ./model { Sketch, SmallSketch, expect_pieces_of, ids, path, star, tree_of }
 
 // Splits a tree at a capacity that's a little over the least that will do.
@@ -92,6 +92,51 @@ test "a link that leads nowhere is blamed on the piece that has it" {
   var pieces = path([1, 1, 1]).split(1)
   pieces[1].nodes[0].children.push(each(Child.here(1), :stub(9)))
   expect join(pieces) fails JoinError.mismatched(1)
+}
+
+// Piece 0 is nodes 0, 5 and 6. A chain of three pieces hangs from it, and the last is nodes 3
+// and 4.
+fn chain_of_pieces() -> List<Piece<Text>> {
+  var tree = path([1, 9, 9, 5, 4])
+  branch = tree.add(root, "n5", 1)
+  _ = tree.add(branch, "n6", 1)
+  pieces = tree.split(9)
+  expect ids(pieces) == [[0, 5, 6], [1], [2], [3, 4]]
+  pieces
+}
+
+// The piece that `join` says doesn't fit, if that's what it says.
+fn blamed(pieces: [Piece<Text>]) -> Size? {
+  _ = join(pieces) catch fault {
+    return if fault is JoinError(:mismatched(number)) { number } else { none }
+  }
+
+  none
+}
+
+test "a lost link is blamed on the piece that lost it" {
+  var pieces = chain_of_pieces()
+  pieces[3].nodes[0].children.clear()
+  expect join(pieces) fails JoinError.mismatched(3)
+}
+
+test "a node that's lost along with its link isn't blamed on a sound piece" {
+  var pieces = chain_of_pieces()
+  pieces[3].nodes[0].children.clear()
+  _ = pieces[3].nodes.pop()
+  expect blamed(pieces) is none or blamed(pieces) == 3
+}
+
+test "an id that's taken from another node isn't blamed on a sound piece" {
+  var pieces = chain_of_pieces()
+  pieces[3].nodes[1].id = 6
+  expect blamed(pieces) is none or blamed(pieces) == 3
+}
+
+test "a gap in the numbers isn't blamed on the sound piece after it" {
+  var pieces = star([1, 1, 1]).split(1)
+  _ = pieces[0].nodes[0].children.remove(0)
+  expect join([pieces[0], pieces[2]]) fails JoinError.missing(1)
 }
 
 test "a node with two parents is refused" {
