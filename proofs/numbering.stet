@@ -8,10 +8,6 @@ spec fn is_sorted_by_number<T: Owned>(pieces: [Piece<T>]) -> Bool {
   }
 }
 
-spec fn points_to_piece<T: Owned>(piece: Piece<T>, number: Size) -> Bool {
-  any node in piece.nodes { node.children.has(:stub(number)) }
-}
-
 // Each piece but the first has its stub in an earlier one, so it can't be lost without a trace.
 spec fn has_earlier_stubs<T: Owned>(pieces: [Piece<T>]) -> Bool {
   is_numbered(pieces) and every number in 1..pieces.size {

@@ -68,6 +68,15 @@ pub fn join<T: Owned + Copy>(take pieces: List<Piece<T>>) -> Tree<T>
     }
   }
 
+  // Whatever has happened elsewhere, it never blames a sound piece whose neighbors are sound too.
+  claim if fails JoinError.mismatched(number) {
+    every tree: Tree<T> {
+      every original: List<Piece<T>> {
+        if hold_tree(tree, original) { not is_intact_with_neighbors(old pieces, original, number) }
+      }
+    }
+  }
+
   pieces.sort_by(piece => piece.number)
   prove every number: Int {
     times_given(pieces, number) == times_given(old pieces, number)

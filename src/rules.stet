@@ -123,6 +123,32 @@ pub spec fn are_among<T: Owned>(pieces: [Piece<T>], original: [Piece<T>]) -> Boo
   }
 }
 
+// A piece with this number was given, and any that has the number is the original.
+spec fn is_intact<T: Owned>(pieces: [Piece<T>], original: [Piece<T>], number: Int) -> Bool {
+  0 <= number < original.size
+    and (any piece in pieces { piece.number == number })
+    and every piece in pieces {
+      if piece.number == number { identical(piece, original[number]) }
+    }
+}
+
+// A piece's neighbors are its parent piece and its child pieces.
+pub spec fn is_intact_with_neighbors<T: Owned>(
+  pieces: [Piece<T>],
+  original: [Piece<T>],
+  number: Size,
+) -> Bool {
+  is_intact(pieces, original, number) and every other in original {
+    if points_to_piece(other, number) or points_to_piece(original[number], other.number) {
+      is_intact(pieces, original, other.number)
+    }
+  }
+}
+
+spec fn points_to_piece<T: Owned>(piece: Piece<T>, number: Size) -> Bool {
+  any node in piece.nodes { node.children.has(:stub(number)) }
+}
+
 // It's from some split of the tree.
 pub spec fn is_a_piece_of<T: Owned>(tree: Tree<T>, piece: Piece<T>) -> Bool {
   any pieces: List<Piece<T>> { hold_tree(tree, pieces) and are_among([piece], pieces) }

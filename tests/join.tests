@@ -186,7 +186,20 @@ test "the loss of the last node goes unnoticed only if its link is lost too" {
 }
 
 type Few = Size where it <= 11
-type Harm = number(Few) | id(Few) | pin | drop_node | copy_node | drop_link | add_link(Bool, Few)
+
+type Harm =
+  | number(Few)
+  | parent(Few?)
+  | id(Few)
+  | pin
+  | drop_node
+  | copy_node
+  | drop_link
+  | add_link(Bool, Few)
+  | swap_links
+  | prune
+  | graft(Few)
+
 data Damage { piece: u8, node: u8, harm: Harm }
 
 fn damage(edit pieces: List<Piece<Text>>, change: Damage) {
@@ -195,6 +208,7 @@ fn damage(edit pieces: List<Piece<Text>>, change: Damage) {
   index = Int(change.node) % piece.nodes.size
   match change.harm {
     :number(number) => piece.number = number
+    :parent(parent) => piece.parent = parent
     :id(id) => piece.nodes[index].id = id
     :pin => piece.nodes[index].is_pinned = true
     :drop_node => _ = piece.nodes.remove(index)
@@ -202,6 +216,17 @@ fn damage(edit pieces: List<Piece<Text>>, change: Damage) {
     :drop_link => _ = piece.nodes[index].children.pop()
     :add_link(is_stub, to) => {
       piece.nodes[index].children.push(if is_stub { :stub(to) } else { :here(to) })
+    }
+    :swap_links => piece.nodes[index].children.reverse()
+    :prune => {
+      _ = piece.nodes.pop()
+      gone = Child.here(piece.nodes.size)
+      for edit node in piece.nodes { node.children.retain(child => child != gone) }
+    }
+    :graft(id) => {
+      link = Child.here(piece.nodes.size)
+      piece.nodes[index].children.push(link)
+      piece.nodes.push(PieceNode { id, value: "new", weight: 1, is_pinned: false, children: [] })
     }
   }
 }
@@ -226,6 +251,33 @@ test "damaged pieces are refused, or make a tree that has all they hold" (
           :here(index) => piece.nodes[index].id
           :stub(number) => by_number[number].nodes[0].id
         })
+      }
+    }
+  }
+}
+
+fn has_stub(piece: Piece<Text>, number: Size) -> Bool {
+  piece.nodes.any(node => node.children.has(:stub(number)))
+}
+
+test "only a damaged piece or its neighbor is ever blamed" (
+  sketch: SmallSketch,
+  spare: u8,
+  harms: List<(u8, Harm)>,
+) {
+  original = pieces_of(tree_of(sketch), spare)
+  for number, sound in original {
+    var pieces = copy original
+    for (node, harm) in harms {
+      change = Damage { piece: u8(number), node, harm }
+      var once = copy original
+      damage(edit once, change)
+      damage(edit pieces, change)
+      for given in [once, pieces] {
+        named = blamed(given) else continue
+        expect named == given[number].number
+          or has_stub(sound, named)
+          or has_stub(original[named], number)
       }
     }
   }
