@@ -57,8 +57,14 @@ root. Each node lists all its children in order, and each child is one of these:
 Stubs weigh nothing. If links take up room in your pages, add a link's size to a node's weight for
 each of its children.
 
-`join` checks that the pieces make one whole tree, and names one that's missing, repeated or doesn't
-fit. It takes values and weights as it finds them, so workers may change them.
+`join` takes values and weights as it finds them, so workers may change them. It checks that the
+pieces make one whole tree, and if they don't, it fails with a `JoinError`:
+
+| Case | What's wrong |
+|-|-|
+| `:missing(number)`, `:repeated(number)` | No piece has this number, or several do. |
+| `:mismatched(number)` | This piece is damaged or from another split, or else its parent piece or a child piece is. |
+| `:missing_node(id)`, `:repeated_node(id)` | The links all fit, but no node has this id, or several do. Nothing shows which piece is at fault. |
 
 **It can't check that this is the tree that you split.** A piece doesn't record which tree it came
 from, or how many nodes that tree had, so any pieces whose numbers, ids and links fit together are
@@ -104,6 +110,8 @@ Each call in the table above, and `children` and `most_pieces`, ends without a p
 - A mix of unchanged pieces from different splits of one tree is refused, or gives that same tree.
 - Whatever `join` is given, a tree that it returns has each node of the pieces once, with its value,
   weight, pin and links, and has no other node.
+- It never calls a piece `mismatched` if that piece, its parent piece and its child pieces were all
+  given as one split left them, apart from changed values and weights.
 
 **Where the proofs stop**
 - If a piece is damaged or from another tree, the result needn't be the tree that you split. See
@@ -114,7 +122,8 @@ Each call in the table above, and `children` and `most_pieces`, ends without a p
 ## What's only tested
 
 - Pieces read back from JSON and from bytes, and a stored sample of each can still be read.
-- Which piece a `mismatched` error names, and the wording of every error.
+- Whether `mismatched` names the damaged piece or its neighbor, which id the last two cases name,
+  and the wording of every error.
 - The evenness of the pieces other than the heaviest.
 - The example above builds, and prints what's shown, in a new project that adds the package.
 

@@ -3,9 +3,9 @@
 
 pub module
 
-part src/tree, src/rows, src/split, src/join, src/rules, src/row_rules
+part src/tree, src/rows, src/split, src/join, src/faults, src/rules, src/row_rules
 part proofs/walking, proofs/refusing, proofs/layout
-part proofs/numbering, proofs/rejoining, proofs/assembly, proofs/mixing
+part proofs/numbering, proofs/rejoining, proofs/assembly, proofs/mixing, proofs/blaming
 
 import bytes { Bytes }
 import json { Json }

@@ -22,22 +22,7 @@ proof fn stubs_come_earlier<T: Owned>(tree: Tree<T>, pieces: [Piece<T>]) {
   prove every number in 1..pieces.size {
     any earlier in 0..number { points_to_piece(pieces[earlier], number) }
   } by {
-    top = pieces[number].nodes[0].id
-    prove id_at(pieces, Place { piece: number, index: 0 }) == top
-    prove id_at(pieces, Place { piece: 0, index: 0 }) == 0
-    parent = shape.parent_of(tree.nodes, top)
-    prove 0 <= parent < top
-    prove every place: Place {
-      if id_at(pieces, place) == parent {
-        place.piece < number and points_to_piece(pieces[place.piece], number)
-      }
-    } by {
-      children = shape.children_of(tree.nodes, parent, tree.nodes.size)
-      if children.find(top) is some(at) {
-        link = pieces[place.piece].nodes[place.index].children[at]
-        prove id_at(pieces, target_of(link, place.piece)) == top
-      }
-    }
+    piece_has_stub(tree, pieces, number)
   }
 }
 

@@ -3,9 +3,15 @@
 
 part of treecut
 
-// Each case has a piece's number. `mismatched` is where the pieces were found not to make one tree,
-// as when one is damaged or is from another split. The fault may be in a neighbor.
-pub type JoinError = missing(Size) | repeated(Size) | mismatched(Size)
+// The first three cases have a piece's number. A `mismatched` piece is damaged or from another
+// split, or else its parent piece or a child piece is. The last two have a node's id. They mean
+// that the links all fit but the ids don't, and then nothing shows which piece is at fault.
+pub type JoinError =
+  | missing(Size)
+  | repeated(Size)
+  | mismatched(Size)
+  | missing_node(Id)
+  | repeated_node(Id)
 
 JoinError is Shown {
   fn text(self) -> Text {
@@ -13,6 +19,8 @@ JoinError is Shown {
       :missing(number) => "piece {number} is missing"
       :repeated(number) => "piece {number} was given more than once"
       :mismatched(number) => "piece {number} doesn't fit with the others"
+      :missing_node(id) => "no piece has node {id}"
+      :repeated_node(id) => "more than one node has the id {id}"
     }
   }
 }
@@ -101,7 +109,7 @@ pub fn join<T: Owned + Copy>(take pieces: List<Piece<T>>) -> Tree<T>
   }
 
   check_numbers(pieces)
-  joined = assemble(pieces)
+  joined = assemble(pieces) catch NotATree(_) { fail find_fault(pieces) }
   prove every tree: Tree<T> {
     if every piece in old pieces { is_a_piece_of(tree, piece) } { identical(joined, tree) }
   } by {
@@ -119,6 +127,7 @@ fn check_numbers<T: Owned>(pieces: [Piece<T>]) fails JoinError {
   }
 
   claim if succeeds { pieces.size > 0 and is_numbered(pieces) }
+  claim if fails JoinError.mismatched(number) { is_near_damage(pieces, number) }
   claim every original: List<Piece<T>> {
     if succeeds and has_earlier_stubs(original) and are_among(pieces, original) {
       identical(pieces, original)
@@ -157,12 +166,21 @@ fn check_numbers<T: Owned>(pieces: [Piece<T>]) fails JoinError {
 
   // A piece's parent has a lower number, so the first piece that's lost still has its stub here.
   if next == 0 or pieces.any(piece => piece.has_stub_for(next)) { fail :missing(next) }
-  if next < pieces.size { fail :mismatched(pieces[next].number) }
+  if next < pieces.size {
+    // The numbers have a gap. The piece after it is only at fault if nothing points to it.
+    after = pieces[next].number
+    if pieces.any(piece => piece.has_stub_for(after)) { fail :missing(next) }
+    proof loose_is_near_damage(pieces, next)
+    fail :mismatched(after)
+  }
 }
 
 fn Piece.has_stub_for(self, number: Size) -> Bool {
   @nodes.any(node => node.children.has(:stub(number)))
 }
+
+// The pieces' links and ids don't make one tree. `find_fault` says why.
+data NotATree {}
 
 // A node that some link has led to.
 data Arrival { place: Place, parent: Id? }
@@ -175,7 +193,7 @@ spec fn parents_come_first(arrivals: [Arrival?]) -> Bool {
 
 // Follows the links down from the root, in order of id. There are as many ids as the pieces have
 // nodes, and each has to be reached exactly once, so no node is left out.
-fn assemble<T: Owned + Copy>(pieces: [Piece<T>]) -> Tree<T> fails JoinError | WeightOverflow {
+fn assemble<T: Owned + Copy>(pieces: [Piece<T>]) -> Tree<T> fails NotATree | WeightOverflow {
   proved require pieces.size > 0 and is_numbered(pieces)
   claim if succeeds { hold_tree(result, pieces) }
   claim every tree: Tree<T> {
@@ -184,9 +202,7 @@ fn assemble<T: Owned + Copy>(pieces: [Piece<T>]) -> Tree<T> fails JoinError | We
 
   size = count_nodes(pieces)
   top = pieces[0].nodes[0]
-  if top.id != root or top.is_pinned or pieces[0].parent is not none {
-    fail JoinError.mismatched(0)
-  }
+  if top.id != root or top.is_pinned or pieces[0].parent is not none { fail NotATree {} }
 
   var arrivals = List<Arrival?>.filled(size, none)
   arrivals[root] = Arrival { place: Place { piece: 0, index: 0 }, parent: none }
@@ -220,8 +236,7 @@ fn assemble<T: Owned + Copy>(pieces: [Piece<T>]) -> Tree<T> fails JoinError | We
       next_has_arrived(tree, pieces, arrivals, id)
     }
 
-    Arrival { place, parent } =
-      arrivals[id] else fail JoinError.mismatched(unreached(pieces, arrivals))
+    Arrival { place, parent } = arrivals[id] else fail NotATree {}
     node = pieces[place.piece].nodes[place.index]
     total_weight = total_weight.checked_add(node.weight) else fail WeightOverflow {}
     nodes.push(Node { parent, weight: node.weight, is_pinned: node.is_pinned })
@@ -239,14 +254,14 @@ fn assemble<T: Owned + Copy>(pieces: [Piece<T>]) -> Tree<T> fails JoinError | We
 
 // No tree has more nodes than an Int can count. Memory runs out long before that, but refusing it
 // here leaves `join` with no way to panic.
-fn count_nodes<T: Owned>(pieces: [Piece<T>]) -> Int fails JoinError {
+fn count_nodes<T: Owned>(pieces: [Piece<T>]) -> Int fails NotATree {
   spec total = pieces.sum(piece => piece.nodes.size)
 
   claim if total <= Int.max_value() { succeeds and result == total } else { fails }
 
   var count = 0
-  for number, piece in pieces {
-    count = count.checked_add(piece.nodes.size) else fail :mismatched(number)
+  for piece in pieces {
+    count = count.checked_add(piece.nodes.size) else fail NotATree {}
   }
 
   count
@@ -254,7 +269,7 @@ fn count_nodes<T: Owned>(pieces: [Piece<T>]) -> Int fails JoinError {
 
 // Records the arrival of each child of the node at `from`.
 fn follow_links<T: Owned>(pieces: [Piece<T>], from: Place, edit arrivals: [Arrival?])
-    fails JoinError {
+    fails NotATree {
   proved require id_at(pieces, from) >= 0 and has_entered(pieces, arrivals, from.piece)
   proved require are_sound(pieces, arrivals)
   claim arrivals.size == old arrivals.size
@@ -288,10 +303,10 @@ fn follow_links<T: Owned>(pieces: [Piece<T>], from: Place, edit arrivals: [Arriv
     }
 
     place = child.place(from.piece)
-    below = node_at(pieces, place) else fail :mismatched(from.piece)
+    below = node_at(pieces, place) else fail NotATree {}
     is_new = previous < below.id < arrivals.size and arrivals[below.id] is none
     is_bad_stub = child is :stub(_) and (below.is_pinned or pieces[place.piece].parent != node.id)
-    if not is_new or is_bad_stub { fail :mismatched(place.piece) }
+    if not is_new or is_bad_stub { fail NotATree {} }
     arrivals[below.id] = Arrival { place, parent: node.id }
     previous = below.id
   }
@@ -307,26 +322,4 @@ fn Child.place(self, piece: Size) -> Place {
 
 fn node_at<T: Owned>(pieces: [Piece<T>], place: Place) -> read PieceNode<T>? {
   (try pieces.get(place.piece)).nodes.get(place.index)
-}
-
-// Returns the first piece that holds a node which no link has led to.
-fn unreached<T: Owned>(pieces: [Piece<T>], arrivals: [Arrival?]) -> Size {
-  proved require are_sound(pieces, arrivals) and arrivals.has(none)
-  proved require arrivals.size == pieces.sum(piece => piece.nodes.size)
-  claim never panics
-
-  var reached = List.filled(pieces.size, 0)
-  for id, arrival in arrivals {
-    invariant reached.sum() == arrivals[..id].count(found => found is not none)
-
-    if arrival is some(found) { reached[found.place.piece] += 1 }
-  }
-
-  // Some id wasn't reached, so the pieces can't all have been reached in full.
-  prove reached.sum() < arrivals.size
-  for number, piece in pieces {
-    if reached[number] < piece.nodes.size { return number }
-  }
-
-  panic("there is a node for each id, and one id wasn't reached")
 }

@@ -124,13 +124,13 @@ test "a node that's lost along with its link isn't blamed on a sound piece" {
   var pieces = chain_of_pieces()
   pieces[3].nodes[0].children.clear()
   _ = pieces[3].nodes.pop()
-  expect blamed(pieces) is none or blamed(pieces) == 3
+  expect join(pieces) fails JoinError.missing_node(4)
 }
 
 test "an id that's taken from another node isn't blamed on a sound piece" {
   var pieces = chain_of_pieces()
   pieces[3].nodes[1].id = 6
-  expect blamed(pieces) is none or blamed(pieces) == 3
+  expect join(pieces) fails JoinError.repeated_node(6)
 }
 
 test "a gap in the numbers isn't blamed on the sound piece after it" {
@@ -283,6 +283,29 @@ test "only a damaged piece or its neighbor is ever blamed" (
   }
 }
 
+test "a node that's said to be missing or repeated really is" (
+  sketch: SmallSketch,
+  spare: u8,
+  changes: List<Damage>,
+) {
+  original = pieces_of(tree_of(sketch), spare)
+  var pieces = copy original
+  for change in changes {
+    var once = copy original
+    damage(edit once, change)
+    damage(edit pieces, change)
+    for given in [once, pieces] {
+      held = ids(given).flat_map(listed => listed)
+      _ = join(given) catch JoinError(fault) {
+        if fault is :repeated_node(id) { expect held.count(other => other == id) > 1 }
+        if fault is :missing_node(id) { expect not held.has(id) and held.any(other => other > id) }
+      }
+    }
+  }
+}
+
 expect "{JoinError.missing(3)}" == "piece 3 is missing"
 expect "{JoinError.repeated(3)}" == "piece 3 was given more than once"
 expect "{JoinError.mismatched(3)}" == "piece 3 doesn't fit with the others"
+expect "{JoinError.missing_node(3)}" == "no piece has node 3"
+expect "{JoinError.repeated_node(3)}" == "more than one node has the id 3"
