@@ -110,6 +110,7 @@ Each call in the table above, and `children` and `most_pieces`, ends without a p
 - A mix of unchanged pieces from different splits of one tree is refused, or gives that same tree.
 - Whatever `join` is given, a tree that it returns has each node of the pieces once, with its value,
   weight, pin and links, and has no other node.
+- Any piece or node that it calls missing or repeated really is.
 - It never calls a piece `mismatched` if that piece, its parent piece and its child pieces were all
   given as one split left them, apart from changed values and weights.
 
@@ -122,8 +123,9 @@ Each call in the table above, and `children` and `most_pieces`, ends without a p
 ## What's only tested
 
 - Pieces read back from JSON and from bytes, and a stored sample of each can still be read.
-- Whether `mismatched` names the damaged piece or its neighbor, which id the last two cases name,
-  and the wording of every error.
+- Which error `join` gives for damaged pieces, when several would be true. That includes naming a
+  `missing_node` only if some node has a higher id, and giving `WeightOverflow` only for their weight.
+- The wording of every error.
 - The evenness of the pieces other than the heaviest.
 - The example above builds, and prints what's shown, in a new project that adds the package.
 

@@ -8,6 +8,8 @@ fn find_fault<T: Owned>(pieces: [Piece<T>]) -> JoinError {
   proved require pieces.size > 0 and is_numbered(pieces)
   claim result is not :missing(_) | :repeated(_)
   claim if result is :mismatched(number) { is_near_damage(pieces, number) }
+  claim if result is :missing_node(id) { nodes_with_id(pieces, id) == 0 }
+  claim if result is :repeated_node(id) { nodes_with_id(pieces, id) > 1 }
 
   if first_loose_piece(pieces) is some(number) {
     proof loose_is_near_damage(pieces, number)
@@ -130,14 +132,35 @@ fn has_sound_links<T: Owned>(pieces: [Piece<T>], number: Size) -> Bool {
 
 // Names an id that two nodes have, or else the lowest that none has.
 fn find_bad_id<T: Owned>(pieces: [Piece<T>]) -> JoinError {
+  claim match result {
+    :missing_node(id) => nodes_with_id(pieces, id) == 0
+    :repeated_node(id) => nodes_with_id(pieces, id) > 1
+    else => false
+  }
+
   var ids = Set<Id>()
-  for piece in pieces {
-    for node in piece.nodes {
+  for done, piece in pieces {
+    invariant every id: Id { ids.has(id) == (nodes_with_id(pieces[..done], id) > 0) }
+
+    for at, node in piece.nodes {
+      invariant every id: Id {
+        ids.has(id)
+          == (nodes_with_id(pieces[..done], id) > 0
+            or piece.nodes[..at].any(earlier => earlier.id == id))
+      }
+
       if not ids.add(node.id) { return :repeated_node(node.id) }
     }
   }
 
   var id: Id = 0
-  while id < ids.size and ids.has(id) { id += 1 }
+  while id < ids.size and ids.has(id) {
+    invariant id <= ids.size and every lower in 0..id { ids.has(lower) }
+
+    id += 1
+  }
+
+  // If the ids below its size are all in the set, it has no room for another.
+  proof if ids.has(id) { pigeonhole(range_list(0, id + 1), key => key, ids.keys()) }
   :missing_node(id)
 }

@@ -85,9 +85,19 @@ pub fn join<T: Owned + Copy>(take pieces: List<Piece<T>>) -> Tree<T>
     }
   }
 
+  // Whatever it's given, what it calls missing or repeated really is.
+  claim if fails JoinError.missing(number) { times_given(old pieces, number) == 0 }
+  claim if fails JoinError.repeated(number) { times_given(old pieces, number) > 1 }
+  claim if fails JoinError.missing_node(id) { nodes_with_id(old pieces, id) == 0 }
+  claim if fails JoinError.repeated_node(id) { nodes_with_id(old pieces, id) > 1 }
+
   pieces.sort_by(piece => piece.number)
   prove every number: Int {
     times_given(pieces, number) == times_given(old pieces, number)
+  }
+
+  prove every id: Int { nodes_with_id(pieces, id) == nodes_with_id(old pieces, id) } by {
+    permutation_sum(pieces, old pieces, piece => piece.nodes.count(node => node.id == id))
   }
 
   prove every original: List<Piece<T>> {
@@ -128,6 +138,9 @@ fn check_numbers<T: Owned>(pieces: [Piece<T>]) fails JoinError {
 
   claim if succeeds { pieces.size > 0 and is_numbered(pieces) }
   claim if fails JoinError.mismatched(number) { is_near_damage(pieces, number) }
+  claim if fails JoinError.missing(number) { times_given(pieces, number) == 0 }
+  claim if fails JoinError.repeated(number) { times_given(pieces, number) > 1 }
+  claim if fails JoinError(fault) { fault is not :missing_node(_) | :repeated_node(_) }
   claim every original: List<Piece<T>> {
     if succeeds and has_earlier_stubs(original) and are_among(pieces, original) {
       identical(pieces, original)

@@ -159,6 +159,11 @@ pub spec fn times_given<T: Owned>(pieces: [Piece<T>], number: Int) -> Int {
   pieces.count(piece => piece.number == number)
 }
 
+// How many of their nodes have this id.
+pub spec fn nodes_with_id<T: Owned>(pieces: [Piece<T>], id: Int) -> Int {
+  pieces.sum(piece => piece.nodes.count(node => node.id == id))
+}
+
 pub spec fn has_one_of_each_below<T: Owned>(pieces: [Piece<T>], end: Int) -> Bool {
   every number in 0..end { times_given(pieces, number) == 1 }
 }
