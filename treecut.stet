@@ -5,7 +5,12 @@ pub module
 
 part src/tree, src/rows, src/split, src/join, src/faults, src/rules, src/row_rules
 part proofs/walking, proofs/refusing, proofs/layout
-part proofs/numbering, proofs/rejoining, proofs/assembly, proofs/mixing, proofs/blaming
+part proofs/numbering
+part proofs/rejoining
+part proofs/assembly
+part proofs/mixing
+part proofs/blaming
+part proofs/editing
 
 import bytes { Bytes }
 import json { Json }

@@ -116,6 +116,29 @@ spec fn lead_to<T: Owned>(pieces: [Piece<T>], piece: Size, links: [Child], ids: 
     and every at, link in links { id_at(pieces, target_of(link, piece)) == ids[at] }
 }
 
+// These are the original pieces, in their order, except for any values and weights.
+pub spec fn are_edits_of<T: Owned>(edited: [Piece<T>], original: [Piece<T>]) -> Bool {
+  edited.size == original.size and every number, piece in edited {
+    piece.number == original[number].number
+      and piece.parent == original[number].parent
+      and piece.nodes.size == original[number].nodes.size
+      and every index, node in piece.nodes {
+        node.id == original[number].nodes[index].id
+          and node.is_pinned == original[number].nodes[index].is_pinned
+          and node.children == original[number].nodes[index].children
+      }
+  }
+}
+
+// It has the tree's links and pins, and the pieces' values and weights.
+pub spec fn has_edits<T: Owned>(changed: Tree<T>, tree: Tree<T>, edited: [Piece<T>]) -> Bool {
+  changed.nodes.size == tree.nodes.size
+    and (every id, node in changed.nodes {
+      node.parent == tree.nodes[id].parent and node.is_pinned == tree.nodes[id].is_pinned
+    })
+    and copies_nodes(changed, edited)
+}
+
 // Each of these is one of the original pieces. Some may be left out, and some repeated.
 pub spec fn are_among<T: Owned>(pieces: [Piece<T>], original: [Piece<T>]) -> Bool {
   every piece in pieces {
