@@ -37,6 +37,12 @@ test "weightless children don't use up pieces" {
   expect weights(tree.split_into(4)) == [100, 2, 2, 2]
 }
 
+test "a weightless root doesn't use up a piece" {
+  tree = path([0, 100, 1, 1, 1, 1, 1, 1])
+  expect weights(tree.split_into(3)) == [100, 3, 3]
+  expect weights(tree.split_into(4)) == [100, 2, 2, 2]
+}
+
 test "a weightless tree still gives as many pieces as were asked for" {
   count = each(1..=5)
   expect star([0, 0, 0, 0, 0]).split_into(count).size == count
