@@ -40,7 +40,8 @@ pub fn ids(pieces: [Piece<Text>]) -> List<List<Int>> {
   pieces.map(piece => piece.nodes.map(node => Int(node.id)))
 }
 
-pub data Outcome { count: Int, heaviest: Int }
+// `runner_up` is the weight of the second heaviest piece, or 0 if there's just one.
+pub data Outcome { count: Int, heaviest: Int, runner_up: Int, lightest: Int }
 
 // What comes of each set of links that could be cut.
 pub fn outcomes(nodes: [Node]) -> List<Outcome> {
@@ -56,7 +57,14 @@ pub fn outcomes(nodes: [Node]) -> List<Outcome> {
       weights[top] += node.weight
     }
 
-    found.push(Outcome { count: is_cut.count(cut => cut) + 1, heaviest: weights.max() else 0 })
+    ranked = weights.sorted().reversed()
+    count = is_cut.count(cut => cut) + 1
+    found.push(Outcome {
+      count,
+      heaviest: ranked[0],
+      runner_up: ranked.get(1) else 0,
+      lightest: ranked[count - 1],
+    })
   }
 
   found

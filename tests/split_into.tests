@@ -79,6 +79,32 @@ test "at every count, no other cuts make the heaviest piece lighter" (sketch: Sm
   }
 }
 
+test "when one group is the heaviest piece, the next is as light as it can be" (
+  sketch: SmallSketch,
+  pick: u8,
+  extra: u8,
+) {
+  var tree = tree_of(sketch)
+  _ = tree.add(Int(pick) % tree.nodes.size, "heavy", extra % 40, is_pinned: true)
+  all = outcomes(tree.nodes)
+  heaviest_group = all.map(way => way.heaviest).min()
+  for count in 2..=tree.most_pieces() {
+    ways = all.filter(way => way.count == count and way.heaviest == heaviest_group)
+    lightest = ways.map(way => way.runner_up).min() else continue
+    expect weights(tree.split_into(count)).sorted()[count - 2] == lightest
+  }
+}
+
+test "no piece is weightless if other cuts would give each some weight" (sketch: SmallSketch) {
+  tree = tree_of(sketch)
+  all = outcomes(tree.nodes)
+  for count in 1..=tree.most_pieces() {
+    if all.any(way => way.count == count and way.lightest > 0) {
+      expect not weights(tree.split_into(count)).has(0)
+    }
+  }
+}
+
 test "a larger tree's balanced pieces join again" (sketch: Sketch, pick: u8) {
   tree = tree_of(sketch)
   count = 1 + Int(pick) % tree.most_pieces()
