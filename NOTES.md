@@ -19,8 +19,9 @@
 7. If a piece is lost or repeated, joining says so, and never gives me part of a tree.
 
 ## Other rules
-- Only the heaviest piece is made as light as possible. The lightest may be much lighter.
-- Balancing goes on among the other pieces when one uncuttable group is the heaviest piece by itself.
+- The heaviest piece is made as light as possible. The lightest may be much lighter, but it's only
+  weightless if too few uncuttable groups have any weight.
+- When one uncuttable group is the heaviest piece by itself, the next is made as light as possible.
 - If ties leave pieces to spare, the heaviest pieces are halved to make up the number.
 - If several uncuttable groups are too heavy, the heaviest is named, and the first of those in a tie.
 - If several pieces are lost or repeated, the one with the lowest number is named.

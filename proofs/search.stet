@@ -1,8 +1,8 @@
 // Why the search over capacities ends at the lightest pieces, and why spare cuts keep them so.
 
 import ../src/shape {
-  Node, fits, group_weight, is_cutting, is_lightest, is_tree, piece_total, piece_weight, top_of,
-  unpinned_total,
+  Node, fits, group_weight, is_cutting, is_lightest, is_tree, parent_of, piece_total, piece_weight,
+  top_of, unpinned_total,
 }
 import ./greedy { greedy_fits, greedy_is_fewest, groups_must_fit, is_greedy }
 import ./loads { cuts_only_lighten, load_of, pieces_fit_when_loads_do }
@@ -90,6 +90,51 @@ pub proof fn more_cuts_stay_lightest(nodes: [Node], fewer: [Bool], more: [Bool],
     if fits(nodes, fewer, limit) { fits(nodes, more, limit) }
   } by {
     more_cuts_still_fit(nodes, fewer, more, limit)
+  }
+}
+
+// The cut above `cut` has been undone, and its parent was in the root's piece.
+spec fn is_merged(nodes: [Node], before: [Bool], after: [Bool], cut: Int) -> Bool {
+  is_cutting(nodes, before)
+    and after.size == before.size
+    and 0 < cut < nodes.size
+    and before[cut]
+    and (every id in 0..nodes.size { after[id] == (before[id] and id != cut) })
+    and top_of(nodes, before, parent_of(nodes, cut)) == 0
+}
+
+proof fn top_after_merging(nodes: [Node], before: [Bool], after: [Bool], cut: Int, id: Int) {
+  spec top = top_of(nodes, before, id)
+
+  require is_merged(nodes, before, after, cut), 0 <= id < nodes.size
+
+  claim top_of(nodes, after, id) == if top == cut { 0 } else { top }
+
+  decreases id
+
+  if parent_of(nodes, id) >= 0 {
+    top_after_merging(nodes, before, after, cut, parent_of(nodes, id))
+  }
+}
+
+// Merging a piece into a weightless one makes nothing heavier than that piece was.
+pub proof fn merging_still_fits(nodes: [Node], before: [Bool], after: [Bool], cut: Int) {
+  require is_merged(nodes, before, after, cut)
+  require every id in 0..nodes.size { top_of(nodes, before, id) != 0 or nodes[id].weight == 0 }
+  claim every limit: Int {
+    if fits(nodes, before, limit) { fits(nodes, after, limit) }
+  }
+
+  prove every id in 0..nodes.size {
+    top = top_of(nodes, before, id)
+    top_of(nodes, after, id) == if top == cut { 0 } else { top }
+  } by {
+    top_after_merging(nodes, before, after, cut, id)
+  }
+
+  prove piece_weight(nodes, after, 0) == piece_weight(nodes, before, cut)
+  prove every top in 1..nodes.size {
+    piece_weight(nodes, after, top) <= piece_weight(nodes, before, top)
   }
 }
 

@@ -1,13 +1,14 @@
 // Chooses the cuts for an exact number of pieces, so that the heaviest is as light as possible.
 
 import ../proofs/search {
-  bounds_meet, first_bounds, keeps_cuts, more_cuts_stay_lightest, narrower_bounds, needs_at_least,
-  needs_at_most, pieces_and_groups,
+  bounds_meet, first_bounds, keeps_cuts, merging_still_fits, more_cuts_stay_lightest,
+  narrower_bounds, needs_at_least, needs_at_most, pieces_and_groups,
 }
 import ./fewest { fewest_cuts }
 import ./groups { Groups }
 import ./shape {
-  Id, Node, Weight, has_int_total, is_cutting, is_lightest, is_tree, piece_total, unpinned_total,
+  Id, Node, Weight, fits, has_int_total, is_cutting, is_lightest, is_tree, piece_total, top_of,
+  unpinned_total,
 }
 
 pub fn balanced_cuts(nodes: [Node], count: Int) -> List<Bool> {
@@ -56,8 +57,9 @@ fn tightest_cuts(groups: Groups, count: Int) -> List<Bool> {
     invariant needs_at_least(nodes, count, low) and needs_at_most(nodes, best, high)
 
     capacity = low + (high - low) / 2
-    starts = fewest_cuts(groups, capacity)
+    var starts = fewest_cuts(groups, capacity)
     proof narrower_bounds(nodes, starts, count, capacity)
+    merge_weightless_root(groups.nodes, edit starts)
     if piece_count(starts) <= count {
       best = starts
       high = capacity
@@ -68,6 +70,40 @@ fn tightest_cuts(groups: Groups, count: Int) -> List<Bool> {
 
   proof bounds_meet(nodes, best, count, low)
   best
+}
+
+// A group that's over the capacity is cut from its parent even if there's no weight above it. That
+// wastes a piece, so this gives a weightless piece 0 its first child piece. No other piece can be
+// weightless, since `fewest_cuts` never cuts off a load of 0.
+fn merge_weightless_root(nodes: [Node], edit starts: [Bool]) {
+  proved require is_tree(nodes) and is_cutting(nodes, starts)
+  claim never panics
+  claim is_cutting(nodes, starts) and piece_total(starts) <= piece_total(old starts)
+  claim every limit: Int {
+    if fits(nodes, old starts, limit) { fits(nodes, starts, limit) }
+  }
+
+  var is_with_root = List<Bool>()
+  for id, node in nodes {
+    invariant is_with_root.size == id and every done in 0..id {
+      is_with_root[done] == (top_of(nodes, starts, done) == 0)
+        and (not is_with_root[done] or nodes[done].weight == 0)
+    }
+
+    is_inside = if node.parent is some(parent) {
+      is_with_root[parent] and not starts[id]
+    } else {
+      true
+    }
+
+    if is_inside and node.weight > 0 { return }
+    is_with_root.push(is_inside)
+  }
+
+  first_cut = is_with_root.find(false) else return
+  spec before = starts
+  starts[first_cut] = false
+  proof merging_still_fits(nodes, before, starts, first_cut)
 }
 
 // Cuts those of the links that it may, in their order, until there are `count` pieces. A link goes
