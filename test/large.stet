@@ -2,7 +2,7 @@
 // step, and prints how long each call took.
 
 import random
-import treecut { Piece, Row, Tree, join }
+import treecut { JoinError, Piece, Row, Tree, join }
 
 const size = 1_000_000
 
@@ -68,9 +68,31 @@ fn try_count(shape: Shape, tree: Tree<Int>, count: Int) {
   )
 }
 
+// A wrong id is the last fault that `join` looks for, so this takes it through all of its checks.
+fn try_damage(shape: Shape, tree: Tree<Int>) {
+  var pieces = tree.split_into(600_000)
+  for edit piece in pieces {
+    for edit node in piece.nodes {
+      if node.id == size - 1 { node.id = size }
+    }
+  }
+
+  start = Clock.monotonic()
+  is_named = {
+    _ = join(pieces)
+    false
+  } catch JoinError(fault) {
+    fault == :missing_node(size - 1)
+  }
+
+  check(is_named, "the missing node")
+  Console.print("{shape} with a wrong id: join {(Clock.monotonic() - start).ms()} ms")
+}
+
 fn main() {
   for shape in Shape.all {
     (tree, _) = Tree.from_rows(rows_of(shape))
     for count in [16, 600_000] { try_count(shape, tree, count) }
+    try_damage(shape, tree)
   }
 }
