@@ -3,11 +3,14 @@
 ## Open questions
 - **Does a stub take up room?** SPEC.md gives weights to nodes alone, so a stub weighs nothing. A
   node has one link for each child, cut or not, so a caller can count links in the node's weight.
+  Otherwise a piece that's within its capacity may still hold any number of stubs.
 - **Is "a given number" of pieces exact, or an upper limit?** It's taken as exact, even where fewer
   pieces would be as light. If too few links may be cut to make that many, the call fails.
 - **Should a piece say which tree it's from?** SPEC.md doesn't ask for that, so it doesn't. If another
   tree's piece takes the place of a lost one and fits, joining can't tell, and rule 7 doesn't help.
-  Catching that would take a new field in every stored piece.
+  The likeliest case is a stale page: add a node, split again, miss one page's write, and joining can
+  give the old tree with no error. Catching that would take a new field in every stored piece, such
+  as a version that the caller passes when splitting.
 
 ## Rules that must always hold
 1. Every node lands in exactly one piece, and each piece is connected.

@@ -42,8 +42,9 @@ true
 | `tree.split_into(count)` | Makes exactly `count` pieces, with the heaviest as light as it can be. | `ImpossibleCount`, unless it's from 1 to `tree.most_pieces()` |
 | `join(pieces)` | Restores the tree from its pieces, in any order. | `JoinError`, `WeightOverflow` |
 
-Read a tree by id, from `tree.values`, `tree.nodes` and `tree.children()`. A weight is a whole number
-from 0 up, and a tree's weights have to add up to an Int.
+Read a tree by id, from `tree.values`, `tree.nodes` and `tree.children()`. A tree's weights have to
+add up to an Int. A weight or a capacity is a `Weight`, which is a whole number from 0 up, and passing
+a negative Int for one panics. If yours might be negative, check it first with `Weight.of(number)`.
 
 ## Pieces
 
@@ -71,16 +72,19 @@ from, or how many nodes that tree had, so any pieces whose numbers, ids and link
 joined. A piece of a different tree can stand in for a lost one, whatever that tree's shape or size,
 and the result may be neither tree. For example, cut a path of three nodes below its root, and
 replace piece 1 with another tree's piece 1 that is just a leaf with id 1. They join into a tree of
-two nodes. Damage that leaves a whole tree isn't noticed either, such as a changed value, or the
-loss of the last node along with the link to it. If pieces of several trees can meet, or can be
-damaged, store each with a name for its tree and a checksum, and check those before you join.
+two nodes. An earlier version of your tree counts as a different tree, so a stale page can silently
+drop the nodes that were added since. Damage that leaves a whole tree isn't noticed either, such as
+a changed value, or the loss of the last node along with the link to it. If pieces of several trees
+or versions can meet, or can be damaged, store each with a name and a version for its tree and a
+checksum, and check those before you join.
 
 ## What's proved
 
 [src/shape.stet](src/shape.stet), [src/rules.stet](src/rules.stet) and
 [src/row_rules.stet](src/row_rules.stet) define the terms that the claims use.
 
-Each call in the table above, and `children` and `most_pieces`, ends without a panic on every input.
+Each call under [Calls](#calls), and `children` and `most_pieces`, ends without a panic on any
+arguments of its types. That leaves out a negative weight or capacity.
 
 **Building a tree**
 - `new` and `add` store just the node that they're given. `add` fails only for an unknown parent or
@@ -135,5 +139,6 @@ The times below are measured, and their bounds aren't proved.
 ## Speed
 
 For n nodes of total weight W, `split` and `join` take O(n log n) time, and `split_into` takes
-O(n log n log W). Nothing recurses, so a tree may be any depth. On trees of a million nodes
-([test/large.stet](test/large.stet)), `split` and `join` each took up to about 0.2 s, and `split_into` up to 1.3 s.
+O(n log n log W). Nothing recurses, so a tree may be any depth. On trees of a million nodes with
+weights up to 1,000 ([test/large.stet](test/large.stet)), `split` and `join` each took up to about 0.3 s, and
+`split_into` up to 1.5 s. With weights in the trillions, `split_into` took up to 8 s.

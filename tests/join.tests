@@ -168,12 +168,19 @@ test "values and weights may be changed between splitting and joining" {
   expect join(pieces) fails WeightOverflow {}
 }
 
-// These two are the limit that README.md gives: any pieces that make a whole tree are joined.
+// These three are the limit that README.md gives: any pieces that make a whole tree are joined.
 test "another tree's piece is joined if it fits, even into a tree that is neither" {
   ours = path([2, 1, 1]).split(2)
   theirs = star([9, 7, 8]).split(9)
   expect ids(ours) == [[0], [1, 2]] and ids(theirs) == [[0], [1], [2]]
   expect join([ours[0], theirs[1]]) == path([2, 7])
+}
+
+test "a stale piece, from before the tree grew, is joined if it fits" {
+  var tree = path([2, 1])
+  stale = tree.split(2)
+  _ = tree.add(1, "n2", 1)
+  expect join([tree.split(2)[0], stale[1]]) == path([2, 1])
 }
 
 test "the loss of the last node goes unnoticed only if its link is lost too" {
