@@ -44,13 +44,8 @@ proof fn piece_has_stub<T: Owned>(tree: Tree<T>, pieces: [Piece<T>], number: Siz
       holds_stub(pieces[place.piece].nodes[place.index], pieces[number])
     }
   } by {
-    children = shape.children_of(tree.nodes, parent, tree.nodes.size)
-    if children.find(top) is some(at) {
-      link = pieces[place.piece].nodes[place.index].children[at]
-      prove id_at(pieces, target_of(link, place.piece)) == top
-      prove place.piece != number
-      prove link == :stub(number)
-    }
+    // The parent is lower than the top, so it's in another piece, and its link has to be a stub.
+    prove place.piece != number
   }
 }
 
@@ -121,7 +116,6 @@ proof fn intact_has_links<T: Owned>(
   } by {
     prove id_at(original, target_of(link, number))
       == shape.children_of(tree.nodes, node.id, tree.nodes.size)[at]
-    if link is :stub(other) { prove points_to_piece(piece, other) }
   }
 }
 

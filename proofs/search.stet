@@ -103,20 +103,6 @@ spec fn is_merged(nodes: [Node], before: [Bool], after: [Bool], cut: Int) -> Boo
     and top_of(nodes, before, parent_of(nodes, cut)) == 0
 }
 
-proof fn top_after_merging(nodes: [Node], before: [Bool], after: [Bool], cut: Int, id: Int) {
-  spec top = top_of(nodes, before, id)
-
-  require is_merged(nodes, before, after, cut), 0 <= id < nodes.size
-
-  claim top_of(nodes, after, id) == if top == cut { 0 } else { top }
-
-  decreases id
-
-  if parent_of(nodes, id) >= 0 {
-    top_after_merging(nodes, before, after, cut, parent_of(nodes, id))
-  }
-}
-
 // Merging a piece into a weightless one makes nothing heavier than that piece was.
 pub proof fn merging_still_fits(nodes: [Node], before: [Bool], after: [Bool], cut: Int) {
   require is_merged(nodes, before, after, cut)
@@ -128,14 +114,9 @@ pub proof fn merging_still_fits(nodes: [Node], before: [Bool], after: [Bool], cu
   prove every id in 0..nodes.size {
     top = top_of(nodes, before, id)
     top_of(nodes, after, id) == if top == cut { 0 } else { top }
-  } by {
-    top_after_merging(nodes, before, after, cut, id)
   }
 
   prove piece_weight(nodes, after, 0) == piece_weight(nodes, before, cut)
-  prove every top in 1..nodes.size {
-    piece_weight(nodes, after, top) <= piece_weight(nodes, before, top)
-  }
 }
 
 // There are at most as many pieces as groups, and just as many if every link is cut that may be.

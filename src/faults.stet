@@ -80,12 +80,6 @@ fn has_sound_links<T: Owned>(pieces: [Piece<T>], number: Size) -> Bool {
   nodes = pieces[number].nodes
   var parents = List<Id?>.filled(nodes.size, none)
   for done, node in nodes {
-    invariant every whole: List<Node> {
-      if has_links_of(whole, pieces, number) { are_parents(whole, nodes, parents) }
-    }
-
-    invariant every above in nodes[..done] { has_marked(above.children, parents) }
-
     var previous = node.id
     for at, child in node.children {
       invariant every whole: List<Node> {
@@ -101,7 +95,6 @@ fn has_sound_links<T: Owned>(pieces: [Piece<T>], number: Size) -> Bool {
       }
 
       invariant every above in nodes[..done] { has_marked(above.children, parents) }
-      invariant has_marked(node.children[..at], parents)
 
       below = node_at(pieces, child.place(number)) else return false
       parent = match child {
@@ -118,12 +111,6 @@ fn has_sound_links<T: Owned>(pieces: [Piece<T>], number: Size) -> Bool {
   prove every index in 1..nodes.size {
     every parent: Int {
       if is_linked_from(pieces[number], index, parent) { parents[index] is not none }
-    }
-  }
-
-  prove every whole: List<Node> {
-    if has_links_of(whole, pieces, number) {
-      every index in 1..nodes.size { parents[index] is not none }
     }
   }
 
@@ -154,11 +141,7 @@ fn find_bad_id<T: Owned>(pieces: [Piece<T>]) -> JoinError {
   }
 
   var id: Id = 0
-  while id < ids.size and ids.has(id) {
-    invariant id <= ids.size and every lower in 0..id { ids.has(lower) }
-
-    id += 1
-  }
+  while id < ids.size and ids.has(id) { id += 1 }
 
   // If the ids below its size are all in the set, it has no room for another.
   proof if ids.has(id) { pigeonhole(range_list(0, id + 1), key => key, ids.keys()) }

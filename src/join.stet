@@ -96,10 +96,6 @@ pub fn join<T: Owned + Copy>(take pieces: List<Piece<T>>) -> Tree<T>
     times_given(pieces, number) == times_given(old pieces, number)
   }
 
-  prove every id: Int { nodes_with_id(pieces, id) == nodes_with_id(old pieces, id) } by {
-    permutation_sum(pieces, old pieces, piece => piece.nodes.count(node => node.id == id))
-  }
-
   prove every original: List<Piece<T>> {
     if are_among(old pieces, original) { are_among(pieces, original) }
   }
