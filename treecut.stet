@@ -3,7 +3,7 @@
 
 pub module
 
-part src/tree, src/rows, src/split, src/join, src/faults, src/rules, src/row_rules
+part src/tree, src/rows, src/split, src/labels, src/join, src/faults, src/rules, src/row_rules
 part proofs/walking, proofs/refusing, proofs/layout
 part proofs/numbering
 part proofs/rejoining

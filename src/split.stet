@@ -5,7 +5,14 @@ part of treecut
 // A connected part of a tree. Pieces are numbered from 0, which has the root, and a piece's number
 // is less than those of its child pieces. `nodes` is in order of id, so it starts with the top one.
 // `parent` is the id of that node's parent, which has the stub for this piece.
-pub data Piece<T: Owned> { number: Size, parent: Id?, weight: Weight, nodes: List<PieceNode<T>> }
+// `label` is the one that its split was given, if any.
+pub data Piece<T: Owned> {
+  number: Size,
+  parent: Id?,
+  weight: Weight,
+  nodes: List<PieceNode<T>>,
+  label: Text? = none,
+}
 
 // A piece can be stored or sent in either format, if its values can.
 pub Piece<T: Owned + Json> is Json
@@ -41,8 +48,9 @@ Overweight is Shown {
 }
 
 // Splits a tree into the fewest connected pieces that each weigh at most `capacity`. Each piece is
-// at the index of its number.
-pub fn Tree.split<T: Owned + Copy>(self, capacity: Weight) -> List<Piece<T>> fails Overweight {
+// at the index of its number, and carries `label`.
+pub fn Tree.split<T: Owned + Copy>(self, capacity: Weight, label: Str? = none) -> List<Piece<T>>
+    fails Overweight {
   claim never panics
   claim terminates
   claim if succeeds { are_pieces_of(self, result) }
@@ -67,7 +75,7 @@ pub fn Tree.split<T: Owned + Copy>(self, capacity: Weight) -> List<Piece<T>> fai
 
   starts = fewest_cuts(groups, capacity)
   proof greedy.greedy_is_best(@nodes, starts, capacity)
-  @pieces(starts)
+  with_label(@pieces(starts), label)
 }
 
 // A tree can be split into any number of pieces from 1 to `most`, which is one more than the number
@@ -81,8 +89,9 @@ ImpossibleCount is Shown {
 }
 
 // Splits a tree into exactly `count` connected pieces, of which the heaviest is as light as it can
-// be. Each piece is at the index of its number.
-pub fn Tree.split_into<T: Owned + Copy>(self, count: Int) -> List<Piece<T>> fails ImpossibleCount {
+// be. Each piece is at the index of its number, and carries `label`.
+pub fn Tree.split_into<T: Owned + Copy>(self, count: Int, label: Str? = none) -> List<Piece<T>>
+    fails ImpossibleCount {
   claim never panics
   claim terminates
   claim succeeds == (1 <= count <= @nodes.count(node => not node.is_pinned))
@@ -106,7 +115,7 @@ pub fn Tree.split_into<T: Owned + Copy>(self, count: Int) -> List<Piece<T>> fail
   most = @most_pieces()
   if not 1 <= count <= most { fail ImpossibleCount { count, most } }
 
-  @pieces(balanced_cuts(@nodes, count))
+  with_label(@pieces(balanced_cuts(@nodes, count)), label)
 }
 
 // The number of pieces that there would be if every link were cut that may be.

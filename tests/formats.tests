@@ -2,7 +2,7 @@ import bytes
 import codec
 import json
 import treecut { Child, Piece, PieceNode, join }
-import ./model { Sketch, path, tree_of }
+import ./model { Sketch, path, star, tree_of }
 
 test "pieces that were sent as JSON or as bytes join again" (sketch: Sketch, pick: u8) {
   tree = tree_of(sketch)
@@ -10,6 +10,13 @@ test "pieces that were sent as JSON or as bytes join again" (sketch: Sketch, pic
   expect join(pieces.map(piece => json.decode<Piece<Text>>(json.encode(piece)))) == tree
   expect pieces.map(piece => bytes.try_decode<Piece<Text>>(bytes.encode(piece)))
     == pieces.map(piece => some(piece))
+}
+
+test "a label is read back as it was written" (label: Text?) {
+  for piece in star([2, 2, 2]).split_into(3, each(label, "a", "", none)) {
+    expect json.decode<Piece<Text>>(json.encode(piece)) == piece
+    expect bytes.try_decode<Piece<Text>>(bytes.encode(piece)) == piece
+  }
 }
 
 test "a piece's JSON shows its links" {
@@ -38,6 +45,24 @@ test "a piece that was stored as bytes can still be read" {
   hex = "843016766b14c119ce0402a2054a2bd85d94917bae19ce0005416162c1f04401c1b90103060108416260070d"
   stored = codec.from_hex(hex) else panic("the sample is valid hex")
   expect bytes.try_decode<Piece<Text>>(stored) == stored_piece()
+}
+
+test "a piece that was stored with a label can still be read" {
+  labeled = Piece { ..stored_piece(), label: "v7" }
+  text = json.encode(stored_piece()).trim_suffix("}") + `,"label":"v7"}`
+  expect json.decode<Piece<Text>>(text) == labeled
+
+  hex = "853016766b14c119ce6ae10402a2054a2bd85d94917bae19ce0005416162c1f04401c1b901030601084162"
+    + "60070d427637"
+  stored = codec.from_hex(hex) else panic("the sample is valid hex")
+  expect bytes.try_decode<Piece<Text>>(stored) == labeled
+}
+
+test "a list of pieces that was stored as bytes, before there were labels, can still be read" {
+  hex = "a2043016766b14c119cee000a1054a2bd85d94917bae19ce0000426e3061c1b9010101"
+    + "010001a1054a2bd85d94917bae19ce0001426e31600202"
+  stored = codec.from_hex(hex) else panic("the sample is valid hex")
+  expect bytes.try_decode<List<Piece<Text>>>(stored) == path([1, 2]).split(2)
 }
 
 test "a negative weight can't be read" {
