@@ -4,14 +4,17 @@
 part of treecut
 
 // The first three cases have a piece's number. A `mismatched` piece is damaged or from another
-// split, or else its parent piece or a child piece is. The last two have a node's id. They mean
+// split, or else its parent piece or a child piece is. The next two have a node's id. They mean
 // that the links all fit but the ids don't, and then nothing shows which piece is at fault.
+// `mixed_labels` comes ahead of any other failure, and lists every label that was given. Having
+// none is first, and the rest are in the order of their bytes.
 pub type JoinError =
   | missing(Size)
   | repeated(Size)
   | mismatched(Size)
   | missing_node(Id)
   | repeated_node(Id)
+  | mixed_labels(List<LabelEntry>)
 
 JoinError is Shown {
   fn text(self) -> Text {
@@ -21,11 +24,15 @@ JoinError is Shown {
       :mismatched(number) => "piece {number} doesn't fit with the others"
       :missing_node(id) => "no piece has node {id}"
       :repeated_node(id) => "more than one node has the id {id}"
+      :mixed_labels([first, second, ..]) =>
+        "some pieces have {first.describe()}, and others have {second.describe()}"
+      :mixed_labels(_) => "the pieces have different labels"
     }
   }
 }
 
-// Restores the tree that some pieces were split from, with the same ids. They may be in any order.
+// Restores the tree that some pieces were split from, with the same ids. They may be in any order,
+// but must all have the same label, or all have none.
 // It reads the nodes' own weights, and not a piece's total.
 pub fn join<T: Owned + Copy>(take pieces: List<Piece<T>>) -> Tree<T>
     fails JoinError | WeightOverflow {
@@ -91,6 +98,7 @@ pub fn join<T: Owned + Copy>(take pieces: List<Piece<T>>) -> Tree<T>
   claim if fails JoinError.missing_node(id) { nodes_with_id(old pieces, id) == 0 }
   claim if fails JoinError.repeated_node(id) { nodes_with_id(old pieces, id) > 1 }
 
+  check_labels(pieces)
   pieces.sort_by(piece => piece.number)
   prove every number: Int {
     times_given(pieces, number) == times_given(old pieces, number)

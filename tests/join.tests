@@ -311,6 +311,30 @@ test "a node that's said to be missing or repeated really is" (
   }
 }
 
+// The tree that `join` gives, or else its error's message.
+fn outcome(pieces: [Piece<Text>]) -> (Tree<Text>?, Text) {
+  tree = join(pieces) catch fault { return (none, "{fault}") }
+  (tree, "")
+}
+
+test "a label that all the pieces share changes no tree and no error" (
+  sketch: SmallSketch,
+  spare: u8,
+  changes: List<Damage>,
+  label: Text,
+) {
+  original = pieces_of(tree_of(sketch), spare)
+  var pieces = copy original
+  for change in changes {
+    var once = copy original
+    damage(edit once, change)
+    damage(edit pieces, change)
+    for given in [original, once, pieces] {
+      expect outcome(given.map(piece => Piece { ..piece, label })) == outcome(given)
+    }
+  }
+}
+
 expect "{JoinError.missing(3)}" == "piece 3 is missing"
 expect "{JoinError.repeated(3)}" == "piece 3 was given more than once"
 expect "{JoinError.mismatched(3)}" == "piece 3 doesn't fit with the others"

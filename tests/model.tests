@@ -1,7 +1,7 @@
 // Trees to test with, and a slow model that tries every way to cut one. The model is written from
 // SPEC.md, and calls nothing of the package's.
 
-import treecut { Child, Node, Piece, Tree, Weight, root }
+import treecut { Child, LabelEntry, Node, Piece, Tree, Weight, root }
 
 // Small weights make ties and zeros common.
 pub type Light = Int where 0 <= it <= 6
@@ -103,4 +103,22 @@ pub fn expect_pieces_of(tree: Tree<Text>, pieces: [Piece<Text>]) {
     expect piece.parent == tree.nodes[piece.nodes[0].id].parent
     expect not piece.nodes.is_empty() and piece.nodes.map(node => node.id).is_sorted()
   }
+}
+
+// What the error for mixed labels should list. `known` has every label that a piece might have, in
+// the order that they're to be listed, and every number is below `end`.
+pub fn label_entries(pieces: [Piece<Text>], known: [Text?], end: Size) -> List<LabelEntry> {
+  var entries = List<LabelEntry>()
+  for label in known {
+    var numbers = List<Size>()
+    for number in 0..end {
+      if pieces.any(piece => piece.label == label and piece.number == number) {
+        numbers.push(number)
+      }
+    }
+
+    if not numbers.is_empty() { entries.push(LabelEntry { label, numbers }) }
+  }
+
+  entries
 }
