@@ -2,7 +2,7 @@
 // step, and prints how long each call took.
 
 import random
-import treecut { JoinError, Piece, Row, Tree, join }
+import treecut { JoinError, LabelEntry, Piece, Row, Tree, join, root }
 
 const size = 1_000_000
 
@@ -89,10 +89,53 @@ fn try_damage(shape: Shape, tree: Tree<Int>) {
   Console.print("{shape} with a wrong id: join {(Clock.monotonic() - start).ms()} ms")
 }
 
+// Checks that `join` refuses these pieces for their labels, with just these entries and message.
+fn try_labels(what: Str, take pieces: List<Piece<Int>>, entries: [LabelEntry], message: Str) {
+  start = Clock.monotonic()
+  _ = join(pieces) catch JoinError(fault) {
+    Console.print("{what}: join {(Clock.monotonic() - start).ms()} ms")
+    check(fault is :mixed_labels(listed) and listed == entries, "the entries for {what}")
+    check("{fault}" == message, "the message for {what}")
+    return
+  }
+
+  fail Wrong { what: "joining {what}" }
+}
+
+fn try_stale_pages() {
+  var tree = Tree<Int>.new(0, 1)
+  for id in 1..size { _ = tree.add(root, id, 1) }
+
+  var pieces = tree.split(1, "new")
+  check(join(pieces) == tree, "the tree of labeled pieces")
+
+  stale = 500_000
+  pieces[stale] = tree.split(1, "old")[stale]
+  fresh = List.filled_by(size, number => Size(number)).filter(number => number != stale)
+  try_labels(
+    "one stale page",
+    pieces,
+    [LabelEntry { label: "new", numbers: fresh }, LabelEntry { label: "old", numbers: [stale] }],
+    `some pieces have the label "new", and others have the label "old"`,
+  )
+
+  var rng = random.new(1)
+  rng.shuffle(edit pieces)
+  for edit piece in pieces { piece.label = piece.number.zero_pad(6) }
+  try_labels(
+    "a label for each page",
+    pieces,
+    List.filled_by(size, number => LabelEntry { label: number.zero_pad(6), numbers: [number] }),
+    `some pieces have the label "000000", and others have the label "000001"`,
+  )
+}
+
 fn main() {
   for shape in Shape.all {
     (tree, _) = Tree.from_rows(rows_of(shape))
     for count in [16, 600_000] { try_count(shape, tree, count) }
     try_damage(shape, tree)
   }
+
+  try_stale_pages()
 }
