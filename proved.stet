@@ -1,22 +1,45 @@
 // Laws about splitting and then joining, and the other calls at the type that they're proved for.
 // This file has no "pub module" line, so the package's users can't import it.
 
-import ./treecut { Id, Piece, Row, Tree, Weight, join }
+import ./treecut { Id, Piece, Row, Tree, Weight, are_relabeled, join }
 
-pub fn join_pages(tree: Tree<Text>, capacity: Weight, shuffled: List<Piece<Text>>) -> Tree<Text> {
-  claim if tree.split(capacity) returns pieces and is_permutation(shuffled, pieces) {
+pub fn join_pages(
+  tree: Tree<Text>,
+  capacity: Weight,
+  label: Str?,
+  shuffled: List<Piece<Text>>,
+) -> Tree<Text> {
+  claim if tree.split(capacity, label) returns pieces and is_permutation(shuffled, pieces) {
     succeeds and result == tree
   }
 
   join(shuffled)
 }
 
-pub fn join_shares(tree: Tree<Text>, count: Int, shuffled: List<Piece<Text>>) -> Tree<Text> {
-  claim if tree.split_into(count) returns pieces and is_permutation(shuffled, pieces) {
+pub fn join_shares(
+  tree: Tree<Text>,
+  count: Int,
+  label: Str?,
+  shuffled: List<Piece<Text>>,
+) -> Tree<Text> {
+  claim if tree.split_into(count, label) returns pieces and is_permutation(shuffled, pieces) {
     succeeds and result == tree
   }
 
   join(shuffled)
+}
+
+// A label changes no cut, number or weight.
+pub proof fn label_changes_no_page(tree: Tree<Text>, capacity: Weight, label: Str?) {
+  claim if tree.split(capacity) returns plain {
+    tree.split(capacity, label) returns labeled and are_relabeled(labeled, plain, label)
+  }
+}
+
+pub proof fn label_changes_no_share(tree: Tree<Text>, count: Int, label: Str?) {
+  claim if tree.split_into(count) returns plain {
+    tree.split_into(count, label) returns labeled and are_relabeled(labeled, plain, label)
+  }
 }
 
 // A generic function is only proved for the types that something calls it with.

@@ -11,6 +11,7 @@ part proofs/assembly
 part proofs/mixing
 part proofs/blaming
 part proofs/editing
+part proofs/listing
 
 import bytes { Bytes }
 import json { Json }

@@ -13,6 +13,7 @@ pub proof fn edits_hold_a_tree(
     are_edits_of(edited, pieces),
     has_edits(changed, tree, edited)
   claim hold_in_order(changed, edited)
+  claim if share_a_label(pieces) { share_a_label(edited) }
 
   size = tree.nodes.size
   prove every id: Int {

@@ -6,7 +6,7 @@ part of treecut
 // Links are checked before ids, since only a bad link shows which piece is at fault.
 fn find_fault<T: Owned>(pieces: [Piece<T>]) -> JoinError {
   proved require pieces.size > 0 and is_numbered(pieces)
-  claim result is not :missing(_) | :repeated(_)
+  claim result is not :missing(_) | :repeated(_) | :mixed_labels(_)
   claim if result is :mismatched(number) { is_near_damage(pieces, number) }
   claim if result is :missing_node(id) { nodes_with_id(pieces, id) == 0 }
   claim if result is :repeated_node(id) { nodes_with_id(pieces, id) > 1 }

@@ -40,7 +40,9 @@ pub fn join<T: Owned + Copy>(take pieces: List<Piece<T>>) -> Tree<T>
   claim terminates
   claim every tree: Tree<T> {
     every original: List<Piece<T>> {
-      if hold_tree(tree, original) and is_permutation(old pieces, original) {
+      if hold_tree(tree, original)
+          and share_a_label(original)
+          and is_permutation(old pieces, original) {
         succeeds and identical(result, tree)
       }
     }
@@ -74,6 +76,7 @@ pub fn join<T: Owned + Copy>(take pieces: List<Piece<T>>) -> Tree<T>
     every original: List<Piece<T>> {
       every number in 0..original.size {
         if hold_in_order(tree, original)
+            and share_a_label(original)
             and are_among(old pieces, original)
             and has_one_of_each_below(old pieces, number) {
           (if times_given(old pieces, number) == 0 { fails JoinError.missing(number) })
@@ -97,6 +100,10 @@ pub fn join<T: Owned + Copy>(take pieces: List<Piece<T>>) -> Tree<T>
   claim if fails JoinError.repeated(number) { times_given(old pieces, number) > 1 }
   claim if fails JoinError.missing_node(id) { nodes_with_id(old pieces, id) == 0 }
   claim if fails JoinError.repeated_node(id) { nodes_with_id(old pieces, id) > 1 }
+
+  // Pieces with different labels are never joined, and only they are refused for their labels.
+  claim fails JoinError.mixed_labels(_) == not share_a_label(old pieces)
+  claim if fails JoinError.mixed_labels(entries) { lists_labels(entries, old pieces) }
 
   check_labels(pieces)
   pieces.sort_by(piece => piece.number)
@@ -144,7 +151,10 @@ fn check_numbers<T: Owned>(pieces: [Piece<T>]) fails JoinError {
   claim if fails JoinError.mismatched(number) { is_near_damage(pieces, number) }
   claim if fails JoinError.missing(number) { times_given(pieces, number) == 0 }
   claim if fails JoinError.repeated(number) { times_given(pieces, number) > 1 }
-  claim if fails JoinError(fault) { fault is not :missing_node(_) | :repeated_node(_) }
+  claim if fails JoinError(fault) {
+    fault is not :missing_node(_) | :repeated_node(_) | :mixed_labels(_)
+  }
+
   claim every original: List<Piece<T>> {
     if succeeds and has_earlier_stubs(original) and are_among(pieces, original) {
       identical(pieces, original)

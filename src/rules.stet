@@ -121,6 +121,7 @@ pub spec fn are_edits_of<T: Owned>(edited: [Piece<T>], original: [Piece<T>]) -> 
   edited.size == original.size and every number, piece in edited {
     piece.number == original[number].number
       and piece.parent == original[number].parent
+      and piece.label == original[number].label
       and piece.nodes.size == original[number].nodes.size
       and every index, node in piece.nodes {
         node.id == original[number].nodes[index].id
@@ -189,6 +190,57 @@ pub spec fn nodes_with_id<T: Owned>(pieces: [Piece<T>], id: Int) -> Int {
 
 pub spec fn has_one_of_each_below<T: Owned>(pieces: [Piece<T>], end: Int) -> Bool {
   every number in 0..end { times_given(pieces, number) == 1 }
+}
+
+// They all have the same label, or all have none.
+pub spec fn share_a_label<T: Owned>(pieces: [Piece<T>]) -> Bool {
+  every a in pieces {
+    every b in pieces { a.label == b.label }
+  }
+}
+
+// These are the original pieces, in their order, each with this label in place of its own.
+pub spec fn are_relabeled<T: Owned>(pieces: [Piece<T>], original: [Piece<T>], label: Str?) -> Bool {
+  pieces.size == original.size and every number, piece in pieces {
+    piece.label == label and identical(piece, Piece { ..original[number], label: piece.label })
+  }
+}
+
+// Each piece is listed under its label, and nothing else is listed. The labels go upward, and so do
+// the numbers under each, so none is repeated.
+pub spec fn lists_labels<T: Owned>(entries: [LabelEntry], pieces: [Piece<T>]) -> Bool {
+  (every piece in pieces { is_listed(piece, entries) })
+    and (every entry in entries { is_true_entry(entry, pieces) })
+    and every later in 0..entries.size {
+      every earlier in 0..later { comes_before(entries[earlier].label, entries[later].label) }
+    }
+}
+
+spec fn is_listed<T: Owned>(piece: Piece<T>, entries: [LabelEntry]) -> Bool {
+  any entry in entries {
+    entry.label == piece.label and entry.numbers.has(piece.number)
+  }
+}
+
+spec fn is_true_entry<T: Owned>(entry: LabelEntry, pieces: [Piece<T>]) -> Bool {
+  entry.numbers.size > 0
+    and go_upward(entry.numbers)
+    and every number in entry.numbers { was_given(pieces, entry.label, number) }
+}
+
+spec fn was_given<T: Owned>(pieces: [Piece<T>], label: Text?, number: Size) -> Bool {
+  any piece in pieces { piece.label == label and piece.number == number }
+}
+
+spec fn go_upward(numbers: [Size]) -> Bool {
+  every later in 0..numbers.size {
+    every earlier in 0..later { numbers[earlier] < numbers[later] }
+  }
+}
+
+// Having no label comes first, and the labels follow in the order of their bytes.
+spec fn comes_before(a: Text?, b: Text?) -> Bool {
+  b is some(later) and if a is some(earlier) { earlier.bytes < later.bytes }
 }
 
 // It lists all of one group's nodes, gives their weight, and no other group weighs more. In a tie,

@@ -55,7 +55,7 @@ pub fn Tree.split<T: Owned + Copy>(self, capacity: Weight, label: Str? = none) -
   claim terminates
   claim if succeeds { are_pieces_of(self, result) }
   claim if succeeds {
-    every piece in result { piece.weight <= capacity }
+    every piece in result { piece.weight <= capacity and piece.label == label }
   }
 
   claim if succeeds { shape.needs_pieces(@nodes, capacity, result.size) }
@@ -96,6 +96,10 @@ pub fn Tree.split_into<T: Owned + Copy>(self, count: Int, label: Str? = none) ->
   claim terminates
   claim succeeds == (1 <= count <= @nodes.count(node => not node.is_pinned))
   claim if succeeds { are_pieces_of(self, result) and result.size == count }
+  claim if succeeds {
+    every piece in result { piece.label == label }
+  }
+
   claim if fails ImpossibleCount(refusal) {
     refusal.count == count and refusal.most == shape.unpinned_total(@nodes)
   }
