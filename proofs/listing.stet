@@ -29,10 +29,9 @@ pub proof fn order_changes_no_entry(
     is_in_both(pieces, entries, others, entry)
   }
 
-  prove every entry in others { entries.has(entry) } by {
-    is_in_both(pieces, others, entries, entry)
-  }
+  prove every entry in others { entries.has(entry) }
 
+  // The two lists have the same entries, and both are in strict order of label.
   same_members_sorted(entries, others, (a, b) => comes_before(a.label, b.label))
 }
 
