@@ -168,7 +168,7 @@ test "values and weights may be changed between splitting and joining" {
   expect join(pieces) fails WeightOverflow {}
 }
 
-// These three are the limit that README.md gives: any pieces that make a whole tree are joined.
+// These three are the limit that README.md gives: unlabeled pieces that fit are joined.
 test "another tree's piece is joined if it fits, even into a tree that is neither" {
   ours = path([2, 1, 1]).split(2)
   theirs = star([9, 7, 8]).split(9)
