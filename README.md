@@ -88,8 +88,8 @@ a checksum, and check that before you join.
 
 ## Labels
 
-A label is any text that you choose, such as "book v7". It weighs nothing, and changes no cut, number
-or weight. The tree that `join` returns has no label.
+A label is any text that you choose, such as "book v7". It weighs nothing, and changes no cut,
+number or weight. The tree that `join` returns has no label.
 
 `join` refuses pieces unless they all have the same label, or all have none. Labels are compared
 exactly, and having none differs from every label, even an empty one. It can't know which label is
@@ -110,7 +110,9 @@ unnoticed. If every page is stale, they join into the old tree, and only you can
 
 Pieces that were stored before there were labels still read, and have none. The JSON of a piece with
 no label hasn't changed. But a program that was built before then can't read the bytes of any piece
-that's written now, and drops the label from JSON, so upgrade the readers first.
+that's written now, and drops the label from JSON, so upgrade the readers first. Calls without a
+label work as they did, though a `match` on every case of `JoinError` needs the new case, and a
+pattern that lists every field of `Piece` needs `label`.
 
 ## What's proved
 
@@ -155,8 +157,8 @@ arguments of its types. That leaves out a negative weight or capacity.
 - It never calls a piece `mismatched` if that piece, its parent piece and its child pieces were all
   given as one split left them, apart from changed values and weights.
 - Whatever it's given, it fails with `mixed_labels` if two pieces differ in their labels, and never
-  otherwise. The error lists each piece's number under its label, and nothing else, in the order that
-  [Labels](#labels) gives. The order of the pieces makes no difference to it.
+  otherwise. The error lists each piece's number under its label, and nothing else, in the order
+  that [Labels](#labels) gives. The order of the pieces makes no difference to it.
 
 **Where the proofs stop**
 - If a piece is damaged or from another tree, the result needn't be the tree that you split. See
@@ -183,6 +185,6 @@ The times below are measured, and their bounds aren't proved.
 For n nodes of total weight W, `split` and `join` take O(n log n) time, and `split_into` takes
 O(n log n log W). Nothing recurses, so a tree may be any depth. On trees of a million nodes with
 weights up to 1,000 ([test/large.stet](test/large.stet)), `split` and `join` each took up to about 0.3 s, and
-`split_into` up to 1.5 s. With weights in the trillions, `split_into` took up to 8 s. Refusing a million
-pieces for one stale page took 0.1 s, and about 2 s when each had a different label. Every piece
-holds its own copy of its label, so keep labels short if there are many pieces.
+`split_into` up to 1.5 s. With weights in the trillions, `split_into` took up to 8 s. Refusing a
+million pieces for one stale page took 0.1 s, and about 2 s when each had a different label. Every
+piece holds its own copy of its label, so keep labels short if there are many pieces.
