@@ -184,7 +184,7 @@ The times below are measured, and their bounds aren't proved.
 
 For n nodes of total weight W, `split` and `join` take O(n log n) time, and `split_into` takes
 O(n log n log W). Nothing recurses, so a tree may be any depth. On trees of a million nodes with
-weights up to 1,000 ([test/large.stet](test/large.stet)), `split` and `join` each took up to about 0.3 s, and
+weights up to 1,000 ([test/large.stet](test/large.stet)), `split` and `join` each took up to about 0.5 s, and
 `split_into` up to 1.5 s. With weights in the trillions, `split_into` took up to 8 s. Refusing a
 million pieces for one stale page took 0.1 s, and about 2 s when each had a different label. Every
 piece holds its own copy of its label, so keep labels short if there are many pieces.
