@@ -3,7 +3,8 @@
 
 pub module
 
-part src/tree, src/rows, src/split, src/labels, src/join, src/faults, src/rules, src/row_rules
+part src/tree, src/rows, src/split, src/runs, src/labels, src/join, src/faults
+part src/rules, src/row_rules
 part proofs/walking, proofs/refusing, proofs/layout
 part proofs/numbering
 part proofs/rejoining

@@ -23,7 +23,7 @@ fn print_pieces(pieces: [Piece<Text>]) {
     for node in piece.nodes {
       children = node.children.map(child => match child {
         :here(index) => piece.nodes[index].value
-        :stub(number) => "[piece {number}]"
+        :stub(number) | :run(number, _) => "[piece {number}]"
       })
 
       listed = if children.is_empty() { "" } else { ": {children.join(", ")}" }

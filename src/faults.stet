@@ -11,110 +11,143 @@ fn find_fault<T: Owned>(pieces: [Piece<T>]) -> JoinError {
   claim if result is :missing_node(id) { nodes_with_id(pieces, id) == 0 }
   claim if result is :repeated_node(id) { nodes_with_id(pieces, id) > 1 }
 
-  if first_loose_piece(pieces) is some(number) {
-    proof loose_is_near_damage(pieces, number)
-    return :mismatched(number)
-  }
-
-  for number in 0..pieces.size {
-    if not has_sound_links(pieces, number) {
-      proof unlinked_is_near_damage(pieces, number)
-      return :mismatched(number)
-    }
-  }
-
-  find_bad_id(pieces)
+  if find_misfit(pieces) is some(number) { :mismatched(number) } else { find_bad_id(pieces) }
 }
 
-// Finds a piece whose top node is pinned, or isn't the root and has no stub in its parent.
+// Finds a piece whose links don't fit with its parent piece or its child pieces.
+fn find_misfit<T: Owned>(pieces: [Piece<T>]) -> Size? {
+  proved require pieces.size > 0 and is_numbered(pieces)
+
+  if first_loose_piece(pieces) is some(number) { return number }
+  for number, piece in pieces {
+    if not has_sound_links(pieces, number) or not has_one_parent_each(piece) { return number }
+  }
+
+  none
+}
+
+// Finds a piece whose top node is pinned, or that doesn't have the root and has no stub.
 fn first_loose_piece<T: Owned>(pieces: [Piece<T>]) -> Size? {
   proved require pieces.size > 0 and is_numbered(pieces)
-  claim if result is some(number) {
-    number < pieces.size and not is_held_in(pieces, pieces[number])
-  }
 
   var is_held = List.filled(pieces.size, false)
   is_held[0] = pieces[0].parent is none and pieces[0].nodes[0].id == root
-  for done, piece in pieces {
-    invariant is_held[0] == (pieces[0].parent is none and pieces[0].nodes[0].id == root)
-    invariant every other in 1..pieces.size {
-      if has_stub_in(pieces[..done], pieces[other]) { is_held[other] }
+  for piece in pieces {
+    if piece.run is some(run) and piece.parent is some(parent) {
+      mark_held(pieces, parent, run.children, edit is_held)
     }
 
-    spec before = is_held
-    for index, node in piece.nodes {
-      invariant is_held[0] == before[0] and every other in 1..pieces.size {
-        if before[other] or any above in piece.nodes[..index] { holds_stub(above, pieces[other]) } {
-          is_held[other]
-        }
-      }
-
-      spec earlier = is_held
-      for at, child in node.children {
-        invariant is_held[0] == before[0] and every other in 1..pieces.size {
-          if earlier[other]
-              or (pieces[other].parent == node.id and node.children[..at].has(:stub(other))) {
-            is_held[other]
-          }
-        }
-
-        if child is :stub(number)
-            and 0 < number < pieces.size
-            and pieces[number].parent == node.id {
-          is_held[number] = true
-        }
-      }
-    }
+    for node in piece.nodes { mark_held(pieces, node.id, node.children, edit is_held) }
   }
 
-  pieces.find_where(piece => not is_held[piece.number] or piece.nodes[0].is_pinned)
+  pieces.find_where(piece => {
+    not is_held[piece.number] or (piece.run is none and piece.nodes[0].is_pinned)
+  })
 }
 
-// Each node's links lead to later nodes, in order, and each node but the top has just one parent.
+// Marks each piece that has a stub among these children of `parent`, and agrees on that parent.
+fn mark_held<T: Owned>(pieces: [Piece<T>], parent: Id, children: [Child], edit is_held: [Bool]) {
+  for child in children {
+    if child.piece() is some(number)
+        and 0 < number < pieces.size
+        and pieces[number].parent == parent {
+      is_held[number] = true
+    }
+  }
+}
+
+// Each of a piece's lists leads to later nodes, in order, and its run is as it says.
 fn has_sound_links<T: Owned>(pieces: [Piece<T>], number: Size) -> Bool {
   proved require number < pieces.size and is_numbered(pieces)
-  claim every whole: List<Node> {
-    if has_links_of(whole, pieces, number) { result }
+
+  piece = pieces[number]
+  piece.nodes.all(node => are_in_order(pieces, number, node.id, node.children))
+    and (piece.run is none or has_sound_run(pieces, number))
+}
+
+fn has_sound_run<T: Owned>(pieces: [Piece<T>], number: Size) -> Bool {
+  piece = pieces[number]
+  run = piece.run else return false
+  parent = piece.parent else return false
+  first = run.children.first() else return false
+  last = run.children.last() else return false
+  are_in_order(pieces, number, parent, run.children)
+    and span_of(pieces, number, parent, first)?.first == run.first
+    and span_of(pieces, number, parent, last)?.last == run.last
+    and add_up_to(run.children, run.count)
+    and not run.children.any(child => child is :here(index) and piece.nodes[index].is_pinned)
+}
+
+fn add_up_to(children: [Child], count: Size) -> Bool {
+  var left = count
+  for child in children {
+    if child.count() > left { return false }
+    left -= child.count()
   }
 
-  nodes = pieces[number].nodes
-  var parents = List<Id?>.filled(nodes.size, none)
-  for done, node in nodes {
-    var previous = node.id
-    for at, child in node.children {
-      invariant every whole: List<Node> {
-        if has_links_of(whole, pieces, number) {
-          are_parents(whole, nodes, parents)
-            and previous
-              == if at == 0 {
-                node.id
-              } else {
-                shape.children_of(whole, node.id, whole.size)[at - 1]
-              }
-        }
-      }
+  left == 0
+}
 
-      invariant every above in nodes[..done] { has_marked(above.children, parents) }
+// Each of these links, in the piece with this number, leads to later nodes than the one before it.
+fn are_in_order<T: Owned>(pieces: [Piece<T>], number: Size, parent: Id, children: [Child]) -> Bool {
+  var previous = parent
+  for child in children {
+    span = span_of(pieces, number, parent, child) else return false
+    if span.first <= previous { return false }
+    previous = span.last
+  }
 
-      below = node_at(pieces, child.place(number)) else return false
-      parent = match child {
-        :here(index) => parents[index] else node.id
-        :stub(other) => pieces[other].parent else return false
-      }
+  true
+}
 
-      if below.id <= previous or parent != node.id { return false }
-      if child is :here(index) { parents[index] = node.id }
-      previous = below.id
+// The ids of the first and last children that a link stands for.
+data Span { first: Id, last: Id }
+
+// This is none if the link leads nowhere, or to a piece that isn't what the link says.
+fn span_of<T: Owned>(pieces: [Piece<T>], number: Size, parent: Id, child: Child) -> Span? {
+  match child {
+    :here(index) => {
+      node = try node_at(pieces, Place { piece: number, index })
+      Span { first: node.id, last: node.id }
+    }
+    :stub(other) => {
+      top = try node_at(pieces, Place { piece: other, index: 0 })
+      if pieces[other].parent != parent or pieces[other].run is not none { return none }
+      Span { first: top.id, last: top.id }
+    }
+    :run(other, count) => {
+      below = try pieces.get(other)
+      run = below.run else return none
+      if other <= number or below.parent != parent or run.count != count { return none }
+      Span { first: run.first, last: run.last }
+    }
+  }
+}
+
+// Each node but a top one has just one parent, whose list in this piece leads to it.
+fn has_one_parent_each<T: Owned>(piece: Piece<T>) -> Bool {
+  var parents = List<Id?>.filled(piece.nodes.size, none)
+  if piece.run is some(run) and piece.parent is some(parent) {
+    if not mark_parent(parent, run.children, edit parents) { return false }
+  }
+
+  for node in piece.nodes {
+    if not mark_parent(node.id, node.children, edit parents) { return false }
+  }
+
+  not parents[if piece.run is none { 1 } else { 0 }..].has(none)
+}
+
+// Gives each child that's here this parent. Returns false if one already has another.
+fn mark_parent(parent: Id, children: [Child], edit parents: [Id?]) -> Bool {
+  for child in children {
+    if child is :here(index) {
+      if (parents[index] else parent) != parent { return false }
+      parents[index] = parent
     }
   }
 
-  prove every index in 1..nodes.size {
-    every parent: Int {
-      if is_linked_from(pieces[number], index, parent) { parents[index] is not none }
-    }
-  }
-
-  not parents[1..].has(none)
+  true
 }
 
 // Names an id that two nodes have, or else the lowest that none has.

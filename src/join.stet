@@ -130,6 +130,13 @@ pub fn join<T: Owned + Copy>(take pieces: List<Piece<T>>) -> Tree<T>
   }
 
   check_numbers(pieces)
+
+  // The walk reads no count, and would miss a stray piece with no nodes, so packed pieces are
+  // checked first. That also stops stubs from leading it down the same run again and again.
+  if pieces.any(piece => piece.is_packed()) and find_misfit(pieces) is some(number) {
+    fail :mismatched(number)
+  }
+
   joined = assemble(pieces) catch NotATree(_) { fail find_fault(pieces) }
   prove every tree: Tree<T> {
     if every piece in old pieces { is_a_piece_of(tree, piece) } { identical(joined, tree) }
@@ -185,7 +192,7 @@ fn check_numbers<T: Owned>(pieces: [Piece<T>]) fails JoinError {
     proof count_sorted(pieces, next)
     if piece.number < next { fail :repeated(piece.number) }
     if piece.number > next { break }
-    if piece.nodes.is_empty() { fail :mismatched(piece.number) }
+    if piece.nodes.is_empty() and (at == 0 or piece.run is none) { fail :mismatched(piece.number) }
     next += 1
   }
 
@@ -203,7 +210,8 @@ fn check_numbers<T: Owned>(pieces: [Piece<T>]) fails JoinError {
 }
 
 fn Piece.has_stub_for(self, number: Size) -> Bool {
-  @nodes.any(node => node.children.has(:stub(number)))
+  @nodes.any(node => node.children.any(child => child.piece() == number))
+    or (@run is some(run) and run.children.any(child => child.piece() == number))
 }
 
 // The pieces' links and ids don't make one tree. `find_fault` says why.
@@ -235,6 +243,7 @@ fn assemble<T: Owned + Copy>(pieces: [Piece<T>]) -> Tree<T> fails NotATree | Wei
   arrivals[root] = Arrival { place: Place { piece: 0, index: 0 }, parent: none }
 
   var nodes = List<Node>(), values = List<T>(), total_weight: Weight = 0
+  var targets = List<Place>()
   for id in 0..size {
     invariant nodes.size == id and values.size == id and (id == 0 or shape.is_tree(nodes))
     invariant total_weight == nodes.sum(node => node.weight)
@@ -270,7 +279,8 @@ fn assemble<T: Owned + Copy>(pieces: [Piece<T>]) -> Tree<T> fails NotATree | Wei
     values.push(node.value)
 
     spec before = arrivals
-    follow_links(pieces, place, edit arrivals)
+    find_targets(pieces, place.piece, node.children, edit targets)
+    follow_links(pieces, place, targets, edit arrivals)
     proof follow_one_more(pieces, before, arrivals, id, place)
   }
 
@@ -294,9 +304,13 @@ fn count_nodes<T: Owned>(pieces: [Piece<T>]) -> Int fails NotATree {
   count
 }
 
-// Records the arrival of each child of the node at `from`.
-fn follow_links<T: Owned>(pieces: [Piece<T>], from: Place, edit arrivals: [Arrival?])
-    fails NotATree {
+// Records the arrival of each child of the node at `from`, whose links lead to `targets`.
+fn follow_links<T: Owned>(
+  pieces: [Piece<T>],
+  from: Place,
+  targets: [Place],
+  edit arrivals: [Arrival?],
+) fails NotATree {
   proved require id_at(pieces, from) >= 0 and has_entered(pieces, arrivals, from.piece)
   proved require are_sound(pieces, arrivals)
   claim arrivals.size == old arrivals.size
@@ -318,7 +332,7 @@ fn follow_links<T: Owned>(pieces: [Piece<T>], from: Place, edit arrivals: [Arriv
 
   // A tree orders children by id, so any other order would silently be lost.
   var previous = node.id
-  for at, child in node.children {
+  for at, place in targets {
     invariant adds_arrivals(old arrivals, arrivals, id, ids[..at])
     invariant previous >= id and every done in ids[..at] { done <= previous }
     invariant every nodes: List<Node> {
@@ -329,21 +343,13 @@ fn follow_links<T: Owned>(pieces: [Piece<T>], from: Place, edit arrivals: [Arriv
       }
     }
 
-    place = child.place(from.piece)
     below = node_at(pieces, place) else fail NotATree {}
     is_new = previous < below.id < arrivals.size and arrivals[below.id] is none
-    is_bad_stub = child is :stub(_) and (below.is_pinned or pieces[place.piece].parent != node.id)
-    if not is_new or is_bad_stub { fail NotATree {} }
+    is_top = place.index == 0 and pieces[place.piece].run is none
+    is_bad_top = is_top and (below.is_pinned or pieces[place.piece].parent != node.id)
+    if not is_new or is_bad_top { fail NotATree {} }
     arrivals[below.id] = Arrival { place, parent: node.id }
     previous = below.id
-  }
-}
-
-// Where a link leads, from a node of the given piece.
-fn Child.place(self, piece: Size) -> Place {
-  match self {
-    :here(index) => Place { piece, index }
-    :stub(number) => Place { piece: number, index: 0 }
   }
 }
 

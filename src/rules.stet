@@ -107,7 +107,7 @@ spec fn keeps_links<T: Owned>(nodes: [Node], pieces: [Piece<T>]) -> Bool {
 spec fn target_of(link: Child, piece: Size) -> Place {
   match link {
     :here(index) => Place { piece, index }
-    :stub(number) => Place { piece: number, index: 0 }
+    :stub(number) | :run(number, _) => Place { piece: number, index: 0 }
   }
 }
 

@@ -2,16 +2,21 @@
 
 part of treecut
 
-// A connected part of a tree. Pieces are numbered from 0, which has the root, and a piece's number
-// is less than those of its child pieces. `nodes` is in order of id, so it starts with the top one.
-// `parent` is the id of that node's parent, which has the stub for this piece.
-// `label` is the one that its split was given, if any.
+// A part of a tree. Pieces are numbered from 0, which starts with the root, and a piece's number is
+// less than those of its child pieces. `label` is the one that its split was given, if any.
+//
+// A split's piece is connected. `nodes` is in order of id, so it starts with the top one. `parent`
+// is the id of that node's parent, which has the stub for this piece.
+//
+// A packed piece, other than piece 0, has a `run` of `parent`'s children in place of one top node.
+// It may have no nodes, and its `weight` includes its stubs.
 pub data Piece<T: Owned> {
   number: Size,
   parent: Id?,
   weight: Weight,
   nodes: List<PieceNode<T>>,
   label: Text? = none,
+  run: Run? = none,
 }
 
 // A piece can be stored or sent in either format, if its values can.
@@ -28,8 +33,9 @@ pub data PieceNode<T: Owned> {
 }
 
 // A child is either `here`, at this index of the same piece's nodes, or it was cut off, and is the
-// top node of the piece with the `stub`'s number.
-pub type Child = here(Size) | stub(Size)
+// top node of the piece with the `stub`'s number. Packing's stubs are `run`s, which stand for the
+// `count` children in the run of the piece with that `number`.
+pub type Child = here(Size) | stub(Size) | run(number: Size, count: Size)
 
 // These nodes are pinned together, or are just one node, and weigh more than the capacity. No group
 // is heavier, so `weight` is the least capacity that would do.

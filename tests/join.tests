@@ -257,6 +257,7 @@ test "damaged pieces are refused, or make a tree that has all they hold" (
         expect children[node.id] == node.children.map(child => match child {
           :here(index) => piece.nodes[index].id
           :stub(number) => by_number[number].nodes[0].id
+          :run(_, _) => panic("a split has no runs")
         })
       }
     }

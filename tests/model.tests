@@ -87,6 +87,7 @@ pub fn expect_pieces_of(tree: Tree<Text>, pieces: [Piece<Text>]) {
       place: (Int, Int) = match child {
         :here(at) => (number, at)
         :stub(other) => (other, 0)
+        :run(_, _) => panic("a split has no runs")
       }
 
       below = pieces[place.0].nodes[place.1]
@@ -101,6 +102,7 @@ pub fn expect_pieces_of(tree: Tree<Text>, pieces: [Piece<Text>]) {
   for number, piece in pieces {
     expect piece.number == number and piece.weight == piece.nodes.sum(node => node.weight)
     expect piece.parent == tree.nodes[piece.nodes[0].id].parent
+    expect piece.run is none
     expect not piece.nodes.is_empty() and piece.nodes.map(node => node.id).is_sorted()
   }
 }
