@@ -8,7 +8,7 @@ import ./shape { Id, Node, Weight, group_above, group_of, group_weight, has_int_
 pub type Groups {
   pub readonly nodes: [Node],
   // The group that each node is in.
-  tops: List<Id>,
+  pub readonly tops: List<Id>,
   pub readonly weights: List<Weight>,
   // The groups that hang from any node of this one.
   pub readonly children: List<List<Id>>,
