@@ -1,9 +1,9 @@
 // Cuts a weighted tree into the fewest connected pieces under a size limit, or into a given number
-// of balanced ones, and joins them again.
+// of balanced ones, or packs it into pages that siblings share, and joins them again.
 
 pub module
 
-part src/tree, src/rows, src/split, src/runs, src/labels, src/join, src/faults
+part src/tree, src/rows, src/split, src/pack, src/runs, src/labels, src/join, src/faults
 part src/rules, src/row_rules
 part proofs/walking, proofs/refusing, proofs/layout
 part proofs/numbering
@@ -20,6 +20,9 @@ import ./proofs/greedy
 import ./src/balanced { balanced_cuts }
 import ./src/fewest { fewest_cuts }
 import ./src/groups { Groups }
+import ./src/needs { group_needs }
+import ./src/pages { Entry, Limits }
+import ./src/plan { Plan, plan_pages }
 import ./src/shape
 
 // A node's position in its tree. The root is 0, and a parent's id is less than its children's.

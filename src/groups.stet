@@ -87,3 +87,10 @@ pub fn Groups.members(self, group: Id) -> List<Id> {
 
   members
 }
+
+// The members of every group, in one pass. It's indexed by Id.
+pub fn Groups.all_members(self) -> List<List<Id>> {
+  var members = List.filled(@nodes.size, List<Id>())
+  for id, top in @tops { members[top].push(id) }
+  members
+}

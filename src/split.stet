@@ -43,13 +43,15 @@ pub data Overweight { nodes: List<Id>, weight: Weight, capacity: Weight }
 
 Overweight is Shown {
   fn text(self) -> Text {
-    group = match @nodes {
-      [only] => "node {only}"
-      [top, ..] => "the group of {@nodes.size} nodes pinned together at node {top}"
-      [] => "an empty group"
-    }
+    "{describe_group(@nodes)} weighs {@weight}, which is over the capacity of {@capacity}"
+  }
+}
 
-    "{group} weighs {@weight}, which is over the capacity of {@capacity}"
+fn describe_group(nodes: [Id]) -> Text {
+  match nodes {
+    [only] => "node {only}"
+    [top, ..] => "the group of {nodes.size} nodes pinned together at node {top}"
+    [] => "an empty group"
   }
 }
 
