@@ -1,5 +1,7 @@
+import random
 import treecut { HeavyStub, NoRoom, Piece, Tree, Weight, join, root }
-import ./model { ids, path, star }
+import ./model { Sketch, SmallSketch, ids, path, star }
+import ./pack_model { expect_packing_of, least_capacity, lightest_packing, neediest, trees_of }
 
 fn weights(pieces: [Piece<Text>]) -> List<Int> { pieces.map(piece => Int(piece.weight)) }
 
@@ -79,6 +81,68 @@ test "weights near the largest Int don't overflow" {
   expect weights(tree.pack(most - 1, half)) == [half + 1, most - 1]
   expect tree.pack(most, half + 1) fails HeavyStub { .. }
   expect tree.pack(most, most) fails HeavyStub { .. }
+}
+
+test "a packing keeps every rule, and joins again" (sketch: Sketch, spare: u8) {
+  for tree in trees_of(sketch) {
+    for stub_weight in 0..=4 {
+      capacity = least_capacity(tree, stub_weight) + spare % 8
+      pieces = tree.pack(capacity, stub_weight)
+      expect_packing_of(tree, pieces, capacity, stub_weight)
+      expect join(pieces.reversed()) == tree
+    }
+  }
+}
+
+test "so does a packing with many levels of index pages" (seed: u64) {
+  var rng = random.new(seed)
+  stub_weight = 1 + rng.below(5)
+  capacity = 2 * stub_weight + rng.below(2 * stub_weight)
+  leaves = List.filled_by(rng.below(70), _ => Weight(rng.below(capacity + 1)))
+  tree = star([Weight(rng.below(capacity - stub_weight + 1))] + leaves)
+  expect_packing_of(tree, tree.pack(capacity, stub_weight), capacity, stub_weight)
+}
+
+test "packing is refused only if no packing would do" (sketch: SmallSketch, pick: u8) {
+  stub_weight = Int(pick % 5)
+  for tree in trees_of(sketch) {
+    NoRoom { nodes, needed, .. } = neediest(tree.nodes, stub_weight)
+    for capacity in 2 * stub_weight..=least_capacity(tree, stub_weight) + 1 {
+      if lightest_packing(tree.nodes, root, capacity, stub_weight) <= capacity {
+        expect_packing_of(tree, tree.pack(capacity, stub_weight), capacity, stub_weight)
+      } else {
+        expect tree.pack(capacity, stub_weight) fails NoRoom { nodes, needed, capacity }
+      }
+    }
+  }
+}
+
+test "with weightless stubs, packing never makes more pieces than splitting" (sketch: Sketch) {
+  for tree in trees_of(sketch) {
+    least = least_capacity(tree, 0)
+    for capacity in least..least + 20 {
+      expect tree.pack(capacity, 0).size <= tree.split(capacity).size
+    }
+  }
+}
+
+test "a page that ties for the last room doesn't lose it to a heavier one" {
+  var tree = Tree<Text>.new("n0", 3)
+  for weight in [5, 3, 3, 3, 1] {
+    _ = tree.add(root, "page", weight)
+    _ = tree.add(root, "pin", 0, is_pinned: true)
+  }
+
+  expect weights(tree.pack(10, 0)) == [10, 5, 3] and tree.split(10).size == 3
+}
+
+test "a label changes no packed piece" (sketch: Sketch, label: Text) {
+  for tree in trees_of(sketch) {
+    capacity = least_capacity(tree, 1)
+    plain = tree.pack(capacity, 1)
+    expect plain.all(piece => piece.label is none)
+    expect tree.pack(capacity, 1, label) == plain.map(piece => Piece { ..piece, label })
+  }
 }
 
 expect "{HeavyStub { stub_weight: 6, capacity: 10 }}"
