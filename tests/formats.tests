@@ -1,8 +1,9 @@
 import bytes
 import codec
 import json
-import treecut { Child, Piece, PieceNode, join }
+import treecut { Child, Piece, PieceNode, Run, join }
 import ./model { Sketch, path, star, tree_of }
+import ./pack_model { least_capacity, trees_of }
 
 test "pieces that were sent as JSON or as bytes join again" (sketch: Sketch, pick: u8) {
   tree = tree_of(sketch)
@@ -63,6 +64,31 @@ test "a list of pieces that was stored as bytes, before there were labels, can s
     + "010001a1054a2bd85d94917bae19ce0001426e31600202"
   stored = codec.from_hex(hex) else panic("the sample is valid hex")
   expect bytes.try_decode<List<Piece<Text>>>(stored) == path([1, 2]).split(2)
+}
+
+test "packed pieces survive JSON and bytes" (sketch: Sketch) {
+  for tree in trees_of(sketch) + [star([8, 10, 10, 10, 10])] {
+    pieces = tree.pack(least_capacity(tree, 2), 2, "a")
+    from_json = pieces.map(piece => json.decode<Piece<Text>>(json.encode(piece)))
+    from_bytes = pieces.filter_map(piece => bytes.try_decode<Piece<Text>>(bytes.encode(piece)))
+    expect from_json == pieces and from_bytes == pieces
+    expect join(from_json) == tree and join(from_bytes) == tree
+  }
+}
+
+test "a packed piece that was stored can still be read" {
+  run = Run { first: 5, last: 9, count: 4, children: [:run(3, 3), :here(0)] }
+  leaf = PieceNode<Text> { id: 9, value: "b", weight: 7, is_pinned: false, children: [] }
+  packed = Piece<Text> { number: 2, parent: 4, weight: 8, nodes: [leaf], run }
+  text = `{"number":2,"parent":4,"weight":8,"nodes":[`
+    + `{"id":9,"value":"b","weight":7,"is_pinned":false,"children":[]}],`
+    + `"run":{"first":5,"last":9,"count":4,"children":[{"run":[3,3]},{"here":0}]}}`
+  expect json.decode<Piece<Text>>(text) == packed and json.encode(packed) == text
+
+  hex = "8630160764766b14c119ce6ae10484c0907baef8bb45e40562c207640303c1f04400090402a1054a2bd85d94"
+    + "917bae19ce00094162600708e0"
+  stored = codec.from_hex(hex) else panic("the sample is valid hex")
+  expect bytes.try_decode<Piece<Text>>(stored) == packed
 }
 
 test "a negative weight can't be read" {

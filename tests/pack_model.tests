@@ -111,7 +111,7 @@ pub fn reach(pieces: [Piece<Text>], number: Int, links: [Child]) -> List<Reached
 pub fn expect_links_of(tree: Tree<Text>, pieces: [Piece<Text>]) {
   held = pieces.flat_map(piece => piece.nodes.map(node => Int(node.id)))
   expect held.sorted() == List.filled_by(tree.nodes.size, id => Int(id))
-  for number, piece in pieces.sorted_by(piece => piece.number) {
+  for number, piece in pieces {
     expect piece.number == number
     for node in piece.nodes {
       expect node.value == tree.values[node.id] and node.weight == tree.nodes[node.id].weight

@@ -1,0 +1,153 @@
+// Joining what packing made, after it has been changed, lost, mixed or damaged.
+
+import random
+import treecut { Child, JoinError, LabelEntry, Piece, Tree, join }
+import ./model { SmallSketch, ids, star }
+import ./pack_model { expect_links_of, least_capacity, lists_in, trees_of }
+
+// The first tree of the ticket's case 3, whose piece 1 has only stubs.
+fn indexed(label: Str) -> List<Piece<Text>> { star([8, 10, 10, 10, 10]).pack(10, 2, label) }
+
+test "a worker's changes to packed pieces are in the tree" {
+  var pieces = indexed("a")
+  expect join(pieces.reversed()) == star([8, 10, 10, 10, 10])
+
+  pieces[3].nodes[0].value = "done"
+  pieces[3].nodes[0].weight = 99
+  tree = join(pieces.reversed())
+  expect tree.values == ["n0", "n1", "done", "n3", "n4"]
+  expect tree.nodes == star([8, 10, 99, 10, 10]).nodes
+}
+
+test "an index page that's lost, repeated, miscounted or stale is refused" {
+  var pieces = indexed("a")
+  expect join(pieces[..1] + pieces[2..]) fails JoinError.missing(1)
+  expect join(pieces + [pieces[1]]) fails JoinError.repeated(1)
+
+  pieces[0].nodes[0].children = [:run(1, each(3, 5))]
+  expect join(pieces) fails JoinError.mismatched(0)
+
+  pieces = indexed("a")
+  pieces[1] = indexed("b")[1]
+  entries: List<LabelEntry> = [
+    LabelEntry { label: "a", numbers: [0, 2, 3, 4, 5] },
+    LabelEntry { label: "b", numbers: [1] },
+  ]
+
+  expect join(pieces) fails JoinError.mixed_labels(entries)
+}
+
+fn packed(tree: Tree<Text>, pick: Int) -> List<Piece<Text>> {
+  stub_weight = pick % 4
+  tree.pack(least_capacity(tree, stub_weight) + pick / 4 % 4, stub_weight)
+}
+
+test "the first packed piece that's lost or repeated is named" (sketch: SmallSketch, seed: u64) {
+  var rng = random.new(seed)
+  for tree in trees_of(sketch) {
+    pieces = packed(tree, rng.below(16))
+    for first, piece in pieces {
+      later = pieces[first + 1..].flat_map(other => List.filled(rng.below(3), other))
+      var given = pieces[..first] + later
+      rng.shuffle(edit given)
+      expect join(given) fails JoinError.missing(first)
+      expect join([piece] + given + [piece]) fails JoinError.repeated(first)
+    }
+  }
+}
+
+test "a mix of splits and packings never makes another tree" (sketch: SmallSketch, seed: u64) {
+  var rng = random.new(seed)
+  for tree in trees_of(sketch) {
+    ways = List.filled_by(3, _ => packed(tree, rng.below(16)))
+      + [tree.split_into(1 + rng.below(tree.most_pieces()))]
+    for ours in ways {
+      for theirs in ways {
+        var mixed = List<Piece<Text>>()
+        for number in 0..min(ours.size, theirs.size) {
+          mixed.push(if rng.below(3) == 0 { theirs[number] } else { ours[number] })
+          joined = join(mixed + ours[number + 1..]) catch JoinError(_) { continue }
+          expect joined == tree
+        }
+      }
+    }
+  }
+}
+
+fn damage_list(edit list: List<Child>, edit rng: random.Rng) {
+  links: List<Child> = [:here(rng.below(3)), :stub(rng.below(9)), :run(rng.below(9), rng.below(4))]
+  link = links[rng.below(3)]
+  match rng.below(4) {
+    0 => _ = list.pop()
+    1 => list.reverse()
+    2 if not list.is_empty() => list[rng.below(list.size)] = link
+    else => list.push(link)
+  }
+}
+
+fn damage(edit piece: Piece<Text>, edit rng: random.Rng) {
+  few = rng.below(11)
+  match rng.below(12) {
+    0 => piece.number = few
+    1 => piece.parent = if few == 10 { none } else { few }
+    2 => piece.run = none
+    3 => _ = piece.nodes.pop()
+    4..=7 => if edit piece.run is some(run) {
+      match rng.below(5) {
+        0 => run.first = few
+        1 => run.last = few
+        2 => run.count = few
+        else => damage_list(edit run.children, edit rng)
+      }
+    }
+    else => if edit piece.nodes.get(few % max(piece.nodes.size, 1)) is some(node) {
+      match rng.below(4) {
+        0 => node.id = rng.below(11)
+        1 => node.is_pinned = true
+        else => damage_list(edit node.children, edit rng)
+      }
+    }
+  }
+}
+
+fn has_stub(piece: Piece<Text>, number: Size) -> Bool {
+  lists_in(piece).any(list => list.any(link => link is :run(other, _) and other == number))
+}
+
+test "damage is blamed truly, or else the tree has all that the pieces hold" (
+  sketch: SmallSketch,
+  seed: u64,
+) {
+  var rng = random.new(seed)
+  for tree in trees_of(sketch) {
+    original = packed(tree, rng.below(16))
+    for _ in 0..20 {
+      var pieces = copy original
+      harmed = List.filled_by(1 + rng.below(2), _ => rng.below(pieces.size))
+      for number in harmed { damage(edit pieces[number], edit rng) }
+
+      joined = join(pieces) catch JoinError(fault) {
+        held = ids(pieces).flat_map(listed => listed)
+        match fault {
+          :mismatched(named) => {
+            expect harmed.any(number => {
+              named == number
+                or named == pieces[number].number
+                or has_stub(original[number], named)
+                or (named < original.size and has_stub(original[named], number))
+            })
+          }
+          :repeated_node(id) => { expect held.count(other => other == id) > 1 }
+          :missing_node(id) => { expect not held.has(id) and held.any(other => other > id) }
+          :missing(number) => { expect pieces.all(piece => piece.number != number) }
+          :repeated(number) => { expect pieces.count(piece => piece.number == number) > 1 }
+          :mixed_labels(_) => panic("no piece has a label")
+        }
+
+        continue
+      }
+
+      expect_links_of(joined, pieces.sorted_by(piece => piece.number))
+    }
+  }
+}
