@@ -74,6 +74,36 @@ test "with weightless stubs, the lightest page goes back beside its parent" {
   expect ids(tree.pack(10, 0)) == [[0, 1], [2, 3]] and tree.split(10).size == 2
 }
 
+test "the counts lead to one record of many, through few pieces" {
+  var tree = Tree<Text>.new("table", 10)
+  for number in 1..=10_000 {
+    record = tree.add(root, "record {number}", 10)
+    for _ in 0..4 { _ = tree.add(record, "field", 20) }
+  }
+
+  pieces = tree.pack(4096, 8)
+  expect pieces.size <= 230 and join(pieces) == tree
+
+  var number = 0, list = copy pieces[0].nodes[0].children, skip = 4999, opened = 0
+  loop {
+    var at = 0
+    while skip >= list[at].count() {
+      skip -= list[at].count()
+      at += 1
+    }
+
+    if list[at] is :here(index) {
+      expect pieces[number].nodes[index].value == "record 5000" and opened <= 2
+      return
+    }
+
+    :run(next, _) = list[at] else panic("packing's stubs are runs")
+    number = next
+    list = pieces[number].run?.children else panic("a stub leads to a run")
+    opened += 1
+  }
+}
+
 test "weights near the largest Int don't overflow" {
   (most, half) = (Int.max_value(), Int.max_value() / 2)
   tree = star([1, half, half])
