@@ -243,7 +243,6 @@ fn assemble<T: Owned + Copy>(pieces: [Piece<T>]) -> Tree<T> fails NotATree | Wei
   arrivals[root] = Arrival { place: Place { piece: 0, index: 0 }, parent: none }
 
   var nodes = List<Node>(), values = List<T>(), total_weight: Weight = 0
-  var targets = List<Place>()
   for id in 0..size {
     invariant nodes.size == id and values.size == id and (id == 0 or shape.is_tree(nodes))
     invariant total_weight == nodes.sum(node => node.weight)
@@ -279,8 +278,7 @@ fn assemble<T: Owned + Copy>(pieces: [Piece<T>]) -> Tree<T> fails NotATree | Wei
     values.push(node.value)
 
     spec before = arrivals
-    find_targets(pieces, place.piece, node.children, edit targets)
-    follow_links(pieces, place, targets, edit arrivals)
+    follow_links(pieces, place, edit arrivals)
     proof follow_one_more(pieces, before, arrivals, id, place)
   }
 
@@ -304,13 +302,9 @@ fn count_nodes<T: Owned>(pieces: [Piece<T>]) -> Int fails NotATree {
   count
 }
 
-// Records the arrival of each child of the node at `from`, whose links lead to `targets`.
-fn follow_links<T: Owned>(
-  pieces: [Piece<T>],
-  from: Place,
-  targets: [Place],
-  edit arrivals: [Arrival?],
-) fails NotATree {
+// Records the arrival of each child of the node at `from`.
+fn follow_links<T: Owned>(pieces: [Piece<T>], from: Place, edit arrivals: [Arrival?])
+    fails NotATree {
   proved require id_at(pieces, from) >= 0 and has_entered(pieces, arrivals, from.piece)
   proved require are_sound(pieces, arrivals)
   claim arrivals.size == old arrivals.size
@@ -330,9 +324,13 @@ fn follow_links<T: Owned>(
 
   node = pieces[from.piece].nodes[from.index]
 
+  // A split's links each lead straight to one child, and listing those places would slow it down.
+  has_runs = node.children.any(child => child is :run(_, _))
+  spread: List<Place> = if has_runs { spread_runs(pieces, from.piece, node.children) } else { [] }
+
   // A tree orders children by id, so any other order would silently be lost.
   var previous = node.id
-  for at, place in targets {
+  for at in 0..if has_runs { spread.size } else { node.children.size } {
     invariant adds_arrivals(old arrivals, arrivals, id, ids[..at])
     invariant previous >= id and every done in ids[..at] { done <= previous }
     invariant every nodes: List<Node> {
@@ -343,6 +341,7 @@ fn follow_links<T: Owned>(
       }
     }
 
+    place = if has_runs { spread[at] } else { node.children[at].place(from.piece) }
     below = node_at(pieces, place) else fail NotATree {}
     is_new = previous < below.id < arrivals.size and arrivals[below.id] is none
     is_top = place.index == 0 and pieces[place.piece].run is none
@@ -350,6 +349,14 @@ fn follow_links<T: Owned>(
     if not is_new or is_bad_top { fail NotATree {} }
     arrivals[below.id] = Arrival { place, parent: node.id }
     previous = below.id
+  }
+}
+
+// Where a link that isn't a run leads, from a node of the given piece.
+fn Child.place(self, piece: Size) -> Place {
+  match self {
+    :here(index) => Place { piece, index }
+    :stub(number) | :run(number, _) => Place { piece: number, index: 0 }
   }
 }
 

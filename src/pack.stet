@@ -83,7 +83,7 @@ fn Tree.piece_for<T: Owned + Copy>(
   }
 
   nodes = @gather(ids, children, plan, edit pages)
-  Piece { number, parent, weight: stub.weight, nodes, run }
+  Piece { number, parent, weight: stub.weight, nodes, run: Box.of(run) }
 }
 
 // Lists these nodes, and then all that are below them in the same piece.

@@ -28,36 +28,20 @@ fn Piece.is_packed(self) -> Bool {
   @run is not none or @nodes.any(node => node.children.any(child => child is :run(_, _)))
 }
 
-// Sets `targets` to the places of all the children that these links, in the given piece, stand for.
-fn find_targets<T: Owned>(
-  pieces: [Piece<T>],
-  piece: Size,
-  links: [Child],
-  edit targets: List<Place>,
-) {
-  targets.clear()
-  for link in links {
-    match link {
-      :here(index) => targets.push(Place { piece, index })
-      :stub(number) => targets.push(Place { piece: number, index: 0 })
-      :run(_, _) => targets.append(spread_run(pieces, piece, link))
-    }
-  }
-}
-
 // A link, and the number of the piece that has it.
 data Link { piece: Size, child: Child }
 
-// The places of the children that a stub stands for. Only a later piece is opened, so this ends.
-fn spread_run<T: Owned>(pieces: [Piece<T>], piece: Size, stub: Child) -> List<Place> {
-  var waiting: List<Link> = [Link { piece, child: stub }], backward = List<Place>()
+// The places of all the children that these links, in the given piece, stand for. A run is only
+// opened from an earlier piece, so this ends.
+fn spread_runs<T: Owned>(pieces: [Piece<T>], piece: Size, links: [Child]) -> List<Place> {
+  var waiting = links.map(child => Link { piece, child }), backward = List<Place>()
   while waiting.pop() is some(link) {
-    match link.child {
-      :here(index) => backward.push(Place { piece: link.piece, index })
-      :stub(number) => backward.push(Place { piece: number, index: 0 })
-      :run(number, _) => if link.piece < number < pieces.size and pieces[number].run is some(run) {
+    if link.child is :run(number, _) {
+      if link.piece < number < pieces.size and pieces[number].run is some(run) {
         waiting.append(run.children.map(child => Link { piece: number, child }))
       }
+    } else {
+      backward.push(link.child.place(link.piece))
     }
   }
 

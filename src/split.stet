@@ -16,7 +16,8 @@ pub data Piece<T: Owned> {
   weight: Weight,
   nodes: List<PieceNode<T>>,
   label: Text? = none,
-  run: Run? = none,
+  // The box keeps a split's pieces small, and a million of them quick to join.
+  run: Box<Run>? = none,
 }
 
 // A piece can be stored or sent in either format, if its values can.

@@ -79,7 +79,7 @@ test "packed pieces survive JSON and bytes" (sketch: Sketch) {
 test "a packed piece that was stored can still be read" {
   run = Run { first: 5, last: 9, count: 4, children: [:run(3, 3), :here(0)] }
   leaf = PieceNode<Text> { id: 9, value: "b", weight: 7, is_pinned: false, children: [] }
-  packed = Piece<Text> { number: 2, parent: 4, weight: 8, nodes: [leaf], run }
+  packed = Piece<Text> { number: 2, parent: 4, weight: 8, nodes: [leaf], run: Box.of(run) }
   text = `{"number":2,"parent":4,"weight":8,"nodes":[`
     + `{"id":9,"value":"b","weight":7,"is_pinned":false,"children":[]}],`
     + `"run":{"first":5,"last":9,"count":4,"children":[{"run":[3,3]},{"here":0}]}}`

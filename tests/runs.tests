@@ -8,7 +8,7 @@ fn node(id: Size, take children: List<Child> = []) -> PieceNode<Text> {
 }
 
 fn piece(number: Size, take run: Run, take nodes: List<PieceNode<Text>> = []) -> Piece<Text> {
-  Piece { number, parent: 0, weight: nodes.size, nodes, run }
+  Piece { number, parent: 0, weight: nodes.size, nodes, run: Box.of(run) }
 }
 
 fn leaf_page(number: Size, id: Size) -> Piece<Text> {
@@ -32,7 +32,7 @@ fn indexed() -> List<Piece<Text>> {
 
 fn with_run(number: Size, change: fn(edit Run)) -> List<Piece<Text>> {
   var pieces = indexed()
-  if edit pieces[number].run is some(run) { change(edit run) }
+  if edit pieces[number].run is some(run) { change(edit run.value) }
   pieces
 }
 
