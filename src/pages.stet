@@ -75,17 +75,50 @@ fn fill_page(entries: [Entry], start: Size, limits: Limits) -> (Size, Weight) {
 // Makes a page of these entries. An index page with room to spare takes in pages from below.
 fn stub_for(entries: [Entry], weight: Weight, limits: Limits) -> Entry {
   var room: Weight = limits.capacity - weight
-  page = open_pages(entries, limits.capacity, limits, edit room)
+  var lists = [copy entries]
+  open_lightest(edit lists, limits, edit room)
   Entry {
     from: entries[0].from,
     to: entries[entries.size - 1].to,
     weight: limits.capacity - room,
-    page: Frozen.of(page),
+    page: Frozen.of(lists[0]),
   }
 }
 
+// Opens pages until no more fit. Taking the lightest first opens the most, and leaves the least for
+// the groups above to carry. That's why weightless stubs never make more pieces than `split` does.
+pub fn open_lightest(edit lists: [List<Entry>], limits: Limits, edit room: Weight) {
+  if lists.all(list => list.all(entry => entry.page is none)) { return }
+
+  // Pages that weigh the same as the bar may not all fit, so they go after the lighter ones.
+  bar = heaviest_to_open(lists, limits, room)
+  for most in [bar - 1, bar, limits.capacity] {
+    for edit list in lists { list = open_pages(list, most, limits, edit room) }
+  }
+}
+
+// The weight of the last page that there's room for, going from the lightest up, or 0 if none fits.
+fn heaviest_to_open(lists: [List<Entry>], limits: Limits, room: Weight) -> Weight {
+  var weights = List<Weight>()
+  for list in lists {
+    for entry in list {
+      if entry.page is not none { weights.push(entry.weight) }
+    }
+  }
+
+  weights.sort()
+  var left = room, bar: Weight = 0
+  for weight in weights {
+    if weight - limits.stub > left { break }
+    left -= weight - limits.stub
+    bar = weight
+  }
+
+  bar
+}
+
 // Puts each page that weighs at most `most` in place of its stub, if there's room for it.
-pub fn open_pages(entries: [Entry], most: Int, limits: Limits, edit room: Weight) -> List<Entry> {
+fn open_pages(entries: [Entry], most: Int, limits: Limits, edit room: Weight) -> List<Entry> {
   var opened = List<Entry>()
   for entry in entries {
     if entry.page is some(page) and entry.weight <= most and entry.weight - limits.stub <= room {

@@ -28,8 +28,9 @@ test "index pages are added until one stub is left" {
   expect listed([10, 10, 10], 10, 5) == "[[[0] [1]] [2]]"
 }
 
-test "an index page takes in a page that fits" {
+test "an index page takes in the lightest pages that fit" {
   expect listed([10, 8], 10, 2) == "[[0] 1]"
+  expect listed([8, 3], 10, 1) == "[[0] 1]"
   expect listed([10, 9], 10, 2) == "[[0] [1]]"
 }
 

@@ -2,7 +2,7 @@
 // lists that its nodes can have, and then takes back the pages that it has room for.
 
 import ./groups { Groups }
-import ./pages { Entry, Limits, cost_of, lightest_list, open_pages }
+import ./pages { Entry, Limits, cost_of, lightest_list, open_lightest }
 import ./shape { Id, Node, Weight }
 
 // Each list is indexed by Id.
@@ -38,33 +38,4 @@ pub fn plan_pages(groups: Groups, children: [List<Id>], limits: Limits) -> Plan 
 
 fn loads_of(nodes: [Node], children: [Id], loads: [Weight]) -> List<Weight?> {
   children.map(child => if nodes[child].is_pinned { none } else { loads[child] })
-}
-
-// Opens pages until no more fit. Taking the lightest first opens the most, and leaves the least for
-// the groups above to carry. That's why weightless stubs never make more pieces than `split` does.
-fn open_lightest(edit lists: [List<Entry>], limits: Limits, edit room: Weight) {
-  bar = heaviest_to_open(lists, limits, room)
-  for most in [bar - 1, bar, limits.capacity] {
-    for edit list in lists { list = open_pages(list, most, limits, edit room) }
-  }
-}
-
-// The weight of the last page that there's room for, going from the lightest up, or 0 if none fits.
-fn heaviest_to_open(lists: [List<Entry>], limits: Limits, room: Weight) -> Weight {
-  var weights = List<Weight>()
-  for list in lists {
-    for entry in list {
-      if entry.page is not none { weights.push(entry.weight) }
-    }
-  }
-
-  weights.sort()
-  var left = room, bar: Weight = 0
-  for weight in weights {
-    if weight - limits.stub > left { break }
-    left -= weight - limits.stub
-    bar = weight
-  }
-
-  bar
 }
