@@ -39,7 +39,6 @@ None.
 - If several pieces are lost or repeated, the one with the lowest number is named.
 - The same tree and the same limits always give the same pieces.
 - A stub of exactly half the capacity is allowed.
-- A packing that takes one piece is the same as a split that does.
 - `from_rows` numbers the nodes depth first, and ignores a pin on the root, which has no link.
 - Pieces that were stored before there were labels still read, and have none. The JSON of a piece
   with no label doesn't mention one.

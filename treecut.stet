@@ -4,8 +4,9 @@
 pub module
 
 part src/tree, src/rows, src/split, src/pack, src/runs, src/labels, src/join, src/faults
-part src/rules, src/row_rules
+part src/rules, src/link_rules, src/row_rules
 part proofs/walking, proofs/refusing, proofs/layout
+part proofs/spreading, proofs/fitting
 part proofs/numbering
 part proofs/rejoining
 part proofs/assembly

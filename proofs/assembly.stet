@@ -2,25 +2,20 @@
 
 part of treecut
 
-// Each arrival is at the node with its id, and came in by the top of that node's piece.
+// Each arrival is at the node with its id, and hangs from its parent.
 spec fn are_sound<T: Owned>(pieces: [Piece<T>], arrivals: [Arrival?]) -> Bool {
   every id in 0..arrivals.size {
     if arrivals[id] is some(arrival) {
-      id_at(pieces, arrival.place) == id
-        and has_entered(pieces, arrivals, arrival.place.piece)
-        and hangs_from_parent(pieces, arrival)
+      id_at(pieces, arrival.place) == id and hangs_from_parent(pieces, arrival)
     }
   }
 }
 
-spec fn has_entered<T: Owned>(pieces: [Piece<T>], arrivals: [Arrival?], piece: Size) -> Bool {
-  top = id_at(pieces, Place { piece, index: 0 })
-  0 <= top < arrivals.size and arrivals[top] is not none
-}
-
 // A top node is unpinned and has its piece's parent. Any other has its parent in the same piece.
+// For a piece with a run, `fit_together` says this.
 spec fn hangs_from_parent<T: Owned>(pieces: [Piece<T>], arrival: Arrival) -> Bool {
   piece = pieces.get(arrival.place.piece) else return false
+  if piece.run is not none { return true }
   if arrival.place.index == 0 {
     piece.parent == arrival.parent and piece.nodes.size > 0 and not piece.nodes[0].is_pinned
   } else {
@@ -40,9 +35,8 @@ spec fn came_from(arrivals: [Arrival?], id: Int) -> Int {
 // The ids that the links of the node at `from` lead to.
 spec fn linked_ids<T: Owned>(pieces: [Piece<T>], from: Place) -> [Int] {
   if id_at(pieces, from) < 0 { return [] }
-  pieces[from.piece].nodes[from.index].children.map(
-    link => id_at(pieces, target_of(link, from.piece))
-  )
+  links = pieces[from.piece].nodes[from.index].children
+  targets_of(pieces, from.piece, links).map(place => id_at(pieces, place))
 }
 
 spec fn is_rising(ids: [Int]) -> Bool { ids.strictly_sorted((a, b) => a < b) }
@@ -132,6 +126,7 @@ proof fn assembly_is_whole<T: Owned>(tree: Tree<T>, pieces: [Piece<T>], arrivals
   require arrivals.size == tree.nodes.size, arrivals.size == pieces.sum(piece => piece.nodes.size)
   require are_sound(pieces, arrivals), has_followed(pieces, arrivals, arrivals.size)
   require has_copied(pieces, arrivals, tree.nodes, tree.values)
+  require if are_packed(pieces) { fit_together(pieces) }
   claim hold_tree(tree, pieces)
 
   prove every place: Place {
@@ -170,5 +165,6 @@ proof fn assembly_is_whole<T: Owned>(tree: Tree<T>, pieces: [Piece<T>], arrivals
   }
 
   prove has_each_node_once(pieces, tree.nodes.size)
-  prove every piece in pieces { is_connected(tree.nodes, piece) }
+  prove keeps_links(tree.nodes, pieces)
+  prove every piece in pieces { piece.run is not none or is_connected(tree.nodes, piece) }
 }

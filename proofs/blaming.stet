@@ -11,55 +11,6 @@ spec fn is_near_damage<T: Owned>(pieces: [Piece<T>], number: Size) -> Bool {
   }
 }
 
-spec fn holds_stub<T: Owned>(node: PieceNode<T>, piece: Piece<T>) -> Bool {
-  piece.parent == node.id and node.children.has(:stub(piece.number))
-}
-
-spec fn has_stub_in<T: Owned>(holders: [Piece<T>], piece: Piece<T>) -> Bool {
-  any holder in holders {
-    any node in holder.nodes { holds_stub(node, piece) }
-  }
-}
-
-// Any other node has a lower one in its piece, which is its parent.
-proof fn top_is_lowest<T: Owned>(nodes: [Node], piece: Piece<T>) {
-  require is_connected(nodes, piece)
-  claim every node in piece.nodes { piece.nodes[0].id <= node.id }
-
-  if piece.nodes.find_min_by(node => node.id) is some(lowest) { prove lowest == 0 }
-}
-
-proof fn piece_has_stub<T: Owned>(tree: Tree<T>, pieces: [Piece<T>], number: Size) {
-  require hold_tree(tree, pieces), 0 < number < pieces.size
-  claim has_stub_in(pieces, pieces[number])
-
-  top = pieces[number].nodes[0].id
-  prove id_at(pieces, Place { piece: number, index: 0 }) == top
-  prove id_at(pieces, Place { piece: 0, index: 0 }) == 0
-  parent = shape.parent_of(tree.nodes, top)
-  prove 0 <= parent < top
-  top_is_lowest(tree.nodes, pieces[number])
-  prove every place: Place {
-    if id_at(pieces, place) == parent {
-      holds_stub(pieces[place.piece].nodes[place.index], pieces[number])
-    }
-  } by {
-    // The parent is lower than the top, so it's in another piece, and its link has to be a stub.
-    prove place.piece != number
-  }
-}
-
-// The piece has the root, or hangs from a stub in its parent.
-spec fn is_held_in<T: Owned>(pieces: [Piece<T>], piece: Piece<T>) -> Bool {
-  piece.nodes.first() is some(top)
-    and not top.is_pinned
-    and if piece.number == 0 {
-      piece.parent is none and top.id == root
-    } else {
-      has_stub_in(pieces, piece)
-    }
-}
-
 proof fn loose_is_near_damage<T: Owned>(pieces: [Piece<T>], at: Size) {
   require at < pieces.size, not is_held_in(pieces, pieces[at])
   claim is_near_damage(pieces, pieces[at].number)
@@ -72,78 +23,94 @@ proof fn loose_is_near_damage<T: Owned>(pieces: [Piece<T>], at: Size) {
       }
     }
   } by {
-    if number > 0 { piece_has_stub(tree, original, number) }
+    whole_pieces_fit(tree, original)
+    prove is_held_in(original, original[number])
+    if original.first_where(other => holds_stub(other, original[number])) is some(holder) {
+      prove points_to_piece(holder, number) and is_intact(pieces, original, holder.number)
+    }
   }
 }
 
-// The links of this piece are those of a tree with these nodes.
-spec fn has_links_of<T: Owned>(nodes: [Node], pieces: [Piece<T>], number: Size) -> Bool {
-  piece = pieces.get(number) else return false
-  (every node in piece.nodes {
-    lead_to(pieces, number, node.children, shape.children_of(nodes, node.id, nodes.size))
-      and every link in node.children {
-        if link is :stub(other) { other < pieces.size and pieces[other].parent == node.id }
-      }
-  })
-    and every index in 1..piece.nodes.size {
-      is_linked_from(piece, index, shape.parent_of(nodes, piece.nodes[index].id))
-    }
-}
-
-proof fn intact_has_links<T: Owned>(
-  tree: Tree<T>,
+proof fn intact_list_is_true<T: Owned>(
   original: [Piece<T>],
   pieces: [Piece<T>],
   number: Size,
+  parent: Id,
+  links: [Child],
 ) {
-  require hold_tree(tree, original), is_numbered(pieces)
+  require is_numbered(pieces), is_intact(pieces, original, number)
+  require is_true_list(original, number, parent, links)
+  require every other: Size {
+    if other < original.size and has_stub_among(links, other) { is_intact(pieces, original, other) }
+  }
+
+  claim every link in links {
+    first_id(pieces, number, link) == first_id(original, number, link)
+      and last_id(pieces, number, link) == last_id(original, number, link)
+  }
+
+  claim is_true_list(pieces, number, parent, links)
+
+  prove every link in links {
+    other = target_of(link, number).piece
+    other < pieces.size and other < original.size and identical(pieces[other], original[other])
+  } by {
+    if link is :stub(other) | :run(other, _) { prove has_stub_among(links, other) }
+  }
+}
+
+proof fn intact_has_links<T: Owned>(original: [Piece<T>], pieces: [Piece<T>], number: Size) {
+  require is_numbered(original), fit_together(original), is_numbered(pieces)
   require is_intact_with_neighbors(pieces, original, number)
-  claim has_links_of(tree.nodes, pieces, number)
+  claim number < pieces.size and identical(pieces[number], original[number])
+  claim has_true_links(pieces, original[number])
 
   piece = original[number]
-  prove number < pieces.size and identical(pieces[number], piece)
-  prove are_among([piece], original)
-  piece_agrees(tree, piece)
-  prove every node in piece.nodes {
-    every at, link in node.children {
-      if link is :stub(other) {
-        other < pieces.size
-          and other < original.size
-          and identical(pieces[other], original[other])
-          and original[other].parent == node.id
-      }
+  prove has_true_links(original, piece)
+  prove every other: Size {
+    if other < original.size and points_to_piece(piece, other) {
+      is_intact(pieces, original, other)
     }
   } by {
-    prove id_at(original, target_of(link, number))
-      == shape.children_of(tree.nodes, node.id, tree.nodes.size)[at]
+    prove original[other].number == other
+  }
+
+  prove every node in piece.nodes { is_true_list(pieces, number, node.id, node.children) } by {
+    intact_list_is_true(original, pieces, number, node.id, node.children)
+  }
+
+  if piece.run is some(run) and piece.parent is some(parent) {
+    intact_list_is_true(original, pieces, number, parent, run.children)
   }
 }
 
 proof fn unlinked_is_near_damage<T: Owned>(pieces: [Piece<T>], number: Size) {
-  require is_numbered(pieces), every nodes: List<Node> { not has_links_of(nodes, pieces, number) }
+  require is_numbered(pieces), number < pieces.size
+  require not (has_true_links(pieces, pieces[number]) and has_single_parents(pieces[number]))
   claim is_near_damage(pieces, number)
 
   prove every tree: Tree<T> {
     every original: List<Piece<T>> {
       if hold_tree(tree, original) and is_intact_with_neighbors(pieces, original, number) {
-        has_links_of(tree.nodes, pieces, number)
+        has_true_links(pieces, pieces[number]) and has_single_parents(pieces[number])
       }
     }
   } by {
-    intact_has_links(tree, original, pieces, number)
+    whole_pieces_fit(tree, original)
+    intact_has_links(original, pieces, number)
   }
 }
 
-// Each parent that has been found so far is the tree's.
-spec fn are_parents<T: Owned>(whole: [Node], nodes: [PieceNode<T>], parents: [Id?]) -> Bool {
-  parents.size == nodes.size and every index, found in parents {
-    if found is some(parent) { parent == shape.parent_of(whole, nodes[index].id) }
-  }
+// The run, or one of the first `end` nodes, lists the node at this index under this parent.
+spec fn has_listed<T: Owned>(piece: Piece<T>, end: Int, parent: Id, index: Size) -> Bool {
+  (piece.run is some(run) and piece.parent == parent and run.children.has(:here(index)))
+    or any at in 0..min(end, piece.nodes.size) {
+      piece.nodes[at].id == parent and piece.nodes[at].children.has(:here(index))
+    }
 }
 
-// A parent has been found for each node of the piece that these links lead to.
-spec fn has_marked(links: [Child], parents: [Id?]) -> Bool {
+spec fn stay_within(links: [Child], size: Int) -> Bool {
   every link in links {
-    if link is :here(index) { index < parents.size and parents[index] is not none }
+    if link is :here(index) { index < size }
   }
 }

@@ -62,9 +62,12 @@ proof fn layout_is_whole<T: Owned>(
   require shape.is_cutting(tree.nodes, starts), places.size == tree.nodes.size
   require is_numbered(pieces), is_placed(pieces, places), follows_cuts(tree.nodes, starts, places)
   require copies_nodes(tree, pieces), is_linked(tree.nodes, pieces, places)
+  require not are_packed(pieces)
   claim has_each_node_once(pieces, tree.nodes.size)
   claim keeps_links(tree.nodes, pieces)
   claim every piece in pieces {
     is_connected(tree.nodes, piece) and not piece.nodes[0].is_pinned
   }
+
+  links_are_plain(tree.nodes, pieces)
 }

@@ -1,25 +1,40 @@
-// Why pieces from different splits of one tree can't hold any other tree.
+// Why pieces from different splits or packings of one tree can't hold any other tree.
 
 part of treecut
 
-// What a piece says of its tree, whichever split it's from.
+// What a piece says of its tree, whichever split or packing it's from.
 spec fn agrees_with<T: Owned>(tree: Tree<T>, piece: Piece<T>) -> Bool {
-  knows_parent(tree.nodes, piece)
-    and (every node in piece.nodes {
-      node.id < tree.nodes.size
-        and identical(node.value, tree.values[node.id])
-        and node.weight == tree.nodes[node.id].weight
-        and node.is_pinned == tree.nodes[node.id].is_pinned
-        and node.children.size == shape.children_of(tree.nodes, node.id, tree.nodes.size).size
-    })
-    and every index in 1..piece.nodes.size {
-      is_linked_from(piece, index, shape.parent_of(tree.nodes, piece.nodes[index].id))
-    }
+  (piece.run is not none or knows_parent(tree.nodes, piece)) and every index, node in piece.nodes {
+    node.id < tree.nodes.size
+      and identical(node.value, tree.values[node.id])
+      and node.weight == tree.nodes[node.id].weight
+      and node.is_pinned == tree.nodes[node.id].is_pinned
+      and stated_count(node.children)
+        == shape.children_of(tree.nodes, node.id, tree.nodes.size).size
+      and every parent: Id {
+        if has_link(piece, parent, :here(index)) { shape.parent_of(tree.nodes, node.id) == parent }
+      }
+  }
 }
 
-spec fn is_linked_from<T: Owned>(piece: Piece<T>, index: Int, parent: Int) -> Bool {
-  any above in piece.nodes {
-    above.id == parent and any link in above.children { link is :here(at) and at == index }
+proof fn own_piece_agrees<T: Owned>(tree: Tree<T>, pieces: [Piece<T>], number: Size) {
+  require hold_tree(tree, pieces), number < pieces.size
+  claim agrees_with(tree, pieces[number])
+
+  piece = pieces[number]
+  whole_pieces_fit(tree, pieces)
+  prove every node in piece.nodes {
+    stated_count(node.children) == shape.children_of(tree.nodes, node.id, tree.nodes.size).size
+  } by {
+    counts_are_true(pieces, number, node.id, node.children)
+  }
+
+  prove every index, node in piece.nodes {
+    every parent: Id {
+      if has_link(piece, parent, :here(index)) { shape.parent_of(tree.nodes, node.id) == parent }
+    }
+  } by {
+    listed_is_child(tree.nodes, pieces, Place { piece: number, index }, parent)
   }
 }
 
@@ -30,39 +45,27 @@ proof fn piece_agrees<T: Owned>(tree: Tree<T>, piece: Piece<T>) {
   prove every pieces: List<Piece<T>> {
     if hold_tree(tree, pieces) and are_among([piece], pieces) { agrees_with(tree, piece) }
   } by {
-    prove every index in 1..piece.nodes.size {
-      is_linked_from(piece, index, shape.parent_of(tree.nodes, piece.nodes[index].id))
-    } by {
-      id = piece.nodes[index].id
-      parent = shape.parent_of(tree.nodes, id)
-      prove id_at(pieces, Place { piece: piece.number, index }) == id
-      if piece.nodes.first_where(node => node.id == parent) is some(above)
-          and shape.children_of(tree.nodes, parent, tree.nodes.size).find(id) is some(at) {
-        prove id_at(pieces, target_of(above.children[at], piece.number)) == id
-      }
-    }
+    own_piece_agrees(tree, pieces, piece.number)
   }
 }
 
-proof fn has_same_parent<T: Owned>(
-  tree: Tree<T>,
-  joined: Tree<T>,
-  pieces: [Piece<T>],
-  place: Place,
-) {
-  spec id = id_at(pieces, place)
+// Two trees that a piece agrees with are the same at each of its nodes.
+proof fn has_same_node<T: Owned>(tree: Tree<T>, joined: Tree<T>, piece: Piece<T>, index: Size) {
+  require index < piece.nodes.size, has_single_parents(piece)
+  require agrees_with(tree, piece), agrees_with(joined, piece)
+  claim is_same_at(tree, joined, piece.nodes[index].id)
 
-  require hold_tree(joined, pieces), id >= 0, agrees_with(tree, pieces[place.piece])
+  id = piece.nodes[index].id
+  prove shape.parent_of(joined.nodes, id) == shape.parent_of(tree.nodes, id)
+}
 
-  claim shape.parent_of(joined.nodes, id) == shape.parent_of(tree.nodes, id)
-
-  prove every above in pieces[place.piece].nodes {
-    every at, link in above.children {
-      if link == :here(place.index) { shape.parent_of(joined.nodes, id) == above.id }
-    }
-  } by {
-    prove shape.children_of(joined.nodes, above.id, joined.nodes.size)[at] == id
-  }
+spec fn is_same_at<T: Owned>(tree: Tree<T>, joined: Tree<T>, id: Int) -> Bool {
+  0 <= id < tree.nodes.size
+    and id < joined.nodes.size
+    and joined.nodes[id] == tree.nodes[id]
+    and identical(joined.values[id], tree.values[id])
+    and shape.children_of(joined.nodes, id, joined.nodes.size).size
+      == shape.children_of(tree.nodes, id, tree.nodes.size).size
 }
 
 proof fn children_only_grow(short: [Node], long: [Node], parent: Int, end: Int) {
@@ -84,28 +87,15 @@ proof fn mix_is_same_tree<T: Owned>(tree: Tree<T>, joined: Tree<T>, pieces: [Pie
   require hold_tree(joined, pieces), every piece in pieces { is_a_piece_of(tree, piece) }
   claim identical(joined, tree)
 
-  prove every piece in pieces { agrees_with(tree, piece) } by { piece_agrees(tree, piece) }
+  whole_pieces_fit(joined, pieces)
 
   // Each node has the same parent in both trees, so the joined one is the start of the other.
   prove every place: Place {
-    id = id_at(pieces, place)
-    if id >= 0 {
-      shape.parent_of(joined.nodes, id) == shape.parent_of(tree.nodes, id)
-    }
+    if id_at(pieces, place) >= 0 { is_same_at(tree, joined, id_at(pieces, place)) }
   } by {
-    if id_at(pieces, place) >= 0 { has_same_parent(tree, joined, pieces, place) }
-  }
-
-  prove every place: Place {
-    id = id_at(pieces, place)
-    if id >= 0 {
-      id < tree.nodes.size
-        and id < joined.nodes.size
-        and joined.nodes[id] == tree.nodes[id]
-        and identical(joined.values[id], tree.values[id])
-        and shape.children_of(joined.nodes, id, joined.nodes.size).size
-          == shape.children_of(tree.nodes, id, tree.nodes.size).size
-    }
+    piece_agrees(tree, pieces[place.piece])
+    own_piece_agrees(joined, pieces, place.piece)
+    has_same_node(tree, joined, pieces[place.piece], place.index)
   }
 
   prove every id in 0..joined.nodes.size {

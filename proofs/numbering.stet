@@ -19,10 +19,13 @@ proof fn stubs_come_earlier<T: Owned>(tree: Tree<T>, pieces: [Piece<T>]) {
   require hold_in_order(tree, pieces)
   claim has_earlier_stubs(pieces)
 
+  whole_pieces_fit(tree, pieces)
   prove every number in 1..pieces.size {
     any earlier in 0..number { points_to_piece(pieces[earlier], number) }
   } by {
-    piece_has_stub(tree, pieces, number)
+    if pieces.find_where(holder => holds_stub(holder, pieces[number])) is some(earlier) {
+      prove earlier < number and points_to_piece(pieces[earlier], number)
+    }
   }
 }
 

@@ -21,7 +21,7 @@ spec fn has_arrived<T: Owned>(
   }
 }
 
-// The node at `from` has these children, and no stub of its leads to a pinned node.
+// The node at `from` has these children, and no top node is pinned.
 spec fn has_children<T: Owned>(nodes: [Node], pieces: [Piece<T>], from: Place) -> Bool {
   shape.is_tree(nodes)
     and 0 <= id_at(pieces, from) < nodes.size
@@ -31,7 +31,9 @@ spec fn has_children<T: Owned>(nodes: [Node], pieces: [Piece<T>], from: Place) -
       pieces[from.piece].nodes[from.index].children,
       shape.children_of(nodes, id_at(pieces, from), nodes.size),
     )
-    and every piece in pieces { knows_parent(nodes, piece) and not piece.nodes[0].is_pinned }
+    and every piece in pieces {
+      if piece.run is none { knows_parent(nodes, piece) and not piece.nodes[0].is_pinned }
+    }
 }
 
 // The next node in order of id has arrived, it's the tree's, and there's room for its weight.

@@ -64,7 +64,7 @@ pub fn join<T: Owned + Copy>(take pieces: List<Piece<T>>) -> Tree<T>
     }
   }
 
-  // Nor does a mix of different splits of one tree give any tree but that one.
+  // Nor does a mix of different splits or packings of one tree give any tree but that one.
   claim every tree: Tree<T> {
     if succeeds and every piece in old pieces { is_a_piece_of(tree, piece) } {
       identical(result, tree)
@@ -129,6 +129,12 @@ pub fn join<T: Owned + Copy>(take pieces: List<Piece<T>>) -> Tree<T>
     stubs_come_earlier(tree, original)
   }
 
+  prove every tree: Tree<T> {
+    if hold_tree(tree, pieces) { fit_together(pieces) }
+  } by {
+    whole_pieces_fit(tree, pieces)
+  }
+
   check_numbers(pieces)
 
   // The walk reads no count, and would miss a stray piece with no nodes, so packed pieces are
@@ -183,6 +189,8 @@ fn check_numbers<T: Owned>(pieces: [Piece<T>]) fails JoinError {
     if hold_tree(tree, pieces) {
       every piece in pieces { not piece.has_stub_for(pieces.size) }
     }
+  } by {
+    whole_pieces_fit(tree, pieces)
   }
 
   var next: Size = 0
@@ -210,6 +218,8 @@ fn check_numbers<T: Owned>(pieces: [Piece<T>]) fails JoinError {
 }
 
 fn Piece.has_stub_for(self, number: Size) -> Bool {
+  claim result == points_to_piece(self, number)
+
   @nodes.any(node => node.children.any(child => child.piece() == number))
     or (@run is some(run) and run.children.any(child => child.piece() == number))
 }
@@ -230,6 +240,7 @@ spec fn parents_come_first(arrivals: [Arrival?]) -> Bool {
 // nodes, and each has to be reached exactly once, so no node is left out.
 fn assemble<T: Owned + Copy>(pieces: [Piece<T>]) -> Tree<T> fails NotATree | WeightOverflow {
   proved require pieces.size > 0 and is_numbered(pieces)
+  proved require if are_packed(pieces) { fit_together(pieces) }
   claim if succeeds { hold_tree(result, pieces) }
   claim every tree: Tree<T> {
     if hold_tree(tree, pieces) { succeeds and identical(result, tree) }
@@ -305,8 +316,7 @@ fn count_nodes<T: Owned>(pieces: [Piece<T>]) -> Int fails NotATree {
 // Records the arrival of each child of the node at `from`.
 fn follow_links<T: Owned>(pieces: [Piece<T>], from: Place, edit arrivals: [Arrival?])
     fails NotATree {
-  proved require id_at(pieces, from) >= 0 and has_entered(pieces, arrivals, from.piece)
-  proved require are_sound(pieces, arrivals)
+  proved require id_at(pieces, from) >= 0 and are_sound(pieces, arrivals)
   claim arrivals.size == old arrivals.size
   claim if old arrivals.size > 0 { arrivals[root] == (old arrivals)[root] }
   claim if parents_come_first(old arrivals) { parents_come_first(arrivals) }
@@ -325,12 +335,15 @@ fn follow_links<T: Owned>(pieces: [Piece<T>], from: Place, edit arrivals: [Arriv
   node = pieces[from.piece].nodes[from.index]
 
   // A split's links each lead straight to one child, and listing those places would slow it down.
-  has_runs = node.children.any(child => child is :run(_, _))
-  spread: List<Place> = if has_runs { spread_runs(pieces, from.piece, node.children) } else { [] }
+  is_spread = node.children.any(child => child is :run(_, _))
+  spread: List<Place> = if is_spread { spread_runs(pieces, from.piece, node.children) } else { [] }
+
+  proof if not is_spread { plain_targets(pieces, from.piece, node.children) }
+  proof targets_are_ways_in(pieces, from.piece, node.children)
 
   // A tree orders children by id, so any other order would silently be lost.
   var previous = node.id
-  for at in 0..if has_runs { spread.size } else { node.children.size } {
+  for at in 0..if is_spread { spread.size } else { node.children.size } {
     invariant adds_arrivals(old arrivals, arrivals, id, ids[..at])
     invariant previous >= id and every done in ids[..at] { done <= previous }
     invariant every nodes: List<Node> {
@@ -341,7 +354,8 @@ fn follow_links<T: Owned>(pieces: [Piece<T>], from: Place, edit arrivals: [Arriv
       }
     }
 
-    place = if has_runs { spread[at] } else { node.children[at].place(from.piece) }
+    place = if is_spread { spread[at] } else { node.children[at].place(from.piece) }
+    prove place == targets_of(pieces, from.piece, node.children)[at]
     below = node_at(pieces, place) else fail NotATree {}
     is_new = previous < below.id < arrivals.size and arrivals[below.id] is none
     is_top = place.index == 0 and pieces[place.piece].run is none

@@ -6,10 +6,20 @@ part of treecut
 fn with_label<T: Owned>(take pieces: List<Piece<T>>, label: Str?) -> List<Piece<T>> {
   claim are_relabeled(result, old pieces, label)
   claim every tree: Tree<T> {
+    if hold_in_order(tree, old pieces) { hold_in_order(tree, result) }
+  }
+
+  claim every tree: Tree<T> {
     if are_pieces_of(tree, old pieces) { are_pieces_of(tree, result) }
   }
 
   for edit piece in pieces { piece.label = label }
+  prove every tree: Tree<T> {
+    if hold_in_order(tree, old pieces) { hold_in_order(tree, pieces) }
+  } by {
+    same_links_hold(tree, old pieces, tree, pieces)
+  }
+
   pieces
 }
 

@@ -4,13 +4,14 @@ part of treecut
 
 // The pieces hold the tree, and are just as splitting leaves them.
 pub spec fn are_pieces_of<T: Owned>(tree: Tree<T>, pieces: [Piece<T>]) -> Bool {
-  hold_in_order(tree, pieces) and every piece in pieces { is_weighed(piece) }
+  hold_in_order(tree, pieces)
+    and not are_packed(pieces)
+    and every piece in pieces { is_in_order_of_id(piece) and is_weighed(piece) }
 }
 
 // This is still true, of the changed tree, after workers have changed values and weights.
 pub spec fn hold_in_order<T: Owned>(tree: Tree<T>, pieces: [Piece<T>]) -> Bool {
-  hold_tree(tree, pieces)
-    and every piece in pieces { is_in_order_of_id(piece) and has_only_later_stubs(piece) }
+  hold_tree(tree, pieces) and every piece in pieces { has_only_later_stubs(piece) }
 }
 
 // Each piece is at the index of its number, and together they hold the tree and nothing else.
@@ -22,15 +23,20 @@ pub spec fn hold_tree<T: Owned>(tree: Tree<T>, pieces: [Piece<T>]) -> Bool {
     and has_each_node_once(pieces, tree.nodes.size)
     and copies_nodes(tree, pieces)
     and keeps_links(tree.nodes, pieces)
+    and (if are_packed(pieces) { fit_together(pieces) })
     and every piece in pieces {
-      is_connected(tree.nodes, piece)
-        and not piece.nodes[0].is_pinned
-        and knows_parent(tree.nodes, piece)
+      if piece.run is none {
+        is_connected(tree.nodes, piece)
+          and not piece.nodes[0].is_pinned
+          and knows_parent(tree.nodes, piece)
+      }
     }
 }
 
 spec fn is_numbered<T: Owned>(pieces: [Piece<T>]) -> Bool {
-  every number, piece in pieces { piece.number == number and piece.nodes.size > 0 }
+  every number, piece in pieces {
+    piece.number == number and (piece.nodes.size > 0 or (number > 0 and piece.run is not none))
+  }
 }
 
 spec fn is_weighed<T: Owned>(piece: Piece<T>) -> Bool {
@@ -45,10 +51,13 @@ spec fn is_in_order_of_id<T: Owned>(piece: Piece<T>) -> Bool {
 
 // Its number is less than those of its child pieces.
 spec fn has_only_later_stubs<T: Owned>(piece: Piece<T>) -> Bool {
-  every node in piece.nodes {
-    every link in node.children {
-      if link is :stub(number) { number > piece.number }
-    }
+  (every node in piece.nodes { lead_past(node.children, piece.number) })
+    and if piece.run is some(run) { lead_past(run.children, piece.number) }
+}
+
+spec fn lead_past(links: [Child], piece: Size) -> Bool {
+  every link in links {
+    if link is :stub(number) | :run(number, _) { number > piece }
   }
 }
 
@@ -103,25 +112,17 @@ spec fn keeps_links<T: Owned>(nodes: [Node], pieces: [Piece<T>]) -> Bool {
   }
 }
 
-// Where a link leads, as README.md defines it. `join` has its own version, which this one checks.
-spec fn target_of(link: Child, piece: Size) -> Place {
-  match link {
-    :here(index) => Place { piece, index }
-    :stub(number) | :run(number, _) => Place { piece: number, index: 0 }
-  }
-}
-
-spec fn lead_to<T: Owned>(pieces: [Piece<T>], piece: Size, links: [Child], ids: [Int]) -> Bool {
-  links.size == ids.size
-    and every at, link in links { id_at(pieces, target_of(link, piece)) == ids[at] }
-}
-
 // These are the original pieces, in their order, except for any values and weights.
 pub spec fn are_edits_of<T: Owned>(edited: [Piece<T>], original: [Piece<T>]) -> Bool {
+  have_same_links(edited, original)
+    and every number, piece in edited { piece.label == original[number].label }
+}
+
+spec fn have_same_links<T: Owned>(edited: [Piece<T>], original: [Piece<T>]) -> Bool {
   edited.size == original.size and every number, piece in edited {
     piece.number == original[number].number
       and piece.parent == original[number].parent
-      and piece.label == original[number].label
+      and piece.run == original[number].run
       and piece.nodes.size == original[number].nodes.size
       and every index, node in piece.nodes {
         node.id == original[number].nodes[index].id
@@ -169,11 +170,7 @@ pub spec fn is_intact_with_neighbors<T: Owned>(
   }
 }
 
-spec fn points_to_piece<T: Owned>(piece: Piece<T>, number: Size) -> Bool {
-  any node in piece.nodes { node.children.has(:stub(number)) }
-}
-
-// It's from some split of the tree.
+// It's from some split or packing of the tree.
 pub spec fn is_a_piece_of<T: Owned>(tree: Tree<T>, piece: Piece<T>) -> Bool {
   any pieces: List<Piece<T>> { hold_tree(tree, pieces) and are_among([piece], pieces) }
 }

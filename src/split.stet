@@ -157,6 +157,7 @@ fn Tree.pieces<T: Owned + Copy>(self, starts: [Bool]) -> List<Piece<T>> {
     invariant places.size == id and pieces.size == shape.piece_total(starts[..id])
     invariant is_numbered(pieces)
       and (id == 0 or (pieces.size > 0 and pieces[0].nodes[0].id == root))
+    invariant every piece in pieces { is_plain(piece) }
     invariant pieces.sum(piece => piece.nodes.size) == id
     invariant every piece in pieces { piece.weight <= @nodes[..id].sum(done => done.weight) }
     invariant is_placed(pieces, places)

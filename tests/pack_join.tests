@@ -102,7 +102,7 @@ fn damage(edit piece: Piece<Text>, edit rng: random.Rng) {
     }
     else => if edit piece.nodes.get(few % max(piece.nodes.size, 1)) is some(node) {
       match rng.below(4) {
-        0 => node.id = rng.below(11)
+        0 => node.id = if rng.below(2) == 0 { few } else { node.id + 1 }
         1 => node.is_pinned = true
         else => damage_list(edit node.children, edit rng)
       }

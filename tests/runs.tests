@@ -86,6 +86,12 @@ test "a pinned child in a run is refused" {
   expect join(pieces) fails JoinError.mismatched(2)
 }
 
+test "a wrong id that leaves the links in order is blamed on no piece" {
+  var pieces = with_run(2, run => run.last = 9)
+  pieces[2].nodes[0].id = 9
+  expect join(pieces) fails JoinError.missing_node(5)
+}
+
 test "cousins that have traded numbers aren't blamed on the sound piece above them both" {
   var pieces = indexed()
   (pieces[4].number, pieces[5].number) = (5, 4)
