@@ -46,3 +46,12 @@ pub proof fn label_changes_no_share(tree: Tree<Text>, count: Int, label: Str?) {
 pub fn list_children(tree: Tree<Text>) -> List<List<Id>> { tree.children() }
 
 pub fn read_rows(rows: [Row<Text>]) -> (Tree<Text>, List<Id>) { Tree.from_rows(rows) }
+
+pub fn join_packed(
+  tree: Tree<Text>,
+  capacity: Weight,
+  stub_weight: Weight,
+  label: Str?,
+) -> List<Piece<Text>> {
+  tree.pack(capacity, stub_weight, label)
+}

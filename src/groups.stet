@@ -1,14 +1,16 @@
 // A group is a node that isn't pinned, together with all that's pinned to it from below. It can't
 // be cut, so the search for cuts treats it as one node. It goes by the id of its top node.
 
-import ./shape { Id, Node, Weight, group_above, group_of, group_weight, has_int_total, is_tree }
+import ./shape {
+  Id, Node, Weight, are_members, group_above, group_of, group_weight, has_int_total, is_tree,
+}
 
 // Each list is indexed by Id. A pinned node isn't a group, so its weight here is 0 and it has no
 // children.
 pub type Groups {
   pub readonly nodes: [Node],
   // The group that each node is in.
-  pub readonly tops: List<Id>,
+  tops: List<Id>,
   pub readonly weights: List<Weight>,
   // The groups that hang from any node of this one.
   pub readonly children: List<List<Id>>,
@@ -90,7 +92,16 @@ pub fn Groups.members(self, group: Id) -> List<Id> {
 
 // The members of every group, in one pass. It's indexed by Id.
 pub fn Groups.all_members(self) -> List<List<Id>> {
+  claim are_members(@nodes, result)
+
   var members = List.filled(@nodes.size, List<Id>())
-  for id, top in @tops { members[top].push(id) }
+  for id, top in @tops {
+    invariant every group in 0..@nodes.size {
+      members[group] == range_list(0, id).filter(done => group_of(@nodes, done) == group)
+    }
+
+    members[top].push(id)
+  }
+
   members
 }

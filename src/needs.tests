@@ -1,7 +1,8 @@
 import ../treecut { Tree, root }
+import ./groups { Groups }
 
 fn needs_of(tree: Tree<Text>, stub_weight: Weight) -> List<Weight> {
-  group_needs(Groups.of(tree.nodes), tree.children(), stub_weight)
+  group_needs(tree.nodes, tree.children(), Groups.of(tree.nodes).all_members(), stub_weight)
 }
 
 test "a stretch needs a stub or its whole weight, whichever is less" {

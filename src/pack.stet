@@ -32,17 +32,37 @@ pub fn Tree.pack<T: Owned + Copy>(
   stub_weight: Weight,
   label: Str? = none,
 ) -> List<Piece<T>> fails HeavyStub | NoRoom {
-  if stub_weight > capacity - stub_weight { fail HeavyStub { stub_weight, capacity } }
-
-  groups = Groups.of(@nodes)
-  children = @children()
-  needs = group_needs(groups, children, stub_weight)
-  neediest = needs.find_max_by(need => need) else panic("the root is always in a group")
-  if needs[neediest] > capacity {
-    fail NoRoom { nodes: groups.members(neediest), needed: needs[neediest], capacity }
+  claim fails HeavyStub == (2 * stub_weight > capacity)
+  claim if fails HeavyStub(refusal) {
+    refusal.stub_weight == stub_weight and refusal.capacity == capacity
   }
 
-  plan = plan_pages(groups, children, Limits { capacity, stub: stub_weight })
+  claim succeeds
+    == (2 * stub_weight <= capacity and every group in 0..@nodes.size {
+      shape.group_need(@nodes, group, stub_weight) <= capacity
+    })
+
+  claim if fails NoRoom(named) {
+    named.capacity == capacity
+      and named.needed > capacity
+      and names_neediest_group(@nodes, stub_weight, named)
+  }
+
+  if stub_weight > capacity - stub_weight { fail HeavyStub { stub_weight, capacity } }
+
+  children = @children()
+  members = Groups.of(@nodes).all_members()
+  needs = group_needs(@nodes, children, members, stub_weight)
+  neediest = needs.find_max_by(need => need) else panic("the root is always in a group")
+  prove every group in 0..@nodes.size {
+    shape.group_need(@nodes, group, stub_weight) <= needs[neediest]
+  }
+
+  if needs[neediest] > capacity {
+    fail NoRoom { nodes: members[neediest], needed: needs[neediest], capacity }
+  }
+
+  plan = plan_pages(@nodes, children, members, Limits { capacity, stub: stub_weight })
   with_label(@lay_out(children, plan), label)
 }
 

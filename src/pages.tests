@@ -34,7 +34,7 @@ test "an index page takes in the lightest pages that fit" {
   expect listed([10, 9], 10, 2) == "[[0] [1]]"
 }
 
-test "a page is opened if there's room, and it isn't over the given weight" {
+test "a page is opened if there's room, and it adds no more than is allowed" {
   limits = Limits { capacity: 10, stub: 0 }
   list = lightest_list([7, 4, none, 3, none, 2], limits)
   var room: Weight = 8
