@@ -14,6 +14,7 @@ part proofs/mixing
 part proofs/blaming
 part proofs/editing
 part proofs/listing
+part proofs/reaching
 
 import bytes { Bytes }
 import json { Json }

@@ -14,3 +14,23 @@ pub spec fn names_neediest_group(nodes: [Node], stub_weight: Int, named: NoRoom)
         and named.nodes == shape.members_of(nodes, group)
     }
 }
+
+// Each pinned node has its parent in the same piece.
+pub spec fn keeps_pins<T: Owned>(nodes: [Node], piece: Piece<T>) -> Bool {
+  every node in piece.nodes {
+    if node.is_pinned {
+      any above in piece.nodes { above.id == shape.parent_of(nodes, node.id) }
+    }
+  }
+}
+
+// Following any of its links to the end reaches as many children as the link says.
+pub spec fn has_true_counts<T: Owned>(pieces: [Piece<T>], piece: Piece<T>) -> Bool {
+  every parent: Id {
+    every link: Child {
+      if has_link(piece, parent, link) {
+        places_behind(pieces, piece.number, link).size == stated_count([link])
+      }
+    }
+  }
+}
