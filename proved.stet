@@ -29,6 +29,21 @@ pub fn join_shares(
   join(shuffled)
 }
 
+pub fn join_packed(
+  tree: Tree<Text>,
+  capacity: Weight,
+  stub_weight: Weight,
+  label: Str?,
+  shuffled: List<Piece<Text>>,
+) -> Tree<Text> {
+  claim if tree.pack(capacity, stub_weight, label) returns pieces
+      and is_permutation(shuffled, pieces) {
+    succeeds and result == tree
+  }
+
+  join(shuffled)
+}
+
 // A label changes no cut, number or weight.
 pub proof fn label_changes_no_page(tree: Tree<Text>, capacity: Weight, label: Str?) {
   claim if tree.split(capacity) returns plain {
@@ -42,16 +57,18 @@ pub proof fn label_changes_no_share(tree: Tree<Text>, count: Int, label: Str?) {
   }
 }
 
-// A generic function is only proved for the types that something calls it with.
-pub fn list_children(tree: Tree<Text>) -> List<List<Id>> { tree.children() }
-
-pub fn read_rows(rows: [Row<Text>]) -> (Tree<Text>, List<Id>) { Tree.from_rows(rows) }
-
-pub fn join_packed(
+pub proof fn label_changes_no_packing(
   tree: Tree<Text>,
   capacity: Weight,
   stub_weight: Weight,
   label: Str?,
-) -> List<Piece<Text>> {
-  tree.pack(capacity, stub_weight, label)
+) {
+  claim if tree.pack(capacity, stub_weight) returns plain {
+    tree.pack(capacity, stub_weight, label) returns labeled and are_relabeled(labeled, plain, label)
+  }
 }
+
+// A generic function is only proved for the types that something calls it with.
+pub fn list_children(tree: Tree<Text>) -> List<List<Id>> { tree.children() }
+
+pub fn read_rows(rows: [Row<Text>]) -> (Tree<Text>, List<Id>) { Tree.from_rows(rows) }

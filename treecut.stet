@@ -3,7 +3,15 @@
 
 pub module
 
-part src/tree, src/rows, src/split, src/pack, src/runs, src/labels, src/join, src/faults
+part src/tree
+part src/rows
+part src/split
+part src/pack
+part src/lay_out
+part src/runs
+part src/labels
+part src/join
+part src/faults
 part src/rules, src/link_rules, src/pack_rules, src/row_rules
 part proofs/walking, proofs/refusing, proofs/layout
 part proofs/spreading, proofs/fitting
@@ -14,11 +22,13 @@ part proofs/mixing
 part proofs/blaming
 part proofs/editing
 part proofs/listing
-part proofs/reaching
+part proofs/reaching, proofs/laying, proofs/packing
 
 import bytes { Bytes }
 import json { Json }
 import ./proofs/greedy
+import ./proofs/paging
+import ./proofs/pending
 import ./src/balanced { balanced_cuts }
 import ./src/fewest { fewest_cuts }
 import ./src/groups { Groups }

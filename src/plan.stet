@@ -14,6 +14,7 @@ import ./shape {
 
 // Each list is indexed by Id.
 pub data Plan {
+  limits: Limits,
   // How each node lists its children.
   lists: List<List<Entry>>,
   // What each group adds to the piece that it's in: its nodes, and all that their lists cost.
@@ -34,18 +35,19 @@ pub fn plan_pages(
 
   claim never panics
   claim terminates
-  claim is_planned_from(nodes, result, limits, 0)
+  claim result.limits == limits and is_planned_from(nodes, result, limits, 0)
 
   var plan = Plan {
+    limits,
     lists: List.filled(nodes.size, List<Entry>()),
     loads: List.filled(nodes.size, Weight(0)),
   }
 
   for group in reverse 0..nodes.size {
-    invariant is_planned_from(nodes, plan, limits, group)
+    invariant plan.limits == limits and is_planned_from(nodes, plan, limits, group)
 
     spec before = plan
-    (lists, load) = plan_group(nodes, children, group, members[group], plan, limits)
+    (lists, load) = plan_group(nodes, children, group, members[group], plan)
     store_lists(edit plan.lists, members[group], lists)
     plan.loads[group] = load
     proof plan_one_more(nodes, before, plan, limits, group, lists, load)
@@ -61,15 +63,15 @@ fn plan_group(
   group: Id,
   members: [Id],
   plan: Plan,
-  limits: Limits,
 ) -> (List<List<Entry>>, Weight) {
   proved require has_int_total(nodes) and are_children(nodes, children)
   proved require members == members_of(nodes, group)
-    and is_planned_from(nodes, plan, limits, group + 1)
-  proved require group_need(nodes, group, limits.stub) <= limits.capacity
+    and is_planned_from(nodes, plan, plan.limits, group + 1)
+  proved require group_need(nodes, group, plan.limits.stub) <= plan.limits.capacity
   claim never panics
-  claim is_group_plan(nodes, plan.loads, group, result.0, result.1, limits)
+  claim is_group_plan(nodes, plan.loads, group, result.0, result.1, plan.limits)
 
+  limits = plan.limits
   prove every id in members { group <= id < nodes.size }
   loads = members.map(id => weights_of(nodes, children[id], plan.loads))
   prove every at, id in members { loads[at] == loads_below(nodes, plan.loads, id) }

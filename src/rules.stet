@@ -55,7 +55,7 @@ spec fn has_only_later_stubs<T: Owned>(piece: Piece<T>) -> Bool {
     and if piece.run is some(run) { lead_past(run.children, piece.number) }
 }
 
-spec fn lead_past(links: [Child], piece: Size) -> Bool {
+spec fn lead_past(links: [Child], piece: Int) -> Bool {
   every link in links {
     if link is :stub(number) | :run(number, _) { number > piece }
   }
