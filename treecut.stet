@@ -22,13 +22,14 @@ part proofs/mixing
 part proofs/blaming
 part proofs/editing
 part proofs/listing
-part proofs/reaching, proofs/laying, proofs/packing
+part proofs/reaching, proofs/laying, proofs/packing, proofs/needing
 
 import bytes { Bytes }
 import json { Json }
 import ./proofs/greedy
 import ./proofs/paging
 import ./proofs/pending
+import ./proofs/totals
 import ./src/balanced { balanced_cuts }
 import ./src/fewest { fewest_cuts }
 import ./src/groups { Groups }

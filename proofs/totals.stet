@@ -126,30 +126,56 @@ proof fn only_top_holds(nodes: [Node], inside: [Bool], held: [Int], top: Int, st
   if start < nodes.size { only_top_holds(nodes, inside, held, top, start + 1) }
 }
 
+pub proof fn none_holds_more_than_all(
+  nodes: [Node],
+  own: fn(Int) -> Int,
+  held: fn(Int) -> Int,
+  id: Int,
+) {
+  require 0 <= id < nodes.size
+  require every at in 0..nodes.size {
+    own(at) >= 0
+      and held(at) >= 0
+      and held(at) == own(at) + children_of(nodes, at, nodes.size).sum(held)
+  }
+
+  claim held(id) <= range_list(0, nodes.size).sum(own)
+
+  inside = range_list(0, nodes.size).map(_ => true)
+  owns = range_list(0, nodes.size).map(own)
+  helds = range_list(0, nodes.size).map(held)
+  prove every at in 0..nodes.size {
+    helds[at]
+      == owns[at] + children_of(nodes, at, nodes.size).sum(child => if_inside(inside, helds, child))
+  } by {
+    sum_same(children_of(nodes, at, nodes.size), child => if_inside(inside, helds, child), held)
+  }
+
+  tops_hold_all(nodes, inside, owns, helds, id)
+  prove every start in 0..=nodes.size { held_by_tops(nodes, inside, helds, id, start) >= 0 }
+  prove held(id) <= range_list(id, nodes.size).sum(own)
+}
+
 pub proof fn whole_is_an_int(nodes: [Node], id: Int) {
   require has_int_total(nodes), 0 <= id < nodes.size
   claim whole_weight(nodes, id) <= Int.max_value()
 
-  inside = range_list(0, nodes.size).map(_ => true)
-  own = range_list(0, nodes.size).map(at => Int(nodes[at].weight))
-  held = range_list(0, nodes.size).map(at => whole_weight(nodes, at))
   prove every at in 0..nodes.size {
-    held[at]
-      == own[at] + children_of(nodes, at, nodes.size).sum(child => if_inside(inside, held, child))
+    whole_weight(nodes, at)
+      == nodes[at].weight
+        + children_of(nodes, at, nodes.size).sum(child => whole_weight(nodes, child))
   } by {
     whole_adds_children(nodes, at)
-    sum_same(
-      children_of(nodes, at, nodes.size),
-      child => if_inside(inside, held, child),
-      child => whole_weight(nodes, child),
-    )
   }
 
-  tops_hold_all(nodes, inside, own, held, id)
-  prove every start in 0..=nodes.size { held_by_tops(nodes, inside, held, id, start) >= 0 }
-  prove whole_weight(nodes, id) <= range_list(id, nodes.size).sum(at => nodes[at].weight)
-  prove range_list(id, nodes.size).sum(at => nodes[at].weight)
-    == nodes[id..].sum(node => node.weight)
+  none_holds_more_than_all(
+    nodes,
+    at => nodes.get(at)?.weight else 0,
+    at => whole_weight(nodes, at),
+    id,
+  )
+  prove range_list(0, nodes.size).sum(at => nodes.get(at)?.weight else 0)
+    == nodes.sum(node => node.weight)
 }
 
 // The sum of an amount over a node's pinned children.
