@@ -1,7 +1,9 @@
 // Laws about splitting and then joining, and the other calls at the type that they're proved for.
 // This file has no "pub module" line, so the package's users can't import it.
 
-import ./treecut { Id, Piece, Row, Tree, Weight, are_relabeled, join }
+import ./treecut {
+  Id, Piece, Row, Tree, Weight, are_relabeled, groups_need_room, hold_tree, join, packed_weight,
+}
 
 pub fn join_pages(
   tree: Tree<Text>,
@@ -42,6 +44,21 @@ pub fn join_packed(
   }
 
   join(shuffled)
+}
+
+// If the stub's weight is allowed, and any pieces at all would do, packing isn't refused.
+pub proof fn packs_if_any_pieces_would_do(
+  tree: Tree<Text>,
+  pieces: [Piece<Text>],
+  capacity: Weight,
+  stub_weight: Weight,
+  label: Str?,
+) {
+  require 2 * stub_weight <= capacity, hold_tree(tree, pieces)
+  require every piece in pieces { packed_weight(piece, stub_weight) <= capacity }
+  claim tree.pack(capacity, stub_weight, label).size > 0
+
+  groups_need_room(tree, pieces, capacity, stub_weight)
 }
 
 // A label changes no cut, number or weight.

@@ -341,17 +341,18 @@ spec fn unpinned_share<T: Owned>(
     - totals.pinned_sum(nodes, id, child => share_at(nodes, piece, stub_weight, child))
 }
 
-// If any pieces hold the tree within the capacity, however they were made, `pack` isn't refused.
-pub proof fn pack_is_refused_only_if_nothing_fits(
+// If any pieces hold the tree within a capacity, however they were made, no group needs more.
+pub proof fn groups_need_room(
   tree: Tree<Text>,
   pieces: [Piece<Text>],
   capacity: Weight,
   stub_weight: Weight,
-  label: Str?,
 ) {
-  require 2 * stub_weight <= capacity, hold_tree(tree, pieces)
+  require hold_tree(tree, pieces)
   require every piece in pieces { packed_weight(piece, stub_weight) <= capacity }
-  claim tree.pack(capacity, stub_weight, label).size > 0
+  claim every group in 0..tree.nodes.size {
+    shape.group_need(tree.nodes, group, stub_weight) <= capacity
+  }
 
   prove every place: Place {
     if id_at(pieces, place) >= 0 {
