@@ -3,15 +3,8 @@
 
 pub module
 
-part src/tree
-part src/rows
-part src/split
-part src/pack
-part src/lay_out
-part src/runs
-part src/labels
-part src/join
-part src/faults
+part src/tree, src/rows, src/split, src/pack, src/lay_out
+part src/runs, src/labels, src/join, src/faults
 part src/rules, src/link_rules, src/pack_rules, src/row_rules
 part proofs/walking, proofs/refusing, proofs/layout
 part proofs/spreading, proofs/fitting

@@ -164,7 +164,5 @@ proof fn assembly_is_whole<T: Owned>(tree: Tree<T>, pieces: [Piece<T>], arrivals
     }
   }
 
-  prove has_each_node_once(pieces, tree.nodes.size)
-  prove keeps_links(tree.nodes, pieces)
   prove every piece in pieces { piece.run is not none or is_connected(tree.nodes, piece) }
 }

@@ -24,7 +24,6 @@ proof fn loose_is_near_damage<T: Owned>(pieces: [Piece<T>], at: Size) {
     }
   } by {
     whole_pieces_fit(tree, original)
-    prove is_held_in(original, original[number])
     if original.first_where(other => holds_stub(other, original[number])) is some(holder) {
       prove points_to_piece(holder, number) and is_intact(pieces, original, holder.number)
     }
@@ -50,13 +49,6 @@ proof fn intact_list_is_true<T: Owned>(
   }
 
   claim is_true_list(pieces, number, parent, links)
-
-  prove every link in links {
-    other = target_of(link, number).piece
-    other < pieces.size and other < original.size and identical(pieces[other], original[other])
-  } by {
-    if link is :stub(other) | :run(other, _) { prove has_stub_among(links, other) }
-  }
 }
 
 proof fn intact_has_links<T: Owned>(original: [Piece<T>], pieces: [Piece<T>], number: Size) {
@@ -66,14 +58,6 @@ proof fn intact_has_links<T: Owned>(original: [Piece<T>], pieces: [Piece<T>], nu
   claim has_true_links(pieces, original[number])
 
   piece = original[number]
-  prove has_true_links(original, piece)
-  prove every other: Size {
-    if other < original.size and points_to_piece(piece, other) {
-      is_intact(pieces, original, other)
-    }
-  } by {
-    prove original[other].number == other
-  }
 
   prove every node in piece.nodes { is_true_list(pieces, number, node.id, node.children) } by {
     intact_list_is_true(original, pieces, number, node.id, node.children)

@@ -51,7 +51,6 @@ proof fn same_links_hold<T: Owned>(
     edits_move_no_target(pieces, edited, piece.number, node.children)
   }
 
-  prove every place: Place { id_at(edited, place) == id_at(pieces, place) }
   prove keeps_links(changed.nodes, edited)
   prove every piece in edited { piece.run is not none or is_connected(changed.nodes, piece) }
   whole_pieces_fit(tree, pieces)

@@ -32,12 +32,7 @@ proof fn links_are_plain<T: Owned>(nodes: [Node], pieces: [Piece<T>]) {
       targets.size == node.children.size
         and every at, link in node.children { targets[at] == target_of(link, piece.number) }
     }
-  } by {
-    plain_targets(pieces, piece.number, node.children)
   }
-
-  prove if keeps_links(nodes, pieces) { keeps_plain_links(nodes, pieces) }
-  prove if keeps_plain_links(nodes, pieces) { keeps_links(nodes, pieces) }
 }
 
 spec fn hold_as_split<T: Owned>(nodes: [Node], pieces: [Piece<T>]) -> Bool {
@@ -85,7 +80,6 @@ proof fn node_is_listed<T: Owned>(nodes: [Node], pieces: [Piece<T>], place: Plac
   parent = shape.parent_of(nodes, id)
   if piece.nodes.first_where(node => node.id == parent) is some(above)
       and shape.children_of(nodes, parent, nodes.size).find(id) is some(at) {
-    prove id_at(pieces, target_of(above.children[at], place.piece)) == id
     prove has_link(piece, above.id, :here(place.index))
   }
 }

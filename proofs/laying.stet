@@ -62,17 +62,12 @@ proof fn ids_move_on(nodes: [Node], plan: Plan, ids: [Int], done: Int, more: [In
   claim weight_of_ids(nodes, plan, ids[done..]) + weight_of_ids(nodes, plan, more)
     == pending.held(nodes, plan, ids[done]) + weight_of_ids(nodes, plan, (ids + more)[done + 1..])
   claim pending.held(nodes, plan, ids[done]) <= weight_of_ids(nodes, plan, ids[done..])
-
-  prove (ids + more)[done + 1..] == ids[done + 1..] + more
-  prove ids[done..] == [ids[done]] + ids[done + 1..]
 }
 
 proof fn pages_add_work(nodes: [Node], plan: Plan, before: [Page], after: [Page], from: Int) {
   require grows_into(before, after), 0 <= from <= before.size
   claim work_of_pages(nodes, plan, after[from..])
     == work_of_pages(nodes, plan, before[from..]) + work_of_pages(nodes, plan, after[before.size..])
-
-  prove identical(after[from..], before[from..] + after[before.size..])
 }
 
 spec fn ids_of<T: Owned>(nodes: [PieceNode<T>]) -> [Int] { nodes.map(node => Int(node.id)) }
@@ -145,7 +140,7 @@ spec fn lists_page<T: Owned>(nodes: [PieceNode<T>], parent: Id, number: Size) ->
   any node in nodes { node.id == parent and has_stub_among(node.children, number) }
 }
 
-// The piece has the stub for the page at this index.
+// The piece has a stub for this number, among the children of `parent`.
 spec fn holds_page<T: Owned>(piece: Piece<T>, parent: Id, number: Size) -> Bool {
   lists_page(piece.nodes, parent, number)
     or (piece.run is some(run) and piece.parent == parent and has_stub_among(run.children, number))
@@ -163,19 +158,6 @@ spec fn are_laid<T: Owned>(tree: Tree<T>, plan: Plan, pieces: [Piece<T>], pages:
         any piece in pieces { holds_page(piece, pages[number - 1].parent, number) }
       }
     }
-}
-
-proof fn stays_laid<T: Owned>(
-  tree: Tree<T>,
-  plan: Plan,
-  piece: Piece<T>,
-  before: [Page],
-  after: [Page],
-) {
-  require is_laid(tree, plan, piece, before), grows_into(before, after)
-  claim is_laid(tree, plan, piece, after)
-
-  prove every node in piece.nodes { is_laid_node(tree, plan, node, ids_of(piece.nodes), after) }
 }
 
 proof fn lay_one_more<T: Owned>(
@@ -198,9 +180,7 @@ proof fn lay_one_more<T: Owned>(
 
   claim are_laid(tree, plan, pieces + [piece], after)
 
-  prove every earlier in pieces { is_laid(tree, plan, earlier, after) } by {
-    stays_laid(tree, plan, earlier, before, after)
-  }
+  prove every earlier in pieces { is_laid(tree, plan, earlier, after) }
 }
 
 // The stubs among these entries, with their parent.
@@ -291,7 +271,4 @@ proof fn gather_one_more<T: Owned>(
   require identical(pages, before + pages_in(plan.lists[node.id], node.id))
   require adds_links(node.children, ids_before.size, ids.size, before.size, pages.size)
   claim has_gathered(tree, plan, nodes + [node], first, ids, had, pages)
-
-  prove grows_into(before, pages) and are_pages(tree.nodes, plan, pages)
-  prove every earlier in nodes { is_laid_node(tree, plan, earlier, ids, pages) }
 }

@@ -54,9 +54,6 @@ proof fn has_same_node<T: Owned>(tree: Tree<T>, joined: Tree<T>, piece: Piece<T>
   require index < piece.nodes.size, has_single_parents(piece)
   require agrees_with(tree, piece), agrees_with(joined, piece)
   claim is_same_at(tree, joined, piece.nodes[index].id)
-
-  id = piece.nodes[index].id
-  prove shape.parent_of(joined.nodes, id) == shape.parent_of(tree.nodes, id)
 }
 
 spec fn is_same_at<T: Owned>(tree: Tree<T>, joined: Tree<T>, id: Int) -> Bool {

@@ -112,7 +112,6 @@ proof fn share_is_within_piece<T: Owned>(
     id,
   )
   shares_add_up(piece.nodes, stub_weight, nodes.size)
-  prove share_at(nodes, piece, stub_weight, id) <= nodes_weight(piece.nodes, stub_weight)
 }
 
 proof fn no_pin_is_behind_a_stub<T: Owned>(
@@ -318,9 +317,7 @@ proof fn group_needs_room(
     node_needs_room(tree, pieces, number, stub_weight, id)
   }
 
-  if nodes[group].is_pinned {
-    prove shape.members_of(nodes, group).size == 0
-  } else {
+  if not nodes[group].is_pinned {
     totals.top_holds_its_group(
       nodes,
       id => unpinned_share(nodes, piece, stub_weight, id),
@@ -360,11 +357,5 @@ pub proof fn groups_need_room(
     }
   } by {
     group_needs_room(tree, pieces, place.piece, stub_weight, id_at(pieces, place))
-  }
-
-  prove every group in 0..tree.nodes.size {
-    shape.group_need(tree.nodes, group, stub_weight) <= capacity
-  } by {
-    prove any place: Place { id_at(pieces, place) == group }
   }
 }

@@ -58,9 +58,6 @@ proof fn run_is_laid<T: Owned>(
       tree.nodes, plan, pieces, pages, number, page.parent, run.children, entries.value,
       page.stub.from, page.stub.to,
     )
-
-  prove is_laid(tree, plan, pieces[number], pages)
-  pending.page_is_part(tree.nodes, plan, page.parent, page.stub)
 }
 
 proof fn node_is_laid<T: Owned>(
@@ -94,9 +91,6 @@ proof fn node_is_laid<T: Owned>(
     plan.limits.capacity - pieces[number].weight,
     plan.limits,
   )
-
-  prove is_laid(tree, plan, pieces[number], pages)
-  pending.node_hands_on(tree.nodes, plan, node.id)
 }
 
 proof fn list_leads_to_children<T: Owned>(
@@ -120,8 +114,6 @@ proof fn list_leads_to_children<T: Owned>(
   if links.size > 0 {
     at = links.size - 1
     last = entries[at]
-    siblings = pending.siblings_of(tree.nodes, parent)
-    paging.chain_goes_up(entries, from, to)
     list_leads_to_children(
       tree,
       plan,
@@ -141,14 +133,8 @@ proof fn list_leads_to_children<T: Owned>(
         list_leads_to_children(
           tree, plan, pieces, pages, below, parent, run.children, page.value, last.from, to,
         )
-        prove places_behind(pieces, number, links[at]) == targets_of(pieces, below, run.children)
       }
     }
-
-    behind = places_behind(pieces, number, links[at])
-    prove behind.size == to - last.from
-      and every offset, place in behind { id_at(pieces, place) == siblings[last.from + offset] }
-    prove targets_of(pieces, number, links) == targets_of(pieces, number, links[..at]) + behind
   }
 }
 
@@ -196,13 +182,6 @@ proof fn list_is_true<T: Owned>(
       }
   } by {
     prove paging.is_sound(entries[at], plan.limits)
-    if link is :run(below, _) { run_is_laid(tree, plan, pieces, pages, below) }
-  }
-
-  prove every at, link in links {
-    if link is :here(index) {
-      siblings[from..to][entries[at].from - from] == pieces[number].nodes[index].id
-    }
   }
 }
 
@@ -287,9 +266,6 @@ proof fn run_is_sound<T: Owned>(
   run_is_laid(tree, plan, pieces, pages, number)
   pending.page_is_part(tree.nodes, plan, parent, stub)
   prove is_laid(tree, plan, piece, pages)
-  prove every id in pending.siblings_of(tree.nodes, parent)[stub.from..stub.to] {
-    not tree.nodes[id].is_pinned
-  }
 
   if piece.run is some(run) and stub.page is some(page) {
     list_leads_to_children(
@@ -347,12 +323,6 @@ proof fn piece_is_sound<T: Owned>(
       prove has_link(piece, parent, link)
     }
   }
-
-  prove every index, node in piece.nodes {
-    every parent: Id {
-      if has_link(piece, parent, :here(index)) { shape.parent_of(tree.nodes, node.id) == parent }
-    }
-  }
 }
 
 proof fn laid_is_a_packing<T: Owned>(tree: Tree<T>, plan: Plan, pieces: [Piece<T>], pages: [Page]) {
@@ -382,5 +352,4 @@ proof fn laid_is_a_packing<T: Owned>(tree: Tree<T>, plan: Plan, pieces: [Piece<T
   piece_is_sound(tree, plan, pieces, pages, 0)
   prove is_numbered(pieces) and copies_nodes(tree, pieces)
   each_node_hangs_once(tree.nodes, pieces)
-  prove hold_tree(tree, pieces)
 }

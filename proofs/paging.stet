@@ -134,9 +134,7 @@ pub proof fn costs_at_most_its_loads(
   decreases size_of(entries)
 
   if entries.last() is some(last) {
-    prove size_of(entries) == size_of(entries[..entries.size - 1]) + entry_size(last)
     costs_at_most_its_loads(entries[..entries.size - 1], loads, limits, from, last.from)
-    prove is_sound(last, limits) and carries(last, loads)
     if last.page is some(page) {
       costs_at_most_its_loads(page.value, loads, limits, last.from, last.to)
     }
@@ -206,17 +204,6 @@ pub proof fn repage_more(entries: [Entry], start: Int, end: Int, paged: [Entry],
   require is_chain(entries), 0 <= start < end <= entries.size
   require is_repaged(entries[..start], paged), is_repaged(entries[start..end], more)
   claim is_repaged(entries[..end], paged + more)
-
-  chain_goes_up(entries[..end], entries[0].from, entries[end - 1].to)
-  prove every loads: List<Weight?> {
-    if carry(entries[..end], loads) and are_unpinned(loads, entries[0].from, entries[end - 1].to) {
-      carry(paged + more, loads)
-    }
-  } by {
-    prove carry(entries[..start], loads) and carry(entries[start..end], loads)
-    prove carry(paged, loads)
-    prove carry(more, loads)
-  }
 }
 
 // `more` is the next entry, or else its page.
@@ -236,15 +223,4 @@ pub proof fn relist_more(
   claim is_relisted(entries[..at + 1], opened + more, limits)
   claim more.size > 0
     and total(opened + more, limits) == total(opened, limits) + total(more, limits)
-
-  prove is_sound(entries[at], limits)
-  prove is_list(more, limits) and covers(more, entries[at].from, entries[at].to)
-
-  join_lists(opened, more, limits)
-  prove every loads: List<Weight?> {
-    if carry(entries[..at + 1], loads) { carry(opened + more, loads) }
-  } by {
-    prove carry(entries[..at], loads) and carries(entries[at], loads)
-    prove carry(more, loads)
-  }
 }

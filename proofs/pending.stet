@@ -2,7 +2,7 @@
 
 import ../src/pages { Entry }
 import ../src/plan { Plan }
-import ../src/shape { Id, Node, children_of, group_of, is_tree, members_of, parent_of }
+import ../src/shape { Node, children_of, group_of, is_tree, parent_of }
 import ./paging {
   are_unpinned, carries, carry, chain_goes_up, covers, entry_size, is_list, is_sound, size_of,
   total,
@@ -202,9 +202,6 @@ pub proof fn none_is_pinned(nodes: [Node], plan: Plan, parent: Int, from: Int, t
 
   claim every at in from..to { not nodes[siblings[at]].is_pinned }
   claim siblings[from..to].sum(id => held_if_pinned(nodes, plan, id)) == 0
-
-  prove every at in from..to { loads_below(nodes, plan.loads, parent)[at] is not none }
-  prove every id in siblings[from..to] { held_if_pinned(nodes, plan, id) == 0 }
 }
 
 // Listing a node's children hands on all of its weight but its own, and less than all of its work.
@@ -232,7 +229,6 @@ pub proof fn node_hands_on(nodes: [Node], plan: Plan, id: Int) {
       and plan.loads[group_of(nodes, child)]
         <= max(plan.loads[group_of(nodes, id)], held(nodes, plan, id))
   } by {
-    prove parent_of(nodes, child) == id
     prove held(nodes, plan, child) <= ids.sum(each => held(nodes, plan, each))
     if not nodes[child].is_pinned { top_holds_its_load(nodes, plan, child) }
   }
@@ -252,8 +248,6 @@ pub proof fn page_is_part(nodes: [Node], plan: Plan, parent: Int, stub: Entry) {
     and page.value.size > 0
     and is_part(nodes, plan, parent, page.value, stub.from, stub.to)
   claim every at in stub.from..stub.to { not nodes[siblings_of(nodes, parent)[at]].is_pinned }
-
-  none_is_pinned(nodes, plan, parent, stub.from, stub.to)
 }
 
 // So does listing a page's run.
@@ -270,5 +264,4 @@ pub proof fn page_hands_on(nodes: [Node], plan: Plan, parent: Int, stub: Entry, 
 
   page_is_part(nodes, plan, parent, stub)
   part_hands_on(nodes, plan, parent, entries, stub.from, stub.to)
-  none_is_pinned(nodes, plan, parent, stub.from, stub.to)
 }

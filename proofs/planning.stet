@@ -8,8 +8,7 @@ import ../src/shape {
 }
 import ./paging { costs_at_most_its_loads, is_tight, lists_all, total }
 import ./totals {
-  are_no_heavier, lighter_needs_less, loose_weight, whole_is_an_int, whole_is_in_parts,
-  whole_of_group,
+  lighter_needs_less, loose_weight, whole_is_an_int, whole_is_in_parts, whole_of_group,
 }
 
 // The load of each of a node's children, or none for one that's pinned.
@@ -58,7 +57,6 @@ pub proof fn loads_are_light(nodes: [Node], plan: Plan, limits: Limits, from: In
     <= Int.max_value()
   claim nodes[id].weight + stretches_need(loads, limits.stub) <= node_need(nodes, id, limits.stub)
 
-  prove are_no_heavier(loads, weights_below(nodes, id))
   lighter_needs_less(loads, weights_below(nodes, id), limits.stub, loads.size)
   whole_is_in_parts(nodes, id)
   whole_is_an_int(nodes, id)

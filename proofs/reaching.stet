@@ -47,7 +47,6 @@ proof fn place_has_a_parent<T: Owned>(nodes: [Node], pieces: [Piece<T>], place: 
       and leads_from(pieces, from, place)
   }
 
-  prove has_single_parents(pieces[place.piece])
   prove every parent: Id {
     if has_link(pieces[place.piece], parent, :here(place.index)) {
       any from: Place {
@@ -119,10 +118,6 @@ proof fn ids_are_distinct<T: Owned>(pieces: [Piece<T>], size: Int, end: Int) {
       id_at(pieces, Place { piece: piece.number, index }) == node.id
         and ids[earlier.size + index] == node.id
     }
-
-    prove every at in earlier.size..ids.size {
-      id_at(pieces, Place { piece: piece.number, index: at - earlier.size }) == ids[at]
-    }
   }
 }
 
@@ -179,7 +174,6 @@ pub proof fn whole_pieces_keep_pins_and_counts(tree: Tree<Text>, pieces: [Piece<
       }
     }
   } by {
-    prove has_true_links(pieces, piece)
     counts_are_true(pieces, piece.number, parent, [link])
   }
 }

@@ -78,7 +78,6 @@ proof fn counts_are_true<T: Owned>(pieces: [Piece<T>], piece: Size, parent: Id, 
   if links.last() is some(last) {
     counts_are_true(pieces, piece, parent, links[..links.size - 1])
     if last is :run(number, _) and pieces[number].run is some(run) {
-      prove has_true_run(pieces, pieces[number])
       counts_are_true(pieces, number, parent, run.children)
     }
   }
@@ -102,9 +101,7 @@ proof fn run_is_reached<T: Owned>(pieces: [Piece<T>], number: Size) {
   decreases number
 
   piece = pieces[number]
-  prove has_true_run(pieces, piece) and is_held_in(pieces, piece)
   if pieces.first_where(other => holds_stub(other, piece)) is some(holder) {
-    prove has_true_links(pieces, holder)
     if holder.nodes.find_where(node => lists_stub(node.id, node.children, piece)) is some(index) {
       node = holder.nodes[index]
       run_is_inside(pieces, holder.number, node.id, node.children, number)
@@ -163,11 +160,6 @@ proof fn listed_is_reached<T: Owned>(pieces: [Piece<T>], place: Place, parent: I
   } else if piece.run is some(run) {
     run_is_reached(pieces, place.piece)
     prove targets_of(pieces, place.piece, run.children).has(place)
-    prove every from: Place {
-      if reaches_run(pieces, from, place.piece) {
-        id_at(pieces, from) == parent and leads_from(pieces, from, place)
-      }
-    }
   }
 }
 
@@ -178,9 +170,4 @@ proof fn listed_is_child<T: Owned>(nodes: [Node], pieces: [Piece<T>], place: Pla
   claim shape.parent_of(nodes, id_at(pieces, place)) == parent
 
   listed_is_reached(pieces, place, parent)
-  prove every from: Place {
-    if id_at(pieces, from) == parent and leads_from(pieces, from, place) {
-      shape.children_of(nodes, parent, nodes.size).has(id_at(pieces, place))
-    }
-  }
 }

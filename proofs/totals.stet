@@ -1,8 +1,8 @@
 // An amount that's handed up from children to parents ends as the sum over all of them.
 
 import ../src/shape {
-  Node, children_of, group_of, group_need, has_int_total, is_tree, members_of, node_need, parent_of,
-  stretch_before, ended_need, stretches_need, weight_below, weights_below, whole_weight,
+  Node, children_of, ended_need, group_need, group_of, has_int_total, is_tree, members_of,
+  node_need, parent_of, stretch_before, weight_below, weights_below, whole_weight,
 }
 
 // The sum of an amount over a node's children, counting only those whose ids are `from` or more.
@@ -174,8 +174,6 @@ pub proof fn whole_is_an_int(nodes: [Node], id: Int) {
     at => whole_weight(nodes, at),
     id,
   )
-  prove range_list(0, nodes.size).sum(at => nodes.get(at)?.weight else 0)
-    == nodes.sum(node => node.weight)
 }
 
 // The sum of an amount over a node's pinned children.
@@ -241,9 +239,7 @@ pub proof fn whole_of_group(nodes: [Node], group: Int) {
     <= Int.max_value()
 
   whole_is_an_int(nodes, group)
-  if nodes[group].is_pinned {
-    prove members_of(nodes, group).size == 0
-  } else {
+  if not nodes[group].is_pinned {
     prove every id in 0..nodes.size {
       whole_weight(nodes, id)
         == loose_weight(nodes, id) + pinned_sum(nodes, id, at => whole_weight(nodes, at))

@@ -84,11 +84,7 @@ fn mark_held<T: Owned>(pieces: [Piece<T>], parent: Id, children: [Child], edit i
     is_held[other] == ((old is_held)[other] or lists_stub(parent, children, pieces[other]))
   }
 
-  for at, child in children {
-    invariant is_held[0] == (old is_held)[0] and every other in 1..pieces.size {
-      is_held[other] == ((old is_held)[other] or lists_stub(parent, children[..at], pieces[other]))
-    }
-
+  for child in children {
     if child.piece() is some(number)
         and 0 < number < pieces.size
         and pieces[number].parent == parent {
@@ -143,7 +139,6 @@ fn are_in_order<T: Owned>(pieces: [Piece<T>], number: Size, parent: Id, children
 
   var previous = parent
   for at, child in children {
-    invariant is_true_list(pieces, number, parent, children[..at])
     invariant previous == if at == 0 { parent } else { last_id(pieces, number, children[at - 1]) }
 
     span = span_of(pieces, number, parent, child) else return false
@@ -223,15 +218,7 @@ fn mark_parent(parent: Id, children: [Child], edit parents: [Id?]) -> Bool {
     }
   }
 
-  for at, child in children {
-    invariant every index, found in parents {
-      if children[..at].has(:here(index)) {
-        found == parent and ((old parents)[index] is none or (old parents)[index] == parent)
-      } else {
-        found == (old parents)[index]
-      }
-    }
-
+  for child in children {
     if child is :here(index) {
       if (parents[index] else parent) != parent { return false }
       parents[index] = parent

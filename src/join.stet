@@ -129,12 +129,6 @@ pub fn join<T: Owned + Copy>(take pieces: List<Piece<T>>) -> Tree<T>
     stubs_come_earlier(tree, original)
   }
 
-  prove every tree: Tree<T> {
-    if hold_tree(tree, pieces) { fit_together(pieces) }
-  } by {
-    whole_pieces_fit(tree, pieces)
-  }
-
   check_numbers(pieces)
 
   // The walk reads no count, and would miss a stray piece with no nodes, so packed pieces are

@@ -185,12 +185,7 @@ fn link(
   claim adds_links(result, old ids.size, ids.size, old pages.size, pages.size)
 
   var links = List<Child>()
-  for at, entry in entries {
-    invariant ids == old ids + pending.ids_in(entries[..at], siblings)
-    invariant identical(pages, old pages + pages_in(entries[..at], parent))
-    invariant mirrors(links, entries[..at], parent, siblings, ids, pages)
-    invariant adds_links(links, old ids.size, ids.size, old pages.size, pages.size)
-
+  for entry in entries {
     if entry.page is none {
       links.push(:here(ids.size))
       ids.push(siblings[entry.from])

@@ -1,8 +1,8 @@
 // The least room that each uncuttable group needs when a tree is packed.
 
 import ../proofs/totals {
-  group_need_is_an_int, need_is_within_weight, node_need_is_within_weight, whole_adds_children,
-  whole_is_an_int, whole_is_in_parts,
+  group_need_is_an_int, node_need_is_within_weight, whole_adds_children, whole_is_an_int,
+  whole_is_in_parts,
 }
 import ./shape {
   Id, Node, Weight, are_children, are_members, ended_need, group_need, has_int_total, is_tree,

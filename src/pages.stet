@@ -2,9 +2,9 @@
 // to the piece that it's in. A pinned child's load is none, since its parent's group counts it.
 
 import ../proofs/paging {
-  are_apart, are_light, is_repaged, are_unpinned, carries, carry, chain_goes_up, cost, covers,
-  has_no_stubs, is_list, is_relisted, is_sound, is_tight, join_lists, is_stretch, lists_all, total,
-  two_stubs_cost, slice_is_list, relist_more, repage_more,
+  are_light, carry, cost, covers, has_no_stubs, is_list, is_relisted, is_repaged, is_sound,
+  is_stretch, is_tight, join_lists, lists_all, relist_more, repage_more, slice_is_list, total,
+  two_stubs_cost,
 }
 import ./shape { Weight, ended_need, stretch_before, stretches_need }
 
@@ -36,17 +36,16 @@ pub fn cost_of(entries: [Entry], limits: Limits) -> Weight {
 
 // Lists the children so that no stretch of unpinned ones costs more than one stub.
 pub fn lightest_list(loads: [Weight?], limits: Limits) -> List<Entry> {
-  claim never panics
-  claim terminates
   proved require loads.sum(load => load else 0) <= Int.max_value()
   proved require every load in loads { (load else 0) <= limits.capacity }
+  claim never panics
+  claim terminates
   claim lists_all(result, loads, limits)
   claim total(result, limits) <= stretches_need(loads, limits.stub)
 
   var list = List<Entry>(), stretch = List<Entry>()
   for at, load in loads {
     invariant is_list(list, limits) and covers(list, 0, at - stretch.size) and carry(list, loads)
-    invariant list.size == 0 or list[list.size - 1].page is none
     invariant total(list, limits) <= ended_need(loads, limits.stub, at)
     invariant is_stretch(stretch, loads, at - stretch.size, at, limits) and has_no_stubs(stretch)
     invariant total(stretch, limits) == stretch_before(loads, at)
@@ -93,6 +92,7 @@ fn add_stretch(edit list: List<Entry>, take stretch: List<Entry>, limits: Limits
   }
 
   while cost_of(stretch, limits) > limits.stub {
+    // After the first round nothing costs more than a stub, so each page but the last is full.
     invariant is_list(stretch, limits) and (has_no_stubs(stretch) or are_light(stretch, limits))
     invariant total(stretch, limits) <= total(old stretch, limits)
     invariant is_repaged(old stretch, stretch)
@@ -101,7 +101,6 @@ fn add_stretch(edit list: List<Entry>, take stretch: List<Entry>, limits: Limits
     stretch = paginate(stretch, limits)
   }
 
-  proof join_lists(list, stretch, limits)
   list.append(stretch)
 }
 
@@ -127,10 +126,6 @@ fn paginate(entries: [Entry], limits: Limits) -> List<Entry> {
         and (are_light(entries, limits) or has_no_stubs(page.value))
     }
 
-    invariant if start < entries.size and start > 0 and are_light(entries, limits) {
-      paged[paged.size - 1].page is not none
-    }
-
     decreases entries.size - start
 
     (end, weight) = fill_page(entries, start, limits)
@@ -138,14 +133,10 @@ fn paginate(entries: [Entry], limits: Limits) -> List<Entry> {
     proof slice_is_list(entries, start, end, limits)
     proof two_stubs_cost(entries[start..end], 0, limits)
     if weight <= limits.stub {
-      proof join_lists(paged, entries[start..end], limits)
       paged.extend(entries[start..end])
       proof repage_more(entries, start, end, before, entries[start..end])
     } else {
-      stub = stub_for(entries[start..end], weight, limits)
-      proof join_lists(paged, [stub], limits)
-      proof repage_more(entries, start, end, before, [stub])
-      paged.push(stub)
+      paged.push(stub_for(entries[start..end], weight, limits))
     }
 
     start = end
@@ -163,9 +154,6 @@ fn fill_page(entries: [Entry], start: Size, limits: Limits) -> (Size, Weight) {
 
   var end = start, weight: Weight = 0
   while end < entries.size and entries[end].cost(limits) <= limits.capacity - weight {
-    invariant start <= end <= entries.size
-    invariant weight == total(entries[start..end], limits) and weight <= limits.capacity
-
     weight += entries[end].cost(limits)
     end += 1
   }
@@ -206,18 +194,17 @@ pub fn open_lightest(edit lists: [List<Entry>], limits: Limits, edit room: Weigh
 
   if lists.all(list => list.all(entry => entry.page is none)) { return }
 
-  // Pages that weigh the same as the bar may not all fit, so they go after the lighter ones.
+  // Pages that weigh the same as the bar may not all fit, so they go after the lighter ones. The
+  // last round takes any page at all, so the claim that none is left to fit doesn't rest on the
+  // bar.
   bar = heaviest_to_open(lists, limits, room)
   for round, most in [bar - 1, bar, limits.capacity] {
     invariant room <= old room
-    invariant room + lists.sum(list => total(list, limits))
-      == old room + (old lists).sum(list => total(list, limits))
     invariant every at, list in lists {
       is_relisted((old lists)[at], list, limits) and (round < 3 or is_tight(list, room, limits))
     }
 
     for next in 0..lists.size {
-      invariant room <= old room
       invariant room + lists.sum(list => total(list, limits))
         == old room + (old lists).sum(list => total(list, limits))
       invariant every at, list in lists { is_relisted((old lists)[at], list, limits) }

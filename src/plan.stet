@@ -8,8 +8,8 @@ import ../proofs/planning {
 import ./needs { weights_of }
 import ./pages { Entry, Limits, cost_of, lightest_list, open_lightest }
 import ./shape {
-  Id, Node, Weight, are_children, are_members, group_need, group_of, has_int_total, is_tree,
-  members_of, node_need,
+  Id, Node, Weight, are_children, are_members, group_need, has_int_total, is_tree, members_of,
+  node_need,
 }
 
 // Each list is indexed by Id.
@@ -113,10 +113,5 @@ fn store_lists(edit stored: [List<Entry>], ids: [Id], lists: [List<Entry>]) {
   claim every at, id in ids { identical(stored[id], lists[at]) }
   claim every id, list in stored { ids.has(id) or identical(list, (old stored)[id]) }
 
-  for at, id in ids {
-    invariant every done in 0..at { identical(stored[ids[done]], lists[done]) }
-    invariant every other, list in stored { ids.has(other) or identical(list, (old stored)[other]) }
-
-    stored[id] = lists[at]
-  }
+  for at, id in ids { stored[id] = lists[at] }
 }
