@@ -39,6 +39,8 @@ None.
 - If several pieces are lost or repeated, the one with the lowest number is named.
 - The same tree and the same limits always give the same pieces.
 - A stub of exactly half the capacity is allowed.
+- Packing leaves children where they are if a page of them would weigh no more than its stub.
+- A packing that takes one piece has no run, but its nodes needn't be in a split's order.
 - `from_rows` numbers the nodes depth first, and ignores a pin on the root, which has no link.
 - Pieces that were stored before there were labels still read, and have none. The JSON of a piece
   with no label doesn't mention one.

@@ -1,8 +1,8 @@
 # treecut
 
 Cuts a weighted tree into the fewest connected pieces under a size limit, or into a given number of
-balanced ones, and joins them again. Use it to store a large tree in pages, send it in messages or
-hand it out to workers.
+balanced ones, or packs it into pages that siblings share, and joins them again. Use it to store a
+large tree in pages, send it in messages or hand it out to workers.
 
 Add it to a Stet project with `stet add PATH/TO/THIS/FOLDER trees/treecut`.
 
@@ -46,24 +46,30 @@ some pieces have the label "book v1", and others have the label "book v2"
 | `Tree.from_rows(rows)` | Makes a tree from rows in any order, and also returns each row's id. | `RowsError`, `WeightOverflow` |
 | `tree.split(capacity, label: none)` | Makes the fewest pieces that each weigh at most `capacity`. | `Overweight`, which lists the heaviest uncuttable group |
 | `tree.split_into(count, label: none)` | Makes exactly `count` pieces, with the heaviest as light as it can be. | `ImpossibleCount`, unless it's from 1 to `tree.most_pieces()` |
+| `tree.pack(capacity, stub_weight, label: none)` | Makes pieces that siblings may share, and that each weigh at most `capacity`, stubs included. | `HeavyStub`, or `NoRoom`, which lists the group that needs most |
 | `join(pieces)` | Restores the tree from its pieces, in any order. | `JoinError`, `WeightOverflow` |
 
 Read a tree by id, from `tree.values`, `tree.nodes` and `tree.children()`. A tree's weights have to
 add up to an Int. A weight or a capacity is a `Weight`, which is a whole number from 0 up, and passing
 a negative Int for one panics. If yours might be negative, check it first with `Weight.of(number)`.
 
+| Choose | When |
+|-|-|
+| `split` | Each piece has to be one connected subtree, you want the fewest, and links take no room. |
+| `split_into` | You have a number of workers, and want to share the tree evenly among them. |
+| `pack` | Pieces are pages or messages of a fixed size, and a node may have many children, or links take room. `split` gives each child that it cuts off a piece of its own, however small. |
+
 ## Pieces
 
-A `Piece` is plain data, and can be written as JSON or as bytes if its values can. It has a `number`,
-a `weight`, its `nodes` with the top one first, the id of that node's `parent`, and its split's
-`label`, if that had one. Piece 0 has the root. Each node lists all its children in order, and each
-child is one of these:
+A `Piece` is plain data, and can be written as JSON or as bytes if its values can. A split's piece
+has a `number`, a `weight`, its `nodes` with the top one first, the id of that node's `parent`, and
+its split's `label`, if that had one. Piece 0 has the root. Each node lists all its children in
+order, and each child is one of these:
 
 - `:here(index)` is at that index of the same piece's `nodes`.
 - `:stub(number)` was cut off, and is the top node of the piece with that number.
 
-Stubs weigh nothing. If links take up room in your pages, add a link's size to a node's weight for
-each of its children.
+A split's stubs weigh nothing. If they take up room in your pages, [pack](#packing) the tree.
 
 `join` takes values and weights as it finds them, so workers may change them. It checks that the
 pieces make one whole tree, and if they don't, it fails with a `JoinError`:
@@ -85,6 +91,81 @@ silently drop the nodes that were added since. Damage that leaves a whole tree i
 such as a changed value, or the loss of the last node along with the link to it. If pieces of
 several trees or versions can meet, give each its own label. If they can be damaged, store each with
 a checksum, and check that before you join.
+
+## Packing
+
+`pack` lets neighboring children share a piece, behind one stub, and counts each stub's weight. This
+packs 10,000 records, and then reaches the 5,000th without joining:
+
+```stet
+import trees/treecut { Child, Piece, PieceNode, Tree, root }
+
+// Finds the child that comes after `skip` others, in a list of the piece with this number. It opens
+// only the pieces on the way, so a real reader would fetch just those.
+fn find_child(pages: [Piece<Text>], number: Size, list: [Child], skip: Int) -> PieceNode<Text>? {
+  var left = skip
+  for child in list {
+    if left >= child.count() {
+      left -= child.count()
+      continue
+    }
+
+    return match child {
+      :here(index) => pages[number].nodes[index]
+      :stub(other) => pages[other].nodes[0]  // Only a split makes these.
+      :run(other, _) => find_child(pages, other, try pages[other].run?.children, left)
+    }
+  }
+
+  none
+}
+
+fn main() {
+  var records = Tree<Text>.new("Records", 10)
+  for number in 1..=10_000 { _ = records.add(root, "Record {number}", 90) }
+
+  pages = records.pack(4096, stub_weight: 8, label: "records v1")
+  Console.print("{pages.size} pages, where a split makes {records.split(4096).size}")
+
+  found = find_child(pages, 0, pages[0].nodes[0].children, 4999) else panic("there are 10,000")
+  Console.print(found.value)
+  Console.print("{treecut.join(pages.reversed()) == records}")
+}
+```
+```text
+223 pages, where a split makes 9956
+Record 5000
+true
+```
+
+Piece 0 starts with the root. Every other piece has one stub, `:run(number, count)`, which stands
+for `count` neighboring children of the piece's `parent`. None of them is pinned. The piece lists
+them in `run.children`, where each entry is `:here(index)`, or another `:run` for some of them. So a
+piece may have no nodes at all, like an index page. Its `run` also has their `count`, and the ids of
+the `first` and the `last`, which `join` checks. A piece's `weight` is that of its nodes and its
+stubs.
+
+**Packed pieces needn't be connected, and needn't be the fewest.** Their `nodes` needn't be in order
+of id either, so follow the links. But:
+
+- No piece would fit in place of its stub.
+- If two stubs are side by side in one list, their pieces wouldn't fit in one.
+- A child of a node with n children is at most 1 + log2(n) pieces below that node's, rounded up.
+- With weightless stubs, there are never more pieces than `split` makes.
+
+A stub that weighs over half of the capacity is refused first, with `HeavyStub`. Otherwise each
+uncuttable group needs its own weight, and some for each stretch of unpinned children under each of
+its nodes. Only a pinned child or the last child ends a stretch. A stretch needs one stub, or its
+whole weight with all that's below it, whichever is less. If any group needs more than the capacity,
+`NoRoom` lists the `nodes` of the one that needs most, or the first in a tie, and what's `needed`.
+
+`join` treats packed pieces like any others, and a stub with a wrong count makes its piece
+`mismatched`.
+
+Pieces that were stored before there was packing still read, and the JSON of a split's pieces hasn't
+changed. But a program that was built before then can't use packed pieces, or read the bytes of any
+piece that's written now, so upgrade the readers first. A `match` on every case of `Child` needs
+`:run`, and a pattern that lists every field of `Piece` needs `run`.
 
 ## Labels
 
@@ -116,7 +197,8 @@ pattern that lists every field of `Piece` needs `label`.
 
 ## What's proved
 
-[src/shape.stet](src/shape.stet), [src/rules.stet](src/rules.stet) and
+[src/shape.stet](src/shape.stet), [src/rules.stet](src/rules.stet),
+[src/link_rules.stet](src/link_rules.stet), [src/pack_rules.stet](src/pack_rules.stet) and
 [src/row_rules.stet](src/row_rules.stet) define the terms that the claims use.
 
 Each call under [Calls](#calls), and `children` and `most_pieces`, ends without a panic on any
@@ -143,19 +225,31 @@ arguments of its types. That leaves out a negative weight or capacity.
 - With a label, both ways give the same pieces as without, except that each has that label. Without
   one, no piece has a label.
 
+**Packing**
+- Every node is in exactly one piece, with its value and its weight. Each node's links lead to just
+  its children, in order, and no pinned link is cut.
+- Each piece but the first has a run, and its stub is in a piece with a lower number. Every stub's
+  count is the number of children that it leads to.
+- A piece's weight is that of its nodes and its stubs, and isn't over the capacity.
+- No piece would fit in place of its stub, or together with the piece of the stub beside it.
+- `pack` fails with `HeavyStub` just when a stub weighs over half of the capacity. Otherwise it
+  fails just when a group needs more than the capacity, and then no pieces at all would do. It lists
+  the group that needs most, or the first of those in a tie, with what it needs.
+- With a label, it gives the same pieces as without, except that each has that label.
+
 **Joining**
-- Joining the pieces of either split, with a label or without and in any order, succeeds and gives
-  the same tree.
-- Given only one split's pieces, with any of them lost or repeated, `join` fails. It names the
-  lowest such number, and says whether that piece is missing or repeated.
+- Joining the pieces of a split or a packing, with a label or without and in any order, succeeds and
+  gives the same tree.
+- Given only one split's or packing's pieces, with any of them lost or repeated, `join` fails. It
+  names the lowest such number, and says whether that piece is missing or repeated.
 - Both of those still hold after workers change values and weights, if the weights add up to an Int.
   The tree then has their changes.
-- A mix of unchanged pieces from different splits of one tree is refused, or gives that same tree.
+- A mix of unchanged pieces from any splits or packings of one tree is refused, or gives that tree.
 - Whatever `join` is given, a tree that it returns has each node of the pieces once, with its value,
-  weight, pin and links, and has no other node.
+  weight, pin and links, and has no other node. It fails if any stub's count is wrong.
 - Any piece or node that it calls missing or repeated really is.
 - It never calls a piece `mismatched` if that piece, its parent piece and its child pieces were all
-  given as one split left them, apart from changed values and weights.
+  given as one split or packing left them, apart from changed values and weights.
 - Whatever it's given, it fails with `mixed_labels` if two pieces differ in their labels, and never
   otherwise. The error lists each piece's number under its label, and nothing else, in the order
   that [Labels](#labels) gives. The order of the pieces makes no difference to it.
@@ -168,23 +262,30 @@ arguments of its types. That leaves out a negative weight or capacity.
 
 ## What's only tested
 
-- Pieces read back from JSON and from bytes, with their labels, and stored samples of each can still
-  be read.
+- Pieces read back from JSON and from bytes, with their labels and runs, and stored samples of each
+  can still be read.
+- In a packing, how many pieces down a child can be, that no piece has a second stub, and that
+  weightless stubs never make more pieces than `split` does.
 - Which error `join` gives for damaged pieces, when several would be true. That includes naming a
   `missing_node` only if some node has a higher id, and giving `WeightOverflow` only for their weight.
 - A label that all the pieces share doesn't change which of those errors it gives.
 - The wording of every error.
 - The evenness of the pieces other than the heaviest.
-- The example above builds, and prints what's shown, in a new project that adds the package.
+- The examples above build, and print what's shown, in a new project that adds the package.
 
-The tests also compare both splits with a search of all the ways to cut trees of up to ten nodes.
+The tests also compare both splits, and packing's refusals, with a search of all the ways to cut or
+pack trees of up to ten nodes.
 The times below are measured, and their bounds aren't proved.
 
 ## Speed
 
-For n nodes of total weight W, `split` and `join` take O(n log n) time, and `split_into` takes
-O(n log n log W). Nothing recurses, so a tree may be any depth. On trees of a million nodes with
-weights up to 1,000 ([test/large.stet](test/large.stet)), `split` and `join` each took up to about 0.5 s, and
-`split_into` up to 1.5 s. With weights in the trillions, `split_into` took up to 8 s. Refusing a
-million pieces for one stale page took 0.1 s, and about 2 s when each had a different label. Every
-piece holds its own copy of its label, so keep labels short if there are many pieces.
+For n nodes of total weight W, `split`, `pack` and `join` take O(n log n) time, and `split_into`
+takes O(n log n log W). Nothing recurses down the tree, so it may be any depth. On trees of a
+million nodes with weights up to 1,000 ([test/large.stet](test/large.stet)), `split` and `join` each
+took up to about 0.5 s, and `split_into` up to 1.5 s. With weights in the trillions, `split_into`
+took up to 8 s. Refusing a million pieces for one stale page took 0.1 s, and about 2 s when each had
+a different label. Every piece holds its own copy of its label, so keep labels short if there are
+many pieces.
+
+On the same trees, `pack` took up to about 0.7 s, and joining its pieces 0.3 s. With a million
+leaves that each fill a page, and room for just two stubs in an index page, each took about 1.5 s.

@@ -1,5 +1,5 @@
 #!/bin/sh
-# Adds this package to a new project, as README.md says to, and runs README.md's example there.
+# Adds this package to a new project, as README.md says to, and runs README.md's examples there.
 # Some mistakes, such as an import that starts with /, only show once the package is installed.
 set -eu
 
@@ -7,12 +7,12 @@ package=$(pwd)
 work=$(mktemp -d)
 trap 'rm -rf "$work"' EXIT
 
-# Prints README.md's first code block in the given language.
+# Prints one of README.md's code blocks, given its language and which of those it is, from 1.
 readme_block() {
-  awk -v fence='```'"$1" '
+  awk -v fence='```'"$1" -v wanted="$2" '
     is_inside && $0 == "```" { exit }
     is_inside { print }
-    $0 == fence { is_inside = 1 }
+    $0 == fence && ++seen == wanted { is_inside = 1 }
   ' "$package/README.md"
 }
 
@@ -21,9 +21,11 @@ stet new reader tool empty
 cd reader
 stet add "$package" trees/treecut
 rm -f src/*
-readme_block stet > src/main.stet
-readme_block text > ../expected
-test -s ../expected
+for example in 1 2; do
+  readme_block stet $example > src/main.stet
+  readme_block text $example > ../expected
+  test -s ../expected
 
-stet run src/main.stet > ../printed
-diff ../expected ../printed
+  stet run src/main.stet > ../printed
+  diff ../expected ../printed
+done
