@@ -100,6 +100,15 @@ spec fn has_copied<T: Owned>(
   }
 }
 
+// No node before `end` has a stub for a run.
+spec fn has_met_no_runs<T: Owned>(pieces: [Piece<T>], arrivals: [Arrival?], end: Int) -> Bool {
+  end <= arrivals.size and every id in 0..end {
+    arrivals[id] is some(arrival)
+      and id_at(pieces, arrival.place) >= 0
+      and not has_runs(pieces[arrival.place.piece].nodes[arrival.place.index].children)
+  }
+}
+
 // Where a place would be if the pieces' nodes were laid end to end.
 spec fn offset_of<T: Owned>(pieces: [Piece<T>], place: Place) -> Int {
   pieces[..min(place.piece, pieces.size)].sum(piece => piece.nodes.size) + place.index
@@ -126,7 +135,9 @@ proof fn assembly_is_whole<T: Owned>(tree: Tree<T>, pieces: [Piece<T>], arrivals
   require arrivals.size == tree.nodes.size, arrivals.size == pieces.sum(piece => piece.nodes.size)
   require are_sound(pieces, arrivals), has_followed(pieces, arrivals, arrivals.size)
   require has_copied(pieces, arrivals, tree.nodes, tree.values)
-  require if are_packed(pieces) { fit_together(pieces) }
+  require fit_together(pieces)
+    or (has_met_no_runs(pieces, arrivals, arrivals.size)
+      and every piece in pieces { piece.run is none })
   claim hold_tree(tree, pieces)
 
   prove every place: Place {

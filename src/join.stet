@@ -133,11 +133,10 @@ pub fn join<T: Owned + Copy>(take pieces: List<Piece<T>>) -> Tree<T>
 
   // The walk reads no count, and would miss a stray piece with no nodes, so packed pieces are
   // checked first. That also stops stubs from leading it down the same run again and again.
-  if pieces.any(piece => piece.is_packed()) and find_misfit(pieces) is some(number) {
-    fail :mismatched(number)
-  }
+  is_packed = pieces.any(piece => piece.run is not none)
+  if is_packed and find_misfit(pieces) is some(number) { fail :mismatched(number) }
 
-  joined = assemble(pieces) catch NotATree(_) { fail find_fault(pieces) }
+  joined = assemble(pieces, is_packed) catch NotATree(_) { fail find_fault(pieces) }
   prove every tree: Tree<T> {
     if every piece in old pieces { is_a_piece_of(tree, piece) } { identical(joined, tree) }
   } by {
@@ -232,12 +231,22 @@ spec fn parents_come_first(arrivals: [Arrival?]) -> Bool {
 
 // Follows the links down from the root, in order of id. There are as many ids as the pieces have
 // nodes, and each has to be reached exactly once, so no node is left out.
-fn assemble<T: Owned + Copy>(pieces: [Piece<T>]) -> Tree<T> fails NotATree | WeightOverflow {
+fn assemble<T: Owned + Copy>(pieces: [Piece<T>], is_packed: Bool) -> Tree<T>
+    fails NotATree | WeightOverflow {
   proved require pieces.size > 0 and is_numbered(pieces)
-  proved require if are_packed(pieces) { fit_together(pieces) }
+  proved require if is_packed {
+    fit_together(pieces)
+  } else {
+    every piece in pieces { piece.run is none }
+  }
+
   claim if succeeds { hold_tree(result, pieces) }
   claim every tree: Tree<T> {
     if hold_tree(tree, pieces) { succeeds and identical(result, tree) }
+  }
+
+  prove every tree: Tree<T> {
+    if hold_tree(tree, pieces) { is_packed or not are_packed(pieces) }
   }
 
   size = count_nodes(pieces)
@@ -256,6 +265,7 @@ fn assemble<T: Owned + Copy>(pieces: [Piece<T>]) -> Tree<T> fails NotATree | Wei
     invariant are_sound(pieces, arrivals)
       and has_followed(pieces, arrivals, id)
       and has_copied(pieces, arrivals, nodes, values)
+    invariant is_packed or has_met_no_runs(pieces, arrivals, id)
 
     invariant every tree: Tree<T> {
       if hold_tree(tree, pieces) {
@@ -281,6 +291,9 @@ fn assemble<T: Owned + Copy>(pieces: [Piece<T>]) -> Tree<T> fails NotATree | Wei
     total_weight = total_weight.checked_add(node.weight) else fail WeightOverflow {}
     nodes.push(Node { parent, weight: node.weight, is_pinned: node.is_pinned })
     values.push(node.value)
+
+    // If no piece has a run, a stub for one leads nowhere.
+    if not is_packed and node.children.any(child => child is :run(_, _)) { fail NotATree {} }
 
     spec before = arrivals
     follow_links(pieces, place, edit arrivals)

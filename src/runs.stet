@@ -23,13 +23,6 @@ fn Child.piece(self) -> Size? {
   }
 }
 
-// It has something that only packing makes.
-fn Piece.is_packed(self) -> Bool {
-  claim result == not is_plain(self)
-
-  @run is not none or @nodes.any(node => node.children.any(child => child is :run(_, _)))
-}
-
 // A link, and the number of the piece that has it.
 data Link { piece: Size, child: Child }
 

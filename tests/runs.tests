@@ -74,6 +74,12 @@ test "a stub that leads back up, or to a piece of the other kind, is refused" {
   expect join(pieces) fails JoinError.mismatched(1)
 }
 
+test "a stub for a run is refused when no piece has one" {
+  var pieces = star([1, 1]).split(1)
+  pieces[0].nodes[0].children.push(each(Child.run(1, 0), :run(1, 1), :run(9, 0)))
+  expect join(pieces) fails JoinError.mismatched(0)
+}
+
 test "a stray index page is refused, though it has no node" {
   var pieces = indexed()
   pieces.push(Piece { ..pieces[1], number: 7 })
