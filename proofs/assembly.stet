@@ -130,6 +130,14 @@ proof fn every_place_is_reached<T: Owned>(pieces: [Piece<T>], arrivals: [Arrival
   prove any used in places { offset_of(pieces, used) == offset_of(pieces, place) }
 }
 
+proof fn arrivals_are_children(nodes: [Node], arrivals: [Arrival?], parent: Int, ids: [Int]) {
+  require arrivals.size == nodes.size, parent >= 0, lists_arrivals(ids, arrivals, parent)
+  require every id in 0..arrivals.size { came_from(arrivals, id) == shape.parent_of(nodes, id) }
+  claim ids == shape.children_of(nodes, parent, nodes.size)
+
+  same_members_sorted(ids, shape.children_of(nodes, parent, nodes.size), (a, b) => a < b)
+}
+
 proof fn assembly_is_whole<T: Owned>(tree: Tree<T>, pieces: [Piece<T>], arrivals: [Arrival?]) {
   require pieces.size > 0, is_numbered(pieces), pieces[0].nodes[0].id == root
   require arrivals.size == tree.nodes.size, arrivals.size == pieces.sum(piece => piece.nodes.size)
@@ -167,11 +175,7 @@ proof fn assembly_is_whole<T: Owned>(tree: Tree<T>, pieces: [Piece<T>], arrivals
       and linked_ids(pieces, arrival.place) == shape.children_of(tree.nodes, id, tree.nodes.size)
   } by {
     if arrivals[id] is some(arrival) {
-      same_members_sorted(
-        linked_ids(pieces, arrival.place),
-        shape.children_of(tree.nodes, id, tree.nodes.size),
-        (a, b) => a < b,
-      )
+      arrivals_are_children(tree.nodes, arrivals, id, linked_ids(pieces, arrival.place))
     }
   }
 
