@@ -24,9 +24,6 @@ proof fn loose_is_near_damage<T: Owned>(pieces: [Piece<T>], at: Size) {
     }
   } by {
     whole_pieces_fit(tree, original)
-    if original.first_where(other => holds_stub(other, original[number])) is some(holder) {
-      prove points_to_piece(holder, number) and is_intact(pieces, original, holder.number)
-    }
   }
 }
 

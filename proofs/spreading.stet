@@ -109,9 +109,6 @@ proof fn run_is_reached<T: Owned>(pieces: [Piece<T>], number: Size) {
     } else if holder.run is some(run) and holder.parent is some(parent) {
       run_is_inside(pieces, holder.number, parent, run.children, number)
       run_is_reached(pieces, holder.number)
-      prove every from: Place {
-        if reaches_run(pieces, from, holder.number) { reaches_run(pieces, from, number) }
-      }
     }
   }
 }

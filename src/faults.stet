@@ -198,10 +198,6 @@ fn has_one_parent_each<T: Owned>(piece: Piece<T>) -> Bool {
     if not mark_parent(node.id, node.children, edit parents) { return false }
   }
 
-  prove every index, found in parents {
-    every parent: Id { (found == parent) == has_link(piece, parent, :here(index)) }
-  }
-
   not parents[if piece.run is none { 1 } else { 0 }..].has(none)
 }
 

@@ -265,6 +265,8 @@ fn assemble<T: Owned + Copy>(pieces: [Piece<T>], is_packed: Bool) -> Tree<T>
     invariant are_sound(pieces, arrivals)
       and has_followed(pieces, arrivals, id)
       and has_copied(pieces, arrivals, nodes, values)
+
+    // Pieces that weren't checked first have to turn out to be a split's.
     invariant is_packed or has_met_no_runs(pieces, arrivals, id)
 
     invariant every tree: Tree<T> {

@@ -58,7 +58,6 @@ pub fn lightest_list(loads: [Weight?], limits: Limits) -> List<Entry> {
       list.push(entry)
       stretch = []
     } else {
-      proof join_lists(stretch, [entry], limits)
       stretch.push(entry)
     }
   }
