@@ -287,5 +287,6 @@ took up to 8 s. Refusing a million pieces for one stale page took 0.1 s, and abo
 a different label. Every piece holds its own copy of its label, so keep labels short if there are
 many pieces.
 
-On the same trees, `pack` took up to about 1 s, and joining its pieces 0.3 s. With a million leaves
-that each fill a page, and room for just two stubs in an index page, each took about 1.5 s.
+On the same trees ([test/large_packs.stet](test/large_packs.stet)), `pack` took up to about 1 s, and
+joining its pieces 0.3 s. With a million leaves that each fill a page, and room for just two stubs
+in an index page, each took about 1.5 s.
