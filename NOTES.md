@@ -1,15 +1,17 @@
 # Notes
 
 ## Open questions
-None.
+- What should happen if I list a node that I also pinned? It can't start a piece unless its link is
+  cut, so no pieces keep both rule 3 and rule 13. For now the split is refused, and names the lowest
+  such node. An unknown id is reported ahead of that, and so is a group that's too heavy.
 
 ## Rules that must always hold
 1. Every node lands in exactly one piece. Each piece of a split is connected, though a packed one
    needn't be.
 2. Joining the pieces, in any order, gives back the tree that was split or packed.
-3. A link that I pinned is never cut.
+3. A link that I pinned is never cut, even if I list the node below it.
 4. Under a capacity, no piece is overweight, and a packed piece's stubs count. After a split, no
-   fewer connected pieces would do.
+   fewer connected pieces would do that start one at every node that I listed.
 5. A split's capacity is refused only if an uncuttable group is too heavy for it, and that group is
    named. If my stub weighs at most half of the capacity, packing is refused only when no packing
    would do, and the group that needs most is named.
@@ -25,6 +27,7 @@ None.
 11. A packed stub tells me truly how many children it stands for. If its count is wrong, joining
     refuses it.
 12. A mix of pieces from any splits or packings of one tree is refused, or gives that tree.
+13. Whenever I get pieces, every node that I listed starts one.
 
 ## Other rules
 - A number of pieces is exact, and isn't an upper limit, even where fewer pieces would be as light.
@@ -38,6 +41,7 @@ None.
 - If several uncuttable groups are too heavy, the heaviest is named, and the first of those in a tie.
 - If several pieces are lost or repeated, the one with the lowest number is named.
 - The same tree and the same limits always give the same pieces.
+- A negative id in my list is refused like any other that isn't in the tree.
 - A stub of exactly half the capacity is allowed.
 - Packing leaves children where they are if a page of them would weigh no more than its stub.
 - A packing that takes one piece has no run, but its nodes needn't be in a split's order.
