@@ -82,7 +82,7 @@ pub fn Tree.split<T: Owned + Copy>(self, capacity: Weight, label: Str? = none) -
     fail Overweight { nodes: groups.members(heaviest), weight, capacity }
   }
 
-  starts = fewest_cuts(groups, capacity)
+  starts = fewest_cuts(groups, cuts_at(@nodes.size, []), capacity)
   proof greedy.greedy_is_best(@nodes, starts, capacity)
   with_label(@pieces(starts), label)
 }
