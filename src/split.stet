@@ -74,16 +74,60 @@ pub fn Tree.split<T: Owned + Copy>(self, capacity: Weight, label: Str? = none) -
   }
 
   groups = Groups.of(@nodes)
-  heaviest = groups.heaviest()
-  weight = groups.weights[heaviest]
-  prove every group in 0..@nodes.size { shape.group_weight(@nodes, group) <= weight }
-  if weight > capacity {
-    proof greedy.heavy_group_never_fits(@nodes, heaviest, capacity)
-    fail Overweight { nodes: groups.members(heaviest), weight, capacity }
-  }
+  check_capacity(groups, capacity)
 
   starts = fewest_cuts(groups, cuts_at(@nodes.size, []), capacity)
   proof greedy.greedy_is_best(@nodes, starts, capacity)
+  with_label(@pieces(starts), label)
+}
+
+// Fails if any group is over the capacity.
+fn check_capacity(groups: Groups, capacity: Weight) fails Overweight {
+  spec nodes = groups.nodes
+
+  heaviest = groups.heaviest()
+  weight = groups.weights[heaviest]
+  prove every group in 0..nodes.size { shape.group_weight(nodes, group) <= weight }
+  if weight > capacity {
+    proof greedy.heavy_group_never_fits(nodes, heaviest, capacity)
+    fail Overweight { nodes: groups.members(heaviest), weight, capacity }
+  }
+}
+
+// This is the lowest of the listed ids that aren't in the tree.
+pub data UnknownNode { id: Int }
+
+UnknownNode is Shown {
+  fn text(self) -> Text { "there is no node {@id} to start a piece" }
+}
+
+// This is the lowest of the listed nodes that are pinned. Starting a piece there would cut its
+// link.
+pub data PinnedNode { id: Id }
+
+PinnedNode is Shown {
+  fn text(self) -> Text {
+    "node {@id} can't start a piece, since it's pinned to its parent"
+  }
+}
+
+// Splits a tree as `split` does, but each of the nodes in `ids` is the top node of a piece. Their
+// order and any repeats make no difference.
+//
+// It isn't an option of `split`, whose callers rely on `Overweight` being its only failure.
+pub fn Tree.split_at<T: Owned + Copy>(
+  self,
+  ids: [Int],
+  capacity: Weight,
+  label: Str? = none,
+) -> List<Piece<T>> fails UnknownNode | Overweight | PinnedNode {
+  if ids.filter(id => not 0 <= id < @nodes.size).min() is some(id) { fail UnknownNode { id } }
+
+  groups = Groups.of(@nodes)
+  check_capacity(groups, capacity)
+  if ids.filter(id => @nodes[id].is_pinned).min() is some(id) { fail PinnedNode { id } }
+
+  starts = fewest_cuts(groups, cuts_at(@nodes.size, ids), capacity)
   with_label(@pieces(starts), label)
 }
 
