@@ -43,12 +43,13 @@ pub fn ids(pieces: [Piece<Text>]) -> List<List<Int>> {
 // `runner_up` is the weight of the second heaviest piece, or 0 if there's just one.
 pub data Outcome { count: Int, heaviest: Int, runner_up: Int, lightest: Int }
 
-// What comes of each set of links that could be cut.
-pub fn outcomes(nodes: [Node]) -> List<Outcome> {
+// What comes of each set of links that could be cut, and that starts a piece at every listed node.
+pub fn outcomes(nodes: [Node], listed: [Int] = []) -> List<Outcome> {
   var found = List<Outcome>()
   for choice in 0..1 << (nodes.size - 1) {
     is_cut = List.filled_by(nodes.size, id => id > 0 and (choice >> (id - 1)) % 2 == 1)
     if any id, node in nodes { node.is_pinned and is_cut[id] } { continue }
+    if listed.any(id => id != root and not is_cut[id]) { continue }
 
     var weights = List.filled(nodes.size, 0)
     for id, node in nodes {

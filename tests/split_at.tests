@@ -1,7 +1,8 @@
 import bytes
 import json
-import treecut { JoinError, Overweight, Piece, PinnedNode, Tree, UnknownNode, join, root }
-import ./model { ids, path, star }
+import random
+import treecut { JoinError, Overweight, Piece, PinnedNode, Tree, UnknownNode, Weight, join, root }
+import ./model { Sketch, SmallSketch, expect_pieces_of, ids, outcomes, path, star, tree_of }
 
 fn weights(pieces: [Piece<Text>]) -> List<Int> { pieces.map(piece => Int(piece.weight)) }
 
@@ -82,4 +83,68 @@ test "the pieces are labeled, stored and joined like any split's, and don't reco
   joined = join(each(pieces.reversed(), as_json, as_bytes))
   expect joined == tree and joined.split(10).size == 1
   expect join([pieces[0], pieces[1], pieces[3]]) fails JoinError.missing(2)
+}
+
+// Turns any numbers into ids of nodes that aren't pinned.
+fn unpinned_ids(tree: Tree<Text>, picks: [u8]) -> List<Int> {
+  picks.map(pick => Int(pick) % tree.nodes.size).filter(id => not tree.nodes[id].is_pinned)
+}
+
+fn least_capacity(tree: Tree<Text>) -> Weight {
+  _ = tree.split(0) catch refusal { return refusal.weight }
+  0
+}
+
+test "no other cuts at the listed nodes give fewer pieces" (sketch: SmallSketch, picks: [u8; 3]) {
+  tree = tree_of(sketch)
+  listed = unpinned_ids(tree, picks[..each(1..=3)])
+  all = outcomes(tree.nodes, listed)
+  for capacity in 0..=tree.total_weight {
+    fewest = all.filter(way => way.heaviest <= capacity).map(way => way.count).min()
+    pieces = tree.split_at(listed, capacity) catch Overweight(refusal) {
+      expect fewest is none
+      expect tree.split(capacity) fails Overweight {
+        nodes: refusal.nodes,
+        weight: refusal.weight,
+        capacity,
+      }
+
+      continue
+    }
+
+    expect pieces.size == fewest and pieces.all(piece => piece.weight <= capacity)
+    expect listed.all(id => pieces.any(piece => piece.nodes[0].id == id))
+    expect_pieces_of(tree, pieces)
+  }
+}
+
+test "a node is refused just if no cuts could start a piece there" (sketch: SmallSketch) {
+  tree = tree_of(sketch)
+  for id in 0..tree.nodes.size {
+    if outcomes(tree.nodes, [id]).is_empty() {
+      expect tree.split_at([id], tree.total_weight) fails PinnedNode { id }
+    } else {
+      expect tree.split_at([id], tree.total_weight).last()?.nodes[0].id == id
+    }
+  }
+}
+
+test "an empty list gives just the pieces of a split" (sketch: Sketch, spare: u8, label: Text?) {
+  tree = tree_of(sketch)
+  capacity = least_capacity(tree) + spare % 16
+  expect tree.split_at([], capacity, label) == tree.split(capacity, label)
+}
+
+test "any order of a list gives the same pieces" (sketch: Sketch, picks: List<u8>, seed: u64) {
+  tree = tree_of(sketch)
+  var rng = random.new(seed)
+  capacity = least_capacity(tree) + rng.below(16)
+  listed = unpinned_ids(tree, picks)
+  pieces = tree.split_at(listed, capacity)
+  expect_pieces_of(tree, pieces)
+  expect join(pieces.reversed()) == tree
+
+  var jumbled = listed + listed + [0]
+  rng.shuffle(edit jumbled)
+  expect tree.split_at(jumbled, capacity) == pieces
 }
