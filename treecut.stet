@@ -24,7 +24,7 @@ import ./proofs/paging
 import ./proofs/pending
 import ./proofs/totals
 import ./src/balanced { balanced_cuts }
-import ./src/fewest { cuts_at, fewest_cuts }
+import ./src/fewest { fewest_cuts }
 import ./src/groups { Groups }
 import ./src/needs { group_needs }
 import ./src/pages { Entry, Limits }

@@ -4,7 +4,7 @@ import ../proofs/search {
   bounds_meet, first_bounds, keeps_cuts, merging_still_fits, more_cuts_stay_lightest,
   narrower_bounds, needs_at_least, needs_at_most, pieces_and_groups,
 }
-import ./fewest { cuts_at, fewest_cuts }
+import ./fewest { fewest_cuts }
 import ./groups { Groups }
 import ./shape {
   Id, Node, Weight, fits, has_int_total, is_cutting, is_lightest, is_tree, piece_total, top_of,
@@ -49,15 +49,15 @@ fn tightest_cuts(groups: Groups, count: Int) -> List<Bool> {
   claim is_lightest(nodes, result, count)
 
   var low: Weight = 0, high: Weight = groups.nodes.sum(node => node.weight)
-  uncut = cuts_at(groups.nodes.size, [])
-  var best = copy uncut
+  var best = List.filled(groups.nodes.size, false)
+  best[0] = true
   proof first_bounds(nodes, best, count)
   while low < high {
     // Nothing can meet a limit under `low`, and `best` meets `high` if every group does.
     invariant needs_at_least(nodes, count, low) and needs_at_most(nodes, best, high)
 
     capacity = low + (high - low) / 2
-    var starts = fewest_cuts(groups, uncut, capacity)
+    var starts = fewest_cuts(groups, capacity)
     proof narrower_bounds(nodes, starts, count, capacity)
     merge_weightless_root(groups.nodes, edit starts)
     if piece_count(starts) <= count {

@@ -9,32 +9,19 @@ import ../proofs/settling {
 import ./groups { Groups }
 import ./shape { Id, Weight, is_cutting }
 
-// Starts a piece at the root and at each of these ids, and nowhere else.
-pub fn cuts_at(size: Size, ids: [Int]) -> List<Bool> {
-  proved require size > 0 and every id in ids { 0 <= id < size }
-  claim never panics
-  claim result.size == size and every id in 0..size { result[id] == (id == 0 or ids.has(id)) }
-
-  var starts = List.filled(size, false)
-  starts[0] = true
-  for id in ids { starts[id] = true }
-  starts
-}
-
-// Adds cuts to those that are `given`. A group that's over the capacity by itself gets a piece with
+// It adds to the cuts that are given. A group that's over the capacity by itself gets a piece with
 // no other weight in it.
-pub fn fewest_cuts(groups: Groups, given: [Bool], capacity: Weight) -> List<Bool> {
+pub fn fewest_cuts(groups: Groups, capacity: Weight) -> List<Bool> {
   spec nodes = groups.nodes
 
-  proved require is_cutting(nodes, given)
+  proved require is_cutting(nodes, groups.given)
   claim never panics
   claim is_cutting(nodes, result) and is_greedy(nodes, result, capacity)
 
   size = groups.weights.size
-  var starts = copy given
+  var starts = copy groups.given
 
-  // A group's load is its own weight, and that of all that's still attached below it. Under a cut
-  // that was given, it's stored as 0, since the group above carries none of it.
+  // A group's load is its own weight, and that of all that's still attached below it.
   var loads = List.filled(size, Weight(0))
   for group in reverse 0..size {
     // The groups below are done, so the loads of this one's children are final.
@@ -44,7 +31,7 @@ pub fn fewest_cuts(groups: Groups, given: [Bool], capacity: Weight) -> List<Bool
     proof load_is_an_int(nodes, starts, loads, capacity, group)
     load = shed(groups.weights[group], groups.children[group], loads, capacity, edit starts)
     proof settle_one_more(nodes, before, starts, loads, capacity, group, load)
-    loads[group] = if given[group] { 0 } else { load }
+    loads[group] = load
   }
 
   starts

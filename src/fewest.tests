@@ -9,17 +9,14 @@ fn star(weights: [Weight]) -> List<Node> {
   })
 }
 
-expect cuts_at(4, []) == [true, false, false, false]
-expect cuts_at(4, [3, 0, 1, 3]) == [true, true, false, true]
-
 test "a cut that's given stays, even if it isn't needed" {
   nodes = star([1, 0, 2])
-  expect fewest_cuts(Groups.of(nodes), cuts_at(3, [1]), 10) == [true, true, false]
+  expect fewest_cuts(Groups.of(nodes, [1]), 10) == [true, true, false]
 }
 
 test "a cut that's given lightens the group above it, which may spare a heavier child" {
   nodes = star([4, 5, 4, 1])
-  expect fewest_cuts(Groups.of(nodes), cuts_at(4, []), 10) == [true, true, false, false]
-  expect fewest_cuts(Groups.of(nodes), cuts_at(4, [2]), 10) == [true, false, true, false]
-  expect fewest_cuts(Groups.of(nodes), cuts_at(4, [2]), 9) == [true, true, true, false]
+  expect fewest_cuts(Groups.of(nodes), 10) == [true, true, false, false]
+  expect fewest_cuts(Groups.of(nodes, [2]), 10) == [true, false, true, false]
+  expect fewest_cuts(Groups.of(nodes, [2]), 9) == [true, true, true, false]
 }

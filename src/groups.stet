@@ -12,7 +12,10 @@ pub type Groups {
   // The group that each node is in.
   tops: List<Id>,
   pub readonly weights: List<Weight>,
-  // The groups that hang from any node of this one.
+  // The nodes that start a piece whatever the capacity, which are the root and any that were
+  // listed.
+  pub readonly given: List<Bool>,
+  // The groups that hang from any node of this one, unless they're given a piece of their own.
   pub readonly children: List<List<Id>>,
 }
   claim is_tree(@nodes) and has_int_total(@nodes)
@@ -41,10 +44,15 @@ pub spec fn groups_below(nodes: [Node], group: Int, end: Int) -> [Int] {
   if group_above(nodes, end - 1) == group { earlier + [end - 1] } else { earlier }
 }
 
-pub fn Groups.of(nodes: [Node]) -> Groups {
+pub fn Groups.of(nodes: [Node], listed: [Int] = []) -> Groups {
   proved require is_tree(nodes) and has_int_total(nodes)
+  proved require every id in listed { 0 <= id < nodes.size }
   claim never panics
   claim result.nodes == nodes
+
+  var given = List.filled(nodes.size, false)
+  given[0] = true
+  for id in listed { given[id] = true }
 
   var tops = List<Id>()
   var weights = List.filled(nodes.size, Weight(0))
@@ -61,14 +69,18 @@ pub fn Groups.of(nodes: [Node]) -> Groups {
 
     var top = id
     if node.parent is some(parent) {
-      if node.is_pinned { top = tops[parent] } else { children[tops[parent]].push(id) }
+      if node.is_pinned {
+        top = tops[parent]
+      } else if not given[id] {
+        children[tops[parent]].push(id)
+      }
     }
 
     tops.push(top)
     weights[top] += node.weight
   }
 
-  Groups { nodes, tops, weights, children }
+  Groups { nodes, tops, weights, given, children }
 }
 
 // If several are as heavy, this is the first of them.

@@ -14,3 +14,12 @@ test "pinned nodes join their parent's group, and hand it their children" {
 test "the first group wins a tie for the heaviest" {
   expect Groups.of([node(none, 1), node(0, 5), node(0, 5)]).heaviest() == 1
 }
+
+test "the root and the listed nodes start pieces, and hang from no group" {
+  nodes = [node(none, 1), node(0, 2), node(0, 4), node(1, 8)]
+  expect Groups.of(nodes).given == [true, false, false, false]
+
+  groups = Groups.of(nodes, [3, 0, 1, 3])
+  expect groups.given == [true, true, false, true]
+  expect groups.children == [[2], [], [], []] and groups.weights == [1, 2, 4, 8]
+}

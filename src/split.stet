@@ -76,7 +76,7 @@ pub fn Tree.split<T: Owned + Copy>(self, capacity: Weight, label: Str? = none) -
   groups = Groups.of(@nodes)
   check_capacity(groups, capacity)
 
-  starts = fewest_cuts(groups, cuts_at(@nodes.size, []), capacity)
+  starts = fewest_cuts(groups, capacity)
   proof greedy.greedy_is_best(@nodes, starts, capacity)
   with_label(@pieces(starts), label)
 }
@@ -123,11 +123,11 @@ pub fn Tree.split_at<T: Owned + Copy>(
 ) -> List<Piece<T>> fails UnknownNode | Overweight | PinnedNode {
   if ids.filter(id => not 0 <= id < @nodes.size).min() is some(id) { fail UnknownNode { id } }
 
-  groups = Groups.of(@nodes)
+  groups = Groups.of(@nodes, ids)
   check_capacity(groups, capacity)
   if ids.filter(id => @nodes[id].is_pinned).min() is some(id) { fail PinnedNode { id } }
 
-  starts = fewest_cuts(groups, cuts_at(@nodes.size, ids), capacity)
+  starts = fewest_cuts(groups, capacity)
   with_label(@pieces(starts), label)
 }
 
