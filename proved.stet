@@ -18,6 +18,20 @@ pub fn join_pages(
   join(shuffled)
 }
 
+pub fn join_chapters(
+  tree: Tree<Text>,
+  ids: [Int],
+  capacity: Weight,
+  label: Str?,
+  shuffled: List<Piece<Text>>,
+) -> Tree<Text> {
+  claim if tree.split_at(ids, capacity, label) returns pieces and is_permutation(shuffled, pieces) {
+    succeeds and result == tree
+  }
+
+  join(shuffled)
+}
+
 pub fn join_shares(
   tree: Tree<Text>,
   count: Int,

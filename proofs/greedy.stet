@@ -1,21 +1,32 @@
 // Why cutting the heaviest children first gives the fewest pieces.
 //
-// Take any other cuts that fit. Below each group they cut at least as many links as the greedy ones
-// do, and if they cut just as many, they leave the group at least as heavy. That passes from
-// children to parents, and at the root it's the whole count.
+// Take any other cuts that fit, and that include the given ones. Below each group they cut at least
+// as many links as the greedy ones do, and if they cut just as many, they leave the group at least
+// as heavy. That passes from children to parents, and at the root it's the whole count.
 
+import ../src/groups { hangs_from, starts_just_at }
 import ../src/shape {
-  Node, fits, group_above, group_weight, is_cutting, is_tree, needs_pieces, nothing_fits,
-  piece_total,
+  Node, fits, group_above, group_weight, is_cutting, is_tree, needs_pieces_at, starts_at,
+  nothing_fits, piece_total,
 }
 import ./loads { attached, load_of, loads_fit, pieces_fit_when_loads_do }
 
-// The group is as light as it has to be, each child that was cut had to be, and no heavier child
-// was kept.
-pub spec fn is_greedy_at(nodes: [Node], starts: [Bool], capacity: Int, group: Int) -> Bool {
+pub spec fn keeps_cuts(fewer: [Bool], more: [Bool]) -> Bool {
+  more.size == fewer.size and every id in 0..fewer.size { not fewer[id] or more[id] }
+}
+
+// The group is as light as it has to be. Each child whose cut wasn't given had to be cut, if it
+// was, and no heavier child was kept.
+pub spec fn is_greedy_at(
+  nodes: [Node],
+  given: [Bool],
+  starts: [Bool],
+  capacity: Int,
+  group: Int,
+) -> Bool {
   load_of(nodes, starts, group) <= max(capacity, group_weight(nodes, group))
     and every cut in 0..starts.size {
-      if group_above(nodes, cut) == group and starts[cut] {
+      if hangs_from(nodes, given, group, cut) and starts[cut] {
         load_of(nodes, starts, group) + load_of(nodes, starts, cut) > capacity
           and every kept in 0..starts.size {
             if group_above(nodes, kept) == group and not starts[kept] {
@@ -26,8 +37,9 @@ pub spec fn is_greedy_at(nodes: [Node], starts: [Bool], capacity: Int, group: In
     }
 }
 
-pub spec fn is_greedy(nodes: [Node], starts: [Bool], capacity: Int) -> Bool {
-  every group in 0..nodes.size { is_greedy_at(nodes, starts, capacity, group) }
+pub spec fn is_greedy(nodes: [Node], given: [Bool], starts: [Bool], capacity: Int) -> Bool {
+  keeps_cuts(given, starts)
+    and every group in 0..nodes.size { is_greedy_at(nodes, given, starts, capacity, group) }
 }
 
 // The cuts at and below a group's children, counting only children whose ids are `from` or more.
@@ -49,10 +61,11 @@ spec fn is_ahead(nodes: [Node], ours: [Bool], other: [Bool], group: Int) -> Bool
   extra > 0 or (extra == 0 and load_of(nodes, ours, group) <= load_of(nodes, other, group))
 }
 
-// No child that was cut is lighter than the bar, and none that was kept is heavier.
-spec fn divides(nodes: [Node], ours: [Bool], group: Int, bar: Int) -> Bool {
+// Apart from the given cuts, no child that was cut is lighter than the bar, and none that was kept
+// is heavier.
+spec fn divides(nodes: [Node], given: [Bool], ours: [Bool], group: Int, bar: Int) -> Bool {
   every child in 0..ours.size {
-    if group_above(nodes, child) == group {
+    if hangs_from(nodes, given, group, child) {
       if ours[child] {
         load_of(nodes, ours, child) >= bar
       } else {
@@ -66,6 +79,7 @@ spec fn divides(nodes: [Node], ours: [Bool], group: Int, bar: Int) -> Bool {
 // that.
 proof fn a_cut_is_worth_the_bar(
   nodes: [Node],
+  given: [Bool],
   ours: [Bool],
   other: [Bool],
   group: Int,
@@ -73,57 +87,73 @@ proof fn a_cut_is_worth_the_bar(
   from: Int,
 ) {
   require ours.size == nodes.size, other.size == nodes.size, 0 <= group < from <= nodes.size
-  require bar >= 0, divides(nodes, ours, group, bar)
+  require keeps_cuts(given, ours), keeps_cuts(given, other)
+  require bar >= 0, divides(nodes, given, ours, group, bar)
   require every child in group + 1..nodes.size { is_ahead(nodes, ours, other, child) }
   claim attached(nodes, ours, group, from)
     <= attached(nodes, other, group, from) + bar * extra_cuts(nodes, ours, other, group, from)
   decreases nodes.size - from
 
   if from < nodes.size {
-    a_cut_is_worth_the_bar(nodes, ours, other, group, bar, from + 1)
+    a_cut_is_worth_the_bar(nodes, given, ours, other, group, bar, from + 1)
   }
 }
 
 // The load of the lightest child that was cut, among the first `end` ids, or else `most`.
-spec fn lightest_cut(nodes: [Node], ours: [Bool], group: Int, most: Int, end: Int) -> Int {
+spec fn lightest_cut(
+  nodes: [Node],
+  given: [Bool],
+  ours: [Bool],
+  group: Int,
+  most: Int,
+  end: Int,
+) -> Int {
   require end <= ours.size
   claim every cut in 0..end {
-    if group_above(nodes, cut) == group and ours[cut] { result <= load_of(nodes, ours, cut) }
+    if hangs_from(nodes, given, group, cut) and ours[cut] { result <= load_of(nodes, ours, cut) }
   }
 
   claim result == most or any cut in 0..end {
-    group_above(nodes, cut) == group and ours[cut] and result == load_of(nodes, ours, cut)
+    hangs_from(nodes, given, group, cut) and ours[cut] and result == load_of(nodes, ours, cut)
   }
 
   decreases max(end, 0)
 
   if end <= 0 { return most }
-  earlier = lightest_cut(nodes, ours, group, most, end - 1)
-  if group_above(nodes, end - 1) == group and ours[end - 1] {
+  earlier = lightest_cut(nodes, given, ours, group, most, end - 1)
+  if hangs_from(nodes, given, group, end - 1) and ours[end - 1] {
     min(earlier, load_of(nodes, ours, end - 1))
   } else {
     earlier
   }
 }
 
-proof fn greedy_stays_ahead(nodes: [Node], ours: [Bool], other: [Bool], capacity: Int, group: Int) {
+proof fn greedy_stays_ahead(
+  nodes: [Node],
+  given: [Bool],
+  ours: [Bool],
+  other: [Bool],
+  capacity: Int,
+  group: Int,
+) {
   require ours.size == nodes.size, other.size == nodes.size, 0 <= group < nodes.size
-  require is_greedy(nodes, ours, capacity),
+  require is_greedy(nodes, given, ours, capacity),
+    keeps_cuts(given, other),
     loads_fit(nodes, ours, capacity),
     loads_fit(nodes, other, capacity)
   claim is_ahead(nodes, ours, other, group)
   decreases nodes.size - group
 
   prove every child in group + 1..nodes.size { is_ahead(nodes, ours, other, child) } by {
-    greedy_stays_ahead(nodes, ours, other, capacity, child)
+    greedy_stays_ahead(nodes, given, ours, other, capacity, child)
   }
 
-  spec bar = lightest_cut(nodes, ours, group, capacity + 1, nodes.size)
-  prove is_greedy_at(nodes, ours, capacity, group)
+  spec bar = lightest_cut(nodes, given, ours, group, capacity + 1, nodes.size)
+  prove is_greedy_at(nodes, given, ours, capacity, group)
 
   // So with fewer cuts, the other would leave this group at least a bar heavier, which doesn't fit.
-  prove divides(nodes, ours, group, bar) and load_of(nodes, ours, group) + bar > capacity
-  a_cut_is_worth_the_bar(nodes, ours, other, group, bar, group + 1)
+  prove divides(nodes, given, ours, group, bar) and load_of(nodes, ours, group) + bar > capacity
+  a_cut_is_worth_the_bar(nodes, given, ours, other, group, bar, group + 1)
 }
 
 // The sum of `cuts_below` over the first `end` groups.
@@ -177,8 +207,8 @@ proof fn every_cut_is_counted(nodes: [Node], starts: [Bool], from: Int) {
 }
 
 // Greedy cuts fit any limit that's at least the capacity, and that every group fits.
-pub proof fn greedy_fits(nodes: [Node], ours: [Bool], capacity: Int, limit: Int) {
-  require is_cutting(nodes, ours), is_greedy(nodes, ours, capacity), capacity <= limit
+pub proof fn greedy_fits(nodes: [Node], given: [Bool], ours: [Bool], capacity: Int, limit: Int) {
+  require is_cutting(nodes, ours), is_greedy(nodes, given, ours, capacity), capacity <= limit
   require every group in 0..nodes.size { group_weight(nodes, group) <= limit }
   claim fits(nodes, ours, limit)
 
@@ -193,29 +223,42 @@ pub proof fn groups_must_fit(nodes: [Node], starts: [Bool], capacity: Int) {
   pieces_fit_when_loads_do(nodes, starts, capacity)
 }
 
-pub proof fn greedy_is_fewest(nodes: [Node], ours: [Bool], other: [Bool], capacity: Int) {
-  require is_tree(nodes), is_cutting(nodes, ours), is_greedy(nodes, ours, capacity)
-  require is_cutting(nodes, other), fits(nodes, other, capacity)
+pub proof fn greedy_is_fewest(
+  nodes: [Node],
+  given: [Bool],
+  ours: [Bool],
+  other: [Bool],
+  capacity: Int,
+) {
+  require is_tree(nodes), is_cutting(nodes, ours), is_greedy(nodes, given, ours, capacity)
+  require is_cutting(nodes, other), keeps_cuts(given, other), fits(nodes, other, capacity)
   claim piece_total(ours) <= piece_total(other)
 
   groups_must_fit(nodes, other, capacity)
   pieces_fit_when_loads_do(nodes, ours, capacity)
-  greedy_stays_ahead(nodes, ours, other, capacity, 0)
+  greedy_stays_ahead(nodes, given, ours, other, capacity, 0)
   every_cut_is_counted(nodes, ours, 1)
   every_cut_is_counted(nodes, other, 1)
 }
 
-pub proof fn greedy_is_best(nodes: [Node], ours: [Bool], capacity: Int) {
-  require is_tree(nodes), is_cutting(nodes, ours), is_greedy(nodes, ours, capacity)
+pub proof fn greedy_is_best(
+  nodes: [Node],
+  listed: [Int],
+  given: [Bool],
+  ours: [Bool],
+  capacity: Int,
+) {
+  require starts_just_at(given, listed)
+  require is_tree(nodes), is_cutting(nodes, ours), is_greedy(nodes, given, ours, capacity)
   require every group in 0..nodes.size { group_weight(nodes, group) <= capacity }
-  claim fits(nodes, ours, capacity) and needs_pieces(nodes, capacity, piece_total(ours))
+  claim fits(nodes, ours, capacity) and needs_pieces_at(nodes, listed, capacity, piece_total(ours))
 
   prove every other: List<Bool> {
-    if is_cutting(nodes, other) and fits(nodes, other, capacity) {
+    if is_cutting(nodes, other) and starts_at(other, listed) and fits(nodes, other, capacity) {
       piece_total(ours) <= piece_total(other)
     }
   } by {
-    greedy_is_fewest(nodes, ours, other, capacity)
+    greedy_is_fewest(nodes, given, ours, other, capacity)
   }
 }
 

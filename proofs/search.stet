@@ -1,10 +1,11 @@
 // Why the search over capacities ends at the lightest pieces, and why spare cuts keep them so.
 
+import ../src/groups { starts_just_at }
 import ../src/shape {
   Node, fits, group_weight, is_cutting, is_lightest, is_tree, parent_of, piece_total, piece_weight,
   top_of, unpinned_total,
 }
-import ./greedy { greedy_fits, greedy_is_fewest, groups_must_fit, is_greedy }
+import ./greedy { greedy_fits, greedy_is_fewest, groups_must_fit, is_greedy, keeps_cuts }
 import ./loads { cuts_only_lighten, load_of, pieces_fit_when_loads_do }
 
 // No way of making at most `count` pieces meets a limit under `low`.
@@ -33,8 +34,15 @@ pub proof fn first_bounds(nodes: [Node], starts: [Bool], count: Int) {
   claim needs_at_most(nodes, starts, nodes.sum(node => node.weight))
 }
 
-pub proof fn narrower_bounds(nodes: [Node], starts: [Bool], count: Int, capacity: Int) {
-  require is_tree(nodes), is_cutting(nodes, starts), is_greedy(nodes, starts, capacity)
+pub proof fn narrower_bounds(
+  nodes: [Node],
+  given: [Bool],
+  starts: [Bool],
+  count: Int,
+  capacity: Int,
+) {
+  require is_tree(nodes), is_cutting(nodes, starts), is_greedy(nodes, given, starts, capacity)
+  require starts_just_at(given, [])
   claim needs_at_most(nodes, starts, capacity)
   claim if piece_total(starts) > count { needs_at_least(nodes, count, capacity + 1) }
 
@@ -43,7 +51,7 @@ pub proof fn narrower_bounds(nodes: [Node], starts: [Bool], count: Int, capacity
       piece_total(starts) <= piece_total(other)
     }
   } by {
-    greedy_is_fewest(nodes, starts, other, capacity)
+    greedy_is_fewest(nodes, given, starts, other, capacity)
   }
 }
 
@@ -60,10 +68,6 @@ pub proof fn bounds_meet(nodes: [Node], starts: [Bool], count: Int, bound: Int) 
   } by {
     groups_must_fit(nodes, other, limit)
   }
-}
-
-pub spec fn keeps_cuts(fewer: [Bool], more: [Bool]) -> Bool {
-  more.size == fewer.size and every id in 0..fewer.size { not fewer[id] or more[id] }
 }
 
 proof fn more_cuts_still_fit(nodes: [Node], fewer: [Bool], more: [Bool], limit: Int) {

@@ -1,11 +1,12 @@
 // Chooses the cuts for an exact number of pieces, so that the heaviest is as light as possible.
 
+import ../proofs/greedy { keeps_cuts }
 import ../proofs/search {
-  bounds_meet, first_bounds, keeps_cuts, merging_still_fits, more_cuts_stay_lightest,
-  narrower_bounds, needs_at_least, needs_at_most, pieces_and_groups,
+  bounds_meet, first_bounds, merging_still_fits, more_cuts_stay_lightest, narrower_bounds,
+  needs_at_least, needs_at_most, pieces_and_groups,
 }
 import ./fewest { fewest_cuts }
-import ./groups { Groups }
+import ./groups { Groups, starts_just_at }
 import ./shape {
   Id, Node, Weight, fits, has_int_total, is_cutting, is_lightest, is_tree, piece_total, top_of,
   unpinned_total,
@@ -43,7 +44,7 @@ fn piece_count(starts: [Bool]) -> Size { starts.count(is_start => is_start) }
 fn tightest_cuts(groups: Groups, count: Int) -> List<Bool> {
   spec nodes = groups.nodes
 
-  proved require count >= 1
+  proved require count >= 1 and starts_just_at(groups.given, [])
   claim never panics
   claim is_cutting(nodes, result) and piece_total(result) <= count
   claim is_lightest(nodes, result, count)
@@ -58,7 +59,7 @@ fn tightest_cuts(groups: Groups, count: Int) -> List<Bool> {
 
     capacity = low + (high - low) / 2
     var starts = fewest_cuts(groups, capacity)
-    proof narrower_bounds(nodes, starts, count, capacity)
+    proof narrower_bounds(nodes, groups.given, starts, count, capacity)
     merge_weightless_root(groups.nodes, edit starts)
     if piece_count(starts) <= count {
       best = starts

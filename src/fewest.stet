@@ -13,10 +13,11 @@ import ./shape { Id, Weight, is_cutting }
 // no other weight in it.
 pub fn fewest_cuts(groups: Groups, capacity: Weight) -> List<Bool> {
   spec nodes = groups.nodes
+  spec given = groups.given
 
-  proved require is_cutting(nodes, groups.given)
+  proved require is_cutting(nodes, given)
   claim never panics
-  claim is_cutting(nodes, result) and is_greedy(nodes, result, capacity)
+  claim is_cutting(nodes, result) and is_greedy(nodes, given, result, capacity)
 
   size = groups.weights.size
   var starts = copy groups.given
@@ -25,12 +26,12 @@ pub fn fewest_cuts(groups: Groups, capacity: Weight) -> List<Bool> {
   var loads = List.filled(size, Weight(0))
   for group in reverse 0..size {
     // The groups below are done, so the loads of this one's children are final.
-    invariant is_settled_from(nodes, starts, loads, capacity, group)
+    invariant is_settled_from(nodes, given, starts, loads, capacity, group)
 
     spec before = starts
-    proof load_is_an_int(nodes, starts, loads, capacity, group)
+    proof load_is_an_int(nodes, given, starts, loads, capacity, group)
     load = shed(groups.weights[group], groups.children[group], loads, capacity, edit starts)
-    proof settle_one_more(nodes, before, starts, loads, capacity, group, load)
+    proof settle_one_more(nodes, given, before, starts, loads, capacity, group, load)
     loads[group] = load
   }
 

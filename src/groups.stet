@@ -20,17 +20,28 @@ pub type Groups {
 }
   claim is_tree(@nodes) and has_int_total(@nodes)
   claim @tops.size == @nodes.size and @weights.size == @nodes.size and @children.size == @nodes.size
+  claim @given.size == @nodes.size
   claim every id in 0..@nodes.size { @tops[id] == group_of(@nodes, id) }
   claim every group in 0..@nodes.size { @weights[group] == group_weight(@nodes, group) }
   claim every group in 0..@nodes.size {
-    @children[group] == groups_below(@nodes, group, @nodes.size)
+    @children[group] == groups_below(@nodes, @given, group, @nodes.size)
   }
 
+// Just the root and the listed nodes start a piece.
+pub spec fn starts_just_at(starts: [Bool], listed: [Int]) -> Bool {
+  every id in 0..starts.size { starts[id] == (id == 0 or listed.has(id)) }
+}
+
+// It hangs from the group, and isn't given a piece of its own.
+pub spec fn hangs_from(nodes: [Node], given: [Bool], group: Int, id: Int) -> Bool {
+  group_above(nodes, id) == group and given.get(id) != true
+}
+
 // The groups that hang from this one, among the ids before `end`.
-pub spec fn groups_below(nodes: [Node], group: Int, end: Int) -> [Int] {
-  claim every child in result { 0 <= child < end and group_above(nodes, child) == group }
+pub spec fn groups_below(nodes: [Node], given: [Bool], group: Int, end: Int) -> [Int] {
+  claim every child in result { 0 <= child < end and hangs_from(nodes, given, group, child) }
   claim every child in 0..end {
-    if group_above(nodes, child) == group { result.has(child) }
+    if hangs_from(nodes, given, group, child) { result.has(child) }
   }
 
   claim every j in 0..result.size {
@@ -40,15 +51,15 @@ pub spec fn groups_below(nodes: [Node], group: Int, end: Int) -> [Int] {
   decreases max(end, 0)
 
   if end <= 0 { return [] }
-  earlier = groups_below(nodes, group, end - 1)
-  if group_above(nodes, end - 1) == group { earlier + [end - 1] } else { earlier }
+  earlier = groups_below(nodes, given, group, end - 1)
+  if hangs_from(nodes, given, group, end - 1) { earlier + [end - 1] } else { earlier }
 }
 
 pub fn Groups.of(nodes: [Node], listed: [Int] = []) -> Groups {
   proved require is_tree(nodes) and has_int_total(nodes)
   proved require every id in listed { 0 <= id < nodes.size }
   claim never panics
-  claim result.nodes == nodes
+  claim result.nodes == nodes and starts_just_at(result.given, listed)
 
   var given = List.filled(nodes.size, false)
   given[0] = true
@@ -64,7 +75,10 @@ pub fn Groups.of(nodes: [Node], listed: [Int] = []) -> Groups {
         .sum(done => if group_of(nodes, done) == group { nodes[done].weight } else { 0 })
     }
 
-    invariant every group in 0..nodes.size { children[group] == groups_below(nodes, group, id) }
+    invariant every group in 0..nodes.size {
+      children[group] == groups_below(nodes, given, group, id)
+    }
+
     invariant every weight in weights { weight <= nodes[..id].sum(done => done.weight) }
 
     var top = id

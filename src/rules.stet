@@ -33,6 +33,11 @@ pub spec fn hold_tree<T: Owned>(tree: Tree<T>, pieces: [Piece<T>]) -> Bool {
     }
 }
 
+// It's the top node of one of a split's pieces.
+pub spec fn is_a_top<T: Owned>(pieces: [Piece<T>], id: Int) -> Bool {
+  any piece in pieces { piece.nodes.size > 0 and piece.nodes[0].id == id }
+}
+
 spec fn is_numbered<T: Owned>(pieces: [Piece<T>]) -> Bool {
   every number, piece in pieces {
     piece.number == number and (piece.nodes.size > 0 or (number > 0 and piece.run is not none))

@@ -32,6 +32,11 @@ pub spec fn is_cutting(nodes: [Node], starts: [Bool]) -> Bool {
 
 pub spec fn piece_total(starts: [Bool]) -> Int { starts.count(is_start => is_start) }
 
+// Each of the listed nodes starts a piece.
+pub spec fn starts_at(starts: [Bool], listed: [Int]) -> Bool {
+  every id in listed { starts.get(id) == true }
+}
+
 // A node's parent, or -1 if it has none.
 pub spec fn parent_of(nodes: [Node], id: Int) -> Int {
   claim result == -1 or 0 <= result < id < nodes.size
@@ -87,6 +92,10 @@ pub spec fn group_above(nodes: [Node], id: Int) -> Int {
   if parent < 0 or nodes[id].is_pinned { -1 } else { group_of(nodes, parent) }
 }
 
+pub spec fn groups_fit(nodes: [Node], capacity: Int) -> Bool {
+  every group in 0..nodes.size { group_weight(nodes, group) <= capacity }
+}
+
 // No way of cutting the tree keeps every piece within the capacity.
 pub spec fn nothing_fits(nodes: [Node], capacity: Int) -> Bool {
   every other: List<Bool> {
@@ -98,6 +107,21 @@ pub spec fn nothing_fits(nodes: [Node], capacity: Int) -> Bool {
 pub spec fn needs_pieces(nodes: [Node], capacity: Int, count: Int) -> Bool {
   every other: List<Bool> {
     if is_cutting(nodes, other) and fits(nodes, other, capacity) { count <= piece_total(other) }
+  }
+}
+
+// These two say the same of just the ways that start a piece at each of the listed nodes.
+pub spec fn nothing_fits_at(nodes: [Node], listed: [Int], capacity: Int) -> Bool {
+  every other: List<Bool> {
+    not (is_cutting(nodes, other) and starts_at(other, listed) and fits(nodes, other, capacity))
+  }
+}
+
+pub spec fn needs_pieces_at(nodes: [Node], listed: [Int], capacity: Int, count: Int) -> Bool {
+  every other: List<Bool> {
+    if is_cutting(nodes, other) and starts_at(other, listed) and fits(nodes, other, capacity) {
+      count <= piece_total(other)
+    }
   }
 }
 

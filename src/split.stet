@@ -77,13 +77,20 @@ pub fn Tree.split<T: Owned + Copy>(self, capacity: Weight, label: Str? = none) -
   check_capacity(groups, capacity)
 
   starts = fewest_cuts(groups, capacity)
-  proof greedy.greedy_is_best(@nodes, starts, capacity)
+  proof greedy.greedy_is_best(@nodes, [], groups.given, starts, capacity)
   with_label(@pieces(starts), label)
 }
 
 // Fails if any group is over the capacity.
 fn check_capacity(groups: Groups, capacity: Weight) fails Overweight {
   spec nodes = groups.nodes
+
+  claim never panics
+  claim succeeds == shape.groups_fit(nodes, capacity)
+  claim if fails { shape.nothing_fits(nodes, capacity) }
+  claim if fails Overweight(named) {
+    named.capacity == capacity and named.weight > capacity and names_heaviest_group(nodes, named)
+  }
 
   heaviest = groups.heaviest()
   weight = groups.weights[heaviest]
@@ -121,6 +128,40 @@ pub fn Tree.split_at<T: Owned + Copy>(
   capacity: Weight,
   label: Str? = none,
 ) -> List<Piece<T>> fails UnknownNode | Overweight | PinnedNode {
+  spec are_known = every id in ids { 0 <= id < @nodes.size }
+
+  claim never panics
+  claim terminates
+  claim if succeeds { are_pieces_of(self, result) }
+  claim if succeeds {
+    every piece in result { piece.weight <= capacity and piece.label == label }
+  }
+
+  claim if succeeds {
+    every id in ids { is_a_top(result, id) }
+  }
+
+  claim if succeeds { shape.needs_pieces_at(@nodes, ids, capacity, result.size) }
+  claim if fails { shape.nothing_fits_at(@nodes, ids, capacity) }
+
+  claim fails UnknownNode == not are_known
+  claim if fails UnknownNode(named) {
+    ids.has(named.id)
+      and not 0 <= named.id < @nodes.size
+      and every id in ids { id >= named.id or 0 <= id < @nodes.size }
+  }
+
+  claim fails Overweight == (are_known and not shape.groups_fit(@nodes, capacity))
+  claim if fails Overweight(named) {
+    named.capacity == capacity and named.weight > capacity and names_heaviest_group(@nodes, named)
+  }
+
+  claim if fails PinnedNode(named) {
+    ids.has(named.id)
+      and @nodes.get(named.id)?.is_pinned == true
+      and every id in ids { id >= named.id or @nodes.get(id)?.is_pinned == false }
+  }
+
   if ids.filter(id => not 0 <= id < @nodes.size).min() is some(id) { fail UnknownNode { id } }
 
   groups = Groups.of(@nodes, ids)
@@ -128,6 +169,7 @@ pub fn Tree.split_at<T: Owned + Copy>(
   if ids.filter(id => @nodes[id].is_pinned).min() is some(id) { fail PinnedNode { id } }
 
   starts = fewest_cuts(groups, capacity)
+  proof greedy.greedy_is_best(@nodes, ids, groups.given, starts, capacity)
   with_label(@pieces(starts), label)
 }
 
@@ -194,6 +236,10 @@ fn Tree.pieces<T: Owned + Copy>(self, starts: [Bool]) -> List<Piece<T>> {
   claim are_pieces_of(self, result) and result.size == shape.piece_total(starts)
   claim every piece in result {
     piece.weight == shape.piece_weight(@nodes, starts, piece.nodes[0].id)
+  }
+
+  claim every id in 0..starts.size {
+    if starts[id] { is_a_top(result, id) }
   }
 
   var pieces = List<Piece<T>>(), places = List<Place>()
