@@ -3,6 +3,7 @@
 
 import ./treecut {
   Id, Piece, Row, Tree, Weight, are_relabeled, groups_need_room, hold_tree, join, packed_weight,
+  root,
 }
 
 pub fn join_pages(
@@ -75,10 +76,37 @@ pub proof fn packs_if_any_pieces_would_do(
   groups_need_room(tree, pieces, capacity, stub_weight)
 }
 
+pub proof fn empty_list_changes_nothing(tree: Tree<Text>, capacity: Weight, label: Str?) {
+  claim if tree.split(capacity, label) returns plain {
+    tree.split_at([], capacity, label) returns listed and identical(listed, plain)
+  }
+}
+
+// Two lists give the same pieces if they have the same ids, in any order, with any repeats, and
+// with or without the root.
+pub proof fn only_the_ids_matter(
+  tree: Tree<Text>,
+  a: [Int],
+  b: [Int],
+  capacity: Weight,
+  label: Str?,
+) {
+  require every id: Int { id == root or a.has(id) == b.has(id) }
+  claim if tree.split_at(a, capacity, label) returns first {
+    tree.split_at(b, capacity, label) returns second and identical(second, first)
+  }
+}
+
 // A label changes no cut, number or weight.
 pub proof fn label_changes_no_page(tree: Tree<Text>, capacity: Weight, label: Str?) {
   claim if tree.split(capacity) returns plain {
     tree.split(capacity, label) returns labeled and are_relabeled(labeled, plain, label)
+  }
+}
+
+pub proof fn label_changes_no_chapter(tree: Tree<Text>, ids: [Int], capacity: Weight, label: Str?) {
+  claim if tree.split_at(ids, capacity) returns plain {
+    tree.split_at(ids, capacity, label) returns labeled and are_relabeled(labeled, plain, label)
   }
 }
 
