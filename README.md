@@ -45,6 +45,7 @@ some pieces have the label "book v1", and others have the label "book v2"
 | `tree.add(parent, value, weight, is_pinned: false)` | Adds a last child, and returns its id. | `UnknownParent`, `WeightOverflow` |
 | `Tree.from_rows(rows)` | Makes a tree from rows in any order, and also returns each row's id. | `RowsError`, `WeightOverflow` |
 | `tree.split(capacity, label: none)` | Makes the fewest pieces that each weigh at most `capacity`. | `Overweight`, which lists the heaviest uncuttable group |
+| `tree.split_at(ids, capacity, label: none)` | Does the same, but [starts a piece](#listing-nodes) at each of the nodes in `ids`. | `UnknownNode`, `Overweight`, `PinnedNode` |
 | `tree.split_into(count, label: none)` | Makes exactly `count` pieces, with the heaviest as light as it can be. | `ImpossibleCount`, unless it's from 1 to `tree.most_pieces()` |
 | `tree.pack(capacity, stub_weight, label: none)` | Makes pieces that siblings may share, and that each weigh at most `capacity`, stubs included. | `HeavyStub`, or `NoRoom`, which lists the group that needs most |
 | `join(pieces)` | Restores the tree from its pieces, in any order. | `JoinError`, `WeightOverflow` |
@@ -56,6 +57,7 @@ a negative Int for one panics. If yours might be negative, check it first with `
 | Choose | When |
 |-|-|
 | `split` | Each piece has to be one connected subtree, you want the fewest, and links take no room. |
+| `split_at` | As for `split`, and some nodes, such as chapters, each have to start a piece. |
 | `split_into` | You have a number of workers, and want to share the tree evenly among them. |
 | `pack` | Pieces are pages or messages of a fixed size, and a node may have many children, or links take room. `split` gives each child that it cuts off a piece of its own, however small. |
 
@@ -91,6 +93,20 @@ silently drop the nodes that were added since. Damage that leaves a whole tree i
 such as a changed value, or the loss of the last node along with the link to it. If pieces of
 several trees or versions can meet, give each its own label. If they can be damaged, store each with
 a checksum, and check that before you join.
+
+## Listing nodes
+
+`book.split_at([chapter, appendix], 8)` makes each listed node the top node of a piece, even if it
+would fit in the piece above, or weighs nothing. Other cuts go wherever the capacity calls for them,
+and you get the fewest pieces that start one at every listed node. They're a split's ordinary
+pieces, and don't record the list, so look for a chapter's id in `piece.nodes[0].id`. Order, repeats
+and the root make no difference, and an empty list gives the pieces of `split`.
+
+It fails with the first of these that applies:
+
+1. `UnknownNode` has the lowest `id` that isn't in the tree.
+2. `Overweight` is just as for `split`.
+3. `PinnedNode` has the lowest `id` of a listed node that's pinned, since its link is never cut.
 
 ## Packing
 
@@ -214,15 +230,21 @@ arguments of its types. That leaves out a negative weight or capacity.
 - `children` lists just each node's children, in order of id.
 
 **Splitting**
-- Both ways put every node in exactly one piece, with its value and its weight. Each piece is
+- All three ways put every node in exactly one piece, with its value and its weight. Each piece is
   connected, each node's links lead to just its children, and no pinned link is cut.
 - A piece's nodes are in order of id, and its number is less than those of its child pieces.
 - After `split`, no piece is overweight, and no fewer connected pieces would do.
 - `split` fails only if no cuts would do. It then lists the heaviest uncuttable group, or the first
   of those in a tie, with its weight.
+- After `split_at`, every listed node is the top node of a piece, no piece is overweight, and no
+  fewer connected pieces would start one at every listed node.
+- `split_at` fails only if no cuts would do that, and then with the error that
+  [Listing nodes](#listing-nodes) gives.
+- The list's order, its repeats and the root change no piece, and an empty list gives just the
+  pieces of `split`.
 - `split_into` fails only if the count is under 1 or the pins rule it out. Otherwise it makes that
   many pieces, and no other cuts would make the heaviest lighter.
-- With a label, both ways give the same pieces as without, except that each has that label. Without
+- With a label, each way gives the same pieces as without, except that each has that label. Without
   one, no piece has a label.
 
 **Packing**
@@ -273,8 +295,8 @@ arguments of its types. That leaves out a negative weight or capacity.
 - The evenness of the pieces other than the heaviest.
 - The examples above build, and print what's shown, in a new project that adds the package.
 
-The tests also compare both splits, and packing's refusals, with a search of all the ways to cut or
-pack trees of up to ten nodes.
+The tests also compare all three splits, and packing's refusals, with a search of all the ways to cut
+or pack trees of up to ten nodes.
 The times below are measured, and their bounds aren't proved.
 
 ## Speed
@@ -286,6 +308,9 @@ took up to about 0.5 s, and `split_into` up to 1.5 s. With weights in the trilli
 took up to 8 s. Refusing a million pieces for one stale page took 0.1 s, and about 2 s when each had
 a different label. Every piece holds its own copy of its label, so keep labels short if there are
 many pieces.
+
+`split_at` takes as long as `split`, and O(k) more for a list of k ids. With up to a million of them
+([test/large_lists.stet](test/large_lists.stet)), it took about 0.1 s.
 
 On the same trees ([test/large_packs.stet](test/large_packs.stet)), `pack` took up to about 1 s, and
 joining its pieces 0.3 s. With a million leaves that each fill a page, and room for just two stubs
