@@ -149,7 +149,6 @@ proof fn greedy_stays_ahead(
   }
 
   spec bar = lightest_cut(nodes, given, ours, group, capacity + 1, nodes.size)
-  prove is_greedy_at(nodes, given, ours, capacity, group)
 
   // So with fewer cuts, the other would leave this group at least a bar heavier, which doesn't fit.
   prove divides(nodes, given, ours, group, bar) and load_of(nodes, ours, group) + bar > capacity

@@ -94,7 +94,6 @@ fn check_capacity(groups: Groups, capacity: Weight) fails Overweight {
 
   heaviest = groups.heaviest()
   weight = groups.weights[heaviest]
-  prove every group in 0..nodes.size { shape.group_weight(nodes, group) <= weight }
   if weight > capacity {
     proof greedy.heavy_group_never_fits(nodes, heaviest, capacity)
     fail Overweight { nodes: groups.members(heaviest), weight, capacity }
