@@ -9,7 +9,7 @@
 1. Every node lands in exactly one piece. Each piece of a split is connected, though a packed one
    needn't be.
 2. Joining the pieces, in any order, gives back the tree that was split or packed.
-3. A link that I pinned is never cut, even if I list the node below it.
+3. A link that I pinned is never cut, even if I list the node that it pins.
 4. Under a capacity, no piece is overweight, and a packed piece's stubs count. After a split, no
    fewer connected pieces would do that start one at every node that I listed.
 5. A split's capacity is refused only if an uncuttable group is too heavy for it, and that group is
