@@ -220,6 +220,9 @@ pattern that lists every field of `Piece` needs `label`.
 Each call under [Calls](#calls), and `children` and `most_pieces`, ends without a panic on any
 arguments of its types. That leaves out a negative weight or capacity.
 
+An *uncuttable group* is a set of nodes that are pinned together, or one node that's pinned to no
+other.
+
 **Building a tree**
 - `new` and `add` store just the node that they're given. `add` fails only for an unknown parent or
   a total weight that's too large, and then changes nothing.
@@ -230,22 +233,24 @@ arguments of its types. That leaves out a negative weight or capacity.
 - `children` lists just each node's children, in order of id.
 
 **Splitting**
-- All three ways put every node in exactly one piece, with its value and its weight. Each piece is
-  connected, each node's links lead to just its children, and no pinned link is cut.
+- `split`, `split_at` and `split_into` put every node in exactly one piece, with its value and its
+  weight. Each piece is connected, each node's links lead to just its children, and no pinned link
+  is cut.
 - A piece's nodes are in order of id, and its number is less than those of its child pieces.
 - After `split`, no piece is overweight, and no fewer connected pieces would do.
 - `split` fails only if no cuts would do. It then lists the heaviest uncuttable group, or the first
   of those in a tie, with its weight.
 - After `split_at`, every listed node is the top node of a piece, no piece is overweight, and no
   fewer connected pieces would start one at every listed node.
-- `split_at` fails only if no cuts would do that, and then with the error that
-  [Listing nodes](#listing-nodes) gives.
+- `split_at` fails only if no cuts within the capacity would start a piece at every listed id. It
+  then gives the error that [Listing nodes](#listing-nodes) describes.
 - The list's order, its repeats and the root change no piece, and an empty list gives just the
   pieces of `split`.
-- `split_into` fails only if the count is under 1 or the pins rule it out. Otherwise it makes that
-  many pieces, and no other cuts would make the heaviest lighter.
-- With a label, each way gives the same pieces as without, except that each has that label. Without
-  one, no piece has a label.
+- `split_into` fails only if the count is under 1, or over the number of uncuttable groups, which is
+  `most_pieces()`. Otherwise it makes that many pieces, and no other way to make that many has a
+  lighter heaviest piece.
+- With a label, all three calls give the same pieces as without, except that each has that label.
+  Without one, no piece has a label.
 
 **Packing**
 - Every node is in exactly one piece, with its value and its weight. Each node's links lead to just
@@ -269,7 +274,8 @@ arguments of its types. That leaves out a negative weight or capacity.
 - A mix of unchanged pieces from any splits or packings of one tree is refused, or gives that tree.
 - Whatever `join` is given, a tree that it returns has each node of the pieces once, with its value,
   weight, pin and links, and has no other node. It fails if any stub's count is wrong.
-- Any piece or node that it calls missing or repeated really is.
+- If it calls a piece or a node missing, none with that number or id was given. If it calls one
+  repeated, several were.
 - It never calls a piece `mismatched` if that piece, its parent piece and its child pieces were all
   given as one split or packing left them, apart from changed values and weights.
 - Whatever it's given, it fails with `mixed_labels` if two pieces differ in their labels, and never
@@ -277,9 +283,10 @@ arguments of its types. That leaves out a negative weight or capacity.
   that [Labels](#labels) gives. The order of the pieces makes no difference to it.
 
 **Where the proofs stop**
-- If a piece is damaged or from another tree, the result needn't be the tree that you split. See
-  [Pieces](#pieces).
-- They're checked for values of Text and of Int, and not for your own type.
+- If a piece is damaged, or from another tree or an earlier version, the result needn't be the tree
+  that you split. See [Pieces](#pieces). Its stubs may also make `join` report a missing piece that
+  your split never had.
+- They're all checked for values of Text, but only some for Int, and none for your own type.
 - They assume that memory doesn't run out, and that Stet's standard library does what it claims.
 
 ## What's only tested
