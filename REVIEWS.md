@@ -35,3 +35,44 @@ README.md or NOTES.md names each of these, so I don't count them as bugs. The wo
 4. **Listing a pinned node is refused,** with `PinnedNode`. That's the open question in NOTES.md.
 5. **A negative weight or capacity panics,** as in `split(capacity)` with a computed -1, where a
    negative id or count gives an error that can be caught.
+
+## 2027-01-07, second review, at 2b52fb1
+No bug found. The code is the same as above, so I looked where that review didn't.
+
+### What I tried
+All of it ran in separate projects that add the package, and none of it is committed.
+- Trees of 12 to 101 nodes, which are too large for a search of all cuts, against an exact model of
+  another kind. That was 240,000 calls of `split_into`, at every count and with the notes' rules on
+  weightless pieces and the second heaviest, and 30,000 of `split_at`.
+- 24,000 packings of 200 to 5,200 nodes, mostly near the least capacity, for the three rules that
+  are only tested.
+- About two million pieces that were damaged as stored JSON or bytes: cut short at each byte, with
+  each bit flipped, a byte dropped, a tail of zeros, or written twice. None panicked, and none
+  joined into a tree of another shape.
+- Trees of a million nodes through JSON and bytes, from one piece to a million.
+- Input meant to be slow: a chain of a million index pages, 50 pages that each list the next twice,
+  ids that share their low bits, a million rows in a cycle, a value of 100 MB, and a star of a
+  million nodes at nine pairs of capacity and stub weight. No call took much over 1 s.
+- Builds for JavaScript and Wasm. They gave the native build's pieces and errors for 2,000 trees,
+  some with weights over 2^53, and for three of 200,000 nodes.
+- Values that are floats (with NaN), empty records, Maps, nested optionals, recursive variants or
+  trees, and workers that change their pieces in tasks. The compiler refuses a caller that forges a
+  `Tree` or edits its lists.
+- Today's JSON, read by the versions before labels and before packing. Both refuse a packed stub.
+
+### More gaps for the owner to decide
+The five above are still open. None of these breaks a rule. The worst is first.
+
+6. **A reader that was built before labels silently joins stale pages.** Take gap 1's two pieces,
+   label them "v2" and "v1", and send them as JSON. The old reader drops the labels and returns a
+   tree of two nodes, with no error. README.md says to upgrade the readers first. Should an old
+   reader refuse a labeled piece, as it does a packed stub?
+7. **`split_into` can't share out a wide tree.** A root with 1,000 leaves, all of weight 1, gives
+   four workers pieces that weigh 998, 1, 1 and 1. No connected pieces do better, and NOTES.md says
+   that the lightest may be much lighter. But README.md offers the call to "share the tree evenly",
+   and `pack`, whose pieces siblings can share, takes no count.
+8. **A program that says `must not panic` can't be released if it splits or packs.** With that line,
+   and just `Tree<Text>.new("a", 1).split(1)`, `stet prove` says that `split` may panic. It says the
+   same of `split_at`, `split_into` and `pack`, but not of `add` or `join`. I saw no panic, and a
+   caller of `split` does pass with `claim never panics` or `must only panic explicitly`. README.md
+   says that no call panics, and doesn't mention this.
