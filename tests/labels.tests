@@ -1,7 +1,6 @@
-import bytes
-import json
 import treecut { JoinError, LabelEntry, Piece, WeightOverflow, join }
 import ./model { Sketch, label_entries, path, star, tree_of }
+import ./routes { Route, sent }
 
 fn relabeled(pieces: [Piece<Text>], label: Text?) -> List<Piece<Text>> {
   pieces.map(piece => Piece { ..piece, label })
@@ -27,16 +26,6 @@ test "a label changes no cut, number or weight" (sketch: Sketch, pick: u8, label
 
 fn listing(entries: [(Text?, List<Size>)]) -> List<LabelEntry> {
   entries.map(((label, numbers)) => LabelEntry { label, numbers })
-}
-
-type Route = direct | json | bytes
-
-fn sent(pieces: [Piece<Text>], route: Route) -> List<Piece<Text>> {
-  pieces.map(piece => match route {
-    :direct => piece
-    :json => json.decode<Piece<Text>>(json.encode(piece))
-    :bytes => bytes.try_decode<Piece<Text>>(bytes.encode(piece)) else panic("it was just written")
-  })
 }
 
 test "a stale page is refused if each version has its own label" {

@@ -1,0 +1,93 @@
+// Joining pieces that have lost some nodes, though the links that are left all fit.
+
+import treecut { Child, JoinError, LabelEntry, Piece, Tree, join, root }
+import ./model { ids, path, star }
+import ./routes { Route, sent }
+
+// Takes a leaf out of its piece, along with the link to it. Its parent has to be in that piece.
+fn lose(edit pieces: [Piece<Text>], id: Int) {
+  for edit piece in pieces {
+    index = piece.nodes.find_where(node => node.id == id) else continue
+    _ = piece.nodes.remove(index)
+    for edit node in piece.nodes {
+      node.children.retain(child => child != Child.here(index))
+      for edit child in node.children {
+        if child is :here(later) and later > index { child = :here(later - 1) }
+      }
+    }
+  }
+}
+
+test "a chapter that has lost its paragraphs is refused, even if it's the last" {
+  var book = Tree<Text>.new("Book", 1)
+  for _ in 0..3 {
+    chapter = book.add(root, "Chapter", 1)
+    for _ in 0..100 { _ = book.add(chapter, "Paragraph", 1) }
+  }
+
+  var pieces = book.split_at([1, 102, 203], 200, "v1")
+  expect pieces.size == 4 and join(pieces) == book
+
+  first = each(103, 204)
+  for id in first..first + 100 { lose(edit pieces, id) }
+  expect join(pieces) fails JoinError.missing_node(first)
+}
+
+// One of the ways to cut a path of six nodes in two.
+fn halves(label: Str?) -> List<Piece<Text>> {
+  tree = path([1, 1, 1, 1, 1, 1])
+  each(tree.split(3, label), tree.split_into(2, label), tree.pack(4, 1, label))
+}
+
+fn delivered(pieces: [Piece<Text>]) -> List<Piece<Text>> {
+  arrived = sent(pieces, each(Route.all))
+  each(arrived, arrived.reversed())
+}
+
+test "the loss of the last node is noticed, however the pieces were made and sent" {
+  var pieces = halves(each(none, "v1"))
+  lose(edit pieces, 5)
+  expect join(delivered(pieces)) fails JoinError.missing_node(5)
+}
+
+test "a worker may change every value and weight, and leave the totals" {
+  var pieces = halves(each(none, "v1"))
+  for edit piece in pieces {
+    for edit node in piece.nodes { (node.value, node.weight) = ("done {node.id}", 0) }
+  }
+
+  joined = join(delivered(pieces))
+  expect joined.nodes == path([0, 0, 0, 0, 0, 0]).nodes
+  expect joined.values == List.filled_by(6, id => "done {id}")
+}
+
+test "the lowest node that a lone piece has lost is named" {
+  var pieces = star([1, 1, 1, 1]).split(10)
+  expect ids(pieces) == [[0, 1, 2, 3]]
+
+  lost: List<Size> = each([3], [2], [2, 3])
+  for id in lost { lose(edit pieces, id) }
+  lowest = lost[0]
+  expect join(pieces) fails JoinError.missing_node(lowest)
+}
+
+// The pieces of a path with this many nodes, cut below its root.
+fn cut_path(size: Size, label: Str? = none) -> List<Piece<Text>> {
+  path(List.filled(size, 1)).split_at([1], 10, label)
+}
+
+test "a stale piece is refused if it leaves the tree smaller than piece 0's" {
+  expect join([cut_path(2)[0], cut_path(3)[1]]) == path([1, 1, 1])
+  expect join([cut_path(3)[0], cut_path(2)[1]]) fails JoinError.missing_node(2)
+}
+
+test "different labels are reported ahead of a lost node" {
+  (ours, theirs) = each((2, 3), (3, 2))
+  entries: List<LabelEntry> = [
+    LabelEntry { label: "a", numbers: [0] },
+    LabelEntry { label: "b", numbers: [1] },
+  ]
+
+  given = [cut_path(ours, "a")[0], cut_path(theirs, "b")[1]]
+  expect join(given) fails JoinError.mixed_labels(entries)
+}
