@@ -2,8 +2,8 @@
 // This file has no "pub module" line, so the package's users can't import it.
 
 import ./treecut {
-  Id, Piece, Row, Tree, Weight, are_relabeled, groups_need_room, hold_tree, join, packed_weight,
-  root,
+  Id, Piece, Row, Tree, Weight, are_relabeled, groups_need_room, has_remains_of, hold_tree, join,
+  packed_weight, root,
 }
 
 pub fn join_pages(
@@ -59,6 +59,37 @@ pub fn join_packed(
   }
 
   join(shuffled)
+}
+
+// Whatever is given along with piece 0, joining never makes a smaller tree than that piece is from.
+pub fn join_remains(tree: Tree<Text>, label: Str?, given: List<Piece<Text>>) -> Tree<Text> {
+  spec is_no_smaller = fails or result.nodes.size >= tree.nodes.size
+
+  claim every capacity: Weight {
+    if tree.split(capacity, label) returns pieces and has_remains_of(given, pieces[0]) {
+      is_no_smaller
+    }
+  }
+
+  claim every ids: List<Int>, capacity: Weight {
+    if tree.split_at(ids, capacity, label) returns pieces and has_remains_of(given, pieces[0]) {
+      is_no_smaller
+    }
+  }
+
+  claim every count: Int {
+    if tree.split_into(count, label) returns pieces and has_remains_of(given, pieces[0]) {
+      is_no_smaller
+    }
+  }
+
+  claim every capacity: Weight, stub_weight: Weight {
+    if tree.pack(capacity, stub_weight, label) returns pieces and has_remains_of(given, pieces[0]) {
+      is_no_smaller
+    }
+  }
+
+  join(given)
 }
 
 // If the stub's weight is allowed, and any pieces at all would do, packing isn't refused.

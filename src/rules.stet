@@ -153,6 +153,20 @@ pub spec fn are_among<T: Owned>(pieces: [Piece<T>], original: [Piece<T>]) -> Boo
   }
 }
 
+// One of the pieces is this one, whatever has become of its nodes, links, weight and label.
+pub spec fn has_remains_of<T: Owned>(pieces: [Piece<T>], original: Piece<T>) -> Bool {
+  any piece in pieces {
+    identical(piece, Piece {
+      ..original,
+      parent: piece.parent,
+      weight: piece.weight,
+      nodes: piece.nodes,
+      label: piece.label,
+      run: piece.run,
+    })
+  }
+}
+
 // A piece with this number was given, and any that has the number is the original.
 spec fn is_intact<T: Owned>(pieces: [Piece<T>], original: [Piece<T>], number: Int) -> Bool {
   0 <= number < original.size

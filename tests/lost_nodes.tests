@@ -1,7 +1,8 @@
 // Joining pieces that have lost some nodes, though the links that are left all fit.
 
 import treecut { Child, JoinError, LabelEntry, Piece, Tree, join, root }
-import ./model { ids, path, star }
+import ./model { Sketch, ids, path, star, tree_of }
+import ./pack_model { least_capacity }
 import ./routes { Route, sent }
 
 // Takes a leaf out of its piece, along with the link to it. Its parent has to be in that piece.
@@ -90,4 +91,38 @@ test "different labels are reported ahead of a lost node" {
 
   given = [cut_path(ours, "a")[0], cut_path(theirs, "b")[1]]
   expect join(given) fails JoinError.mixed_labels(entries)
+}
+
+// Cuts a tree in each of the four ways.
+fn cuts_of(tree: Tree<Text>, pick: u8) -> List<List<Piece<Text>>> {
+  (stub_weight, id) = (Int(pick) % 3, Int(pick) % tree.nodes.size)
+  capacity = least_capacity(tree, stub_weight) + pick % 4
+  [
+    tree.split(capacity),
+    tree.split_at(if tree.nodes[id].is_pinned { [] } else { [id] }, capacity),
+    tree.split_into(1 + Int(pick) % tree.most_pieces()),
+    tree.pack(capacity, stub_weight),
+  ]
+}
+
+// The pieces hold one version of a tree, but piece 0 was made for another.
+test "pieces join only if they have as many nodes as piece 0's tree had" (
+  sketch: Sketch,
+  kept: u8,
+  pick: u8,
+) {
+  twigs = sketch.twigs[..Int(kept) % (sketch.twigs.size + 1)]
+  versions = [tree_of(sketch), tree_of(Sketch { ..sketch, twigs })]
+  (first, held) = (versions[each(0, 1)], versions[each(0, 1)])
+  size = held.nodes.size
+  for ours in cuts_of(first, pick) {
+    for theirs in cuts_of(held, pick) {
+      given = theirs[1..] + [Piece { ..ours[0], nodes: theirs[0].nodes }]
+      if size < first.nodes.size {
+        expect join(given) fails JoinError.missing_node(size)
+      } else {
+        expect join(given) == held
+      }
+    }
+  }
 }
