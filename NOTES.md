@@ -8,7 +8,8 @@
 ## Rules that must always hold
 1. Every node lands in exactly one piece. Each piece of a split is connected, though a packed one
    needn't be.
-2. Joining the pieces, in any order, gives back the tree that was split or packed.
+2. Joining the pieces, in any order, gives back the tree that was split or packed, even if they were
+   stored before piece 0 had a `tree_size`.
 3. A link that I pinned is never cut, even if I list the node that it pins.
 4. Under a capacity, no piece is overweight, and a packed piece's stubs count. After a split, no
    fewer connected pieces would do that start one at every node that I listed.
@@ -28,6 +29,8 @@
     refuses it.
 12. A mix of pieces from any splits or packings of one tree is refused, or gives that tree.
 13. Whenever I get pieces, every node that I listed starts one.
+14. Joining never gives me fewer nodes than were in the tree that piece 0 came from, unless that
+    piece was stored before it had a `tree_size`, or that field has been altered.
 
 ## Other rules
 - A number of pieces is exact, and isn't an upper limit, even where fewer pieces would be as light.
@@ -40,6 +43,7 @@
 - If ties leave pieces to spare, the heaviest pieces are halved to make up the number.
 - If several uncuttable groups are too heavy, the heaviest is named, and the first of those in a tie.
 - If several pieces are lost or repeated, the one with the lowest number is named.
+- Joining ignores a `tree_size` on any piece but piece 0.
 - The same tree and the same limits always give the same pieces.
 - A negative id in my list is refused like any other that isn't in the tree.
 - A stub of exactly half the capacity is allowed.

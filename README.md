@@ -65,34 +65,51 @@ a negative Int for one panics. If yours might be negative, check it first with `
 
 A `Piece` is plain data, and can be written as JSON or as bytes if its values can. A split's piece
 has a `number`, a `weight`, its `nodes` with the top one first, the id of that node's `parent`, and
-its split's `label`, if that had one. Piece 0 has the root. Each node lists all its children in
-order, and each child is one of these:
+its split's `label`, if that had one. Piece 0 has the root, and it alone has a `tree_size`, which is
+the number of nodes in the whole tree. Each node lists all its children in order, and each child is
+one of these:
 
 - `:here(index)` is at that index of the same piece's `nodes`.
 - `:stub(number)` was cut off, and is the top node of the piece with that number.
 
 A split's stubs weigh nothing. If they take up room in your pages, [pack](#packing) the tree.
 
-`join` takes values and weights as it finds them, so workers may change them. It checks that the
-pieces make one whole tree, and if they don't, it fails with a `JoinError`:
+`join` takes values and weights as it finds them, so workers may change them, and needn't correct a
+piece's total. It checks that the pieces make one whole tree, and if they don't, it fails with a
+`JoinError`:
 
 | Case | What's wrong |
 |-|-|
 | `:mixed_labels(entries)` | The pieces don't all have the same [label](#labels). This comes ahead of any other failure. |
 | `:missing(number)`, `:repeated(number)` | No piece has this number, or several do. |
 | `:mismatched(number)` | This piece is damaged or from another split, or else its parent piece or a child piece is. |
-| `:missing_node(id)`, `:repeated_node(id)` | The links all fit, but no node has this id, or several do. Nothing shows which piece is at fault. |
+| `:missing_node(id)`, `:repeated_node(id)` | The links all fit, but no node has this id, or several do. Of missing ids, it names the lowest. Nothing shows which piece is at fault. |
+
+**It never gives a tree with fewer nodes than piece 0 came from.** If the pieces fit together, but
+have fewer nodes than piece 0's `tree_size`, it fails with `missing_node`. It checks that last, so
+any other failure comes first. A worker that makes a new piece has to keep the field, as
+`Piece { ..piece, nodes }` does.
 
 **It can't check that this is the tree that you split.** Only its label says which tree a piece came
-from, so any pieces that share a label, or have none, are joined if their numbers, ids and links fit
-together. A piece of a different tree can then stand in for a lost one, whatever that tree's shape
-or size, and the result may be neither tree. For example, cut a path of three nodes below its root,
-and replace piece 1 with another tree's piece 1 that is just a leaf with id 1. They join into a tree
-of two nodes. An earlier version of your tree counts as a different tree, so a stale page can
-silently drop the nodes that were added since. Damage that leaves a whole tree isn't noticed either,
-such as a changed value, or the loss of the last node along with the link to it. If pieces of
-several trees or versions can meet, give each its own label. If they can be damaged, store each with
-a checksum, and check that before you join.
+from, so any pieces that share a label, or have none, are joined if they fit together and have
+enough nodes. That leaves two limits:
+
+- **A stale or damaged piece can still go unnoticed if it leaves the tree no smaller.** It may have
+  a changed value, or be from another tree or version, and the result may then be neither tree. For
+  example, cut paths of two nodes and of three below their roots. Piece 0 of the longer with piece 1
+  of the shorter is refused, since node 2 is missing. But piece 0 of the shorter with piece 1 of the
+  longer joins into a path of three.
+- **A piece 0 that was stored before there was a `tree_size` isn't checked this way,** and nor is
+  one that has lost the field. It still reads and joins, but gives a smaller tree, with no error, if
+  the last nodes are lost along with their links. To have it checked, split or pack the tree again.
+
+If pieces of several trees or versions can meet, give each its own label. If they can be damaged,
+store each with a checksum, and check that before you join.
+
+The JSON of the pieces other than piece 0 hasn't changed. But a program that was built before there
+was a `tree_size` can't read the bytes of any piece that's written now, and drops the field from
+JSON, so upgrade the readers and the workers first. A pattern that lists every field of `Piece`
+needs `tree_size`.
 
 ## Listing nodes
 
@@ -178,8 +195,8 @@ whole weight with all that's below it, whichever is less. If any group needs mor
 `join` treats packed pieces like any others, and a stub with a wrong count makes its piece
 `mismatched`.
 
-Pieces that were stored before there was packing still read, and the JSON of a split's pieces hasn't
-changed. But a program that was built before then can't use packed pieces, or read the bytes of any
+Pieces that were stored before there was packing still read, and the JSON of a split's piece doesn't
+mention a run. But a program that was built before then can't use packed pieces, or read the bytes of any
 piece that's written now, so upgrade the readers first. A `match` on every case of `Child` needs
 `:run`, and a pattern that lists every field of `Piece` needs `run`.
 
@@ -201,12 +218,12 @@ upward, each one once. The example above fails with these:
 | `"book v2"` | `[0]` |
 
 **You have to choose a new label for each version.** Pieces that share a label, or have none, are
-only checked for whether they fit together, so a stale page with the same label can still go
-unnoticed. If every page is stale, they join into the old tree, and only you can tell, by reading
-`piece.label`.
+only checked for whether they fit together and have enough nodes, so a stale page with the same
+label can still go unnoticed. If every page is stale, they join into the old tree, and only you can
+tell, by reading `piece.label`.
 
 Pieces that were stored before there were labels still read, and have none. The JSON of a piece with
-no label hasn't changed. But a program that was built before then can't read the bytes of any piece
+no label doesn't mention one. But a program that was built before then can't read the bytes of any piece
 that's written now, and drops the label from JSON, so upgrade the readers first. Calls without a
 label work as they did, though a `match` on every case of `JoinError` needs the new case, and a
 pattern that lists every field of `Piece` needs `label`.
@@ -237,6 +254,8 @@ other.
   weight. Each piece is connected, each node's links lead to just its children, and no pinned link
   is cut.
 - A piece's nodes are in order of id, and its number is less than those of its child pieces.
+- Piece 0's `tree_size` is the tree's number of nodes, and no other piece has one. That goes for
+  packing too.
 - After `split`, no piece is overweight, and no fewer connected pieces would do.
 - `split` fails only if no cuts would do. It then lists the heaviest uncuttable group, or the first
   of those in a tie, with its weight.
@@ -270,12 +289,16 @@ other.
 - Given only one split's or packing's pieces, with any of them lost or repeated, `join` fails. It
   names the lowest such number, and says whether that piece is missing or repeated.
 - Both of those still hold after workers change values and weights, if the weights add up to an Int.
-  The tree then has their changes.
+  The tree then has their changes. They also hold if piece 0 has no `tree_size`.
+- Whatever else `join` is given, it never returns a tree with fewer nodes than the one that piece 0
+  came from, so long as that piece keeps its number and its `tree_size`.
+- If the pieces share a label and hold a tree, but one that's smaller than piece 0's `tree_size`, it
+  fails with `missing_node`. If that tree is no smaller, it gives it.
 - A mix of unchanged pieces from any splits or packings of one tree is refused, or gives that tree.
 - Whatever `join` is given, a tree that it returns has each node of the pieces once, with its value,
   weight, pin and links, and has no other node. It fails if any stub's count is wrong.
-- If it calls a piece or a node missing, none with that number or id was given. If it calls one
-  repeated, several were.
+- If it calls a piece or a node missing, none with that number or id was given, and for a node,
+  every lower id was. If it calls one repeated, several were.
 - It never calls a piece `mismatched` if that piece, its parent piece and its child pieces were all
   given as one split or packing left them, apart from changed values and weights.
 - Whatever it's given, it fails with `mixed_labels` if two pieces differ in their labels, and never
@@ -291,13 +314,14 @@ other.
 
 ## What's only tested
 
-- Pieces read back from JSON and from bytes, with their labels and runs, and stored samples of each
-  can still be read.
+- Pieces read back from JSON and from bytes, with their labels, runs and `tree_size`, and stored
+  samples of each can still be read.
 - In a packing, how many pieces down a child can be, that no piece has a second stub, and that
   weightless stubs never make more pieces than `split` does.
 - Which error `join` gives for damaged pieces, when several would be true. That includes naming a
-  `missing_node` only if some node has a higher id, and giving `WeightOverflow` only for their weight.
-- A label that all the pieces share doesn't change which of those errors it gives.
+  `missing_node` only if some node has a higher id or piece 0's tree had it, and giving
+  `WeightOverflow` only for their weight.
+- Neither `tree_size` nor a label that all the pieces share changes which of those errors it gives.
 - The wording of every error.
 - The evenness of the pieces other than the heaviest.
 - The examples above build, and print what's shown, in a new project that adds the package.

@@ -14,6 +14,7 @@ pub proof fn edits_hold_a_tree(
     has_edits(changed, tree, edited)
   claim hold_in_order(changed, edited)
   claim if share_a_label(pieces) { share_a_label(edited) }
+  claim if record_size(tree, pieces) { not expect_more(changed, edited) }
   claim every number, piece in pieces {
     if is_in_order_of_id(piece) { is_in_order_of_id(edited[number]) }
   }

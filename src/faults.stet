@@ -8,7 +8,7 @@ fn find_fault<T: Owned>(pieces: [Piece<T>]) -> JoinError {
   proved require pieces.size > 0 and is_numbered(pieces)
   claim result is not :missing(_) | :repeated(_) | :mixed_labels(_)
   claim if result is :mismatched(number) { is_near_damage(pieces, number) }
-  claim if result is :missing_node(id) { nodes_with_id(pieces, id) == 0 }
+  claim if result is :missing_node(id) { is_lowest_missing(pieces, id) }
   claim if result is :repeated_node(id) { nodes_with_id(pieces, id) > 1 }
 
   if find_misfit(pieces) is some(number) { :mismatched(number) } else { find_bad_id(pieces) }
@@ -227,7 +227,7 @@ fn mark_parent(parent: Id, children: [Child], edit parents: [Id?]) -> Bool {
 // Names an id that two nodes have, or else the lowest that none has.
 fn find_bad_id<T: Owned>(pieces: [Piece<T>]) -> JoinError {
   claim match result {
-    :missing_node(id) => nodes_with_id(pieces, id) == 0
+    :missing_node(id) => is_lowest_missing(pieces, id)
     :repeated_node(id) => nodes_with_id(pieces, id) > 1
     else => false
   }

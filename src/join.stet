@@ -32,7 +32,7 @@ JoinError is Shown {
 }
 
 // Restores the tree that some pieces were split from, with the same ids. They may be in any order,
-// but must all have the same label, or all have none.
+// but must all have the same label, or all have none, and as many nodes as piece 0's `tree_size`.
 // It reads the nodes' own weights, and not a piece's total.
 pub fn join<T: Owned + Copy>(take pieces: List<Piece<T>>) -> Tree<T>
     fails JoinError | WeightOverflow {
@@ -43,10 +43,17 @@ pub fn join<T: Owned + Copy>(take pieces: List<Piece<T>>) -> Tree<T>
       if hold_tree(tree, original)
           and share_a_label(original)
           and is_permutation(old pieces, original) {
-        succeeds and identical(result, tree)
+        if expect_more(tree, original) {
+          fails JoinError.missing_node(id) and id == tree.nodes.size
+        } else {
+          succeeds and identical(result, tree)
+        }
       }
     }
   }
+
+  // Whatever it's given, it never makes a smaller tree than piece 0 says that it's from.
+  claim if succeeds { not expect_more(result, old pieces) }
 
   // Whatever it's given, a tree that it returns has all that's in the pieces, and nothing else.
   claim if succeeds {
@@ -98,7 +105,7 @@ pub fn join<T: Owned + Copy>(take pieces: List<Piece<T>>) -> Tree<T>
   // Whatever it's given, what it calls missing or repeated really is.
   claim if fails JoinError.missing(number) { times_given(old pieces, number) == 0 }
   claim if fails JoinError.repeated(number) { times_given(old pieces, number) > 1 }
-  claim if fails JoinError.missing_node(id) { nodes_with_id(old pieces, id) == 0 }
+  claim if fails JoinError.missing_node(id) { is_lowest_missing(old pieces, id) }
   claim if fails JoinError.repeated_node(id) { nodes_with_id(old pieces, id) > 1 }
 
   // Pieces with different labels are never joined, and only they are refused for their labels.
@@ -141,6 +148,12 @@ pub fn join<T: Owned + Copy>(take pieces: List<Piece<T>>) -> Tree<T>
     if every piece in old pieces { is_a_piece_of(tree, piece) } { identical(joined, tree) }
   } by {
     mix_is_same_tree(tree, joined, pieces)
+  }
+
+  // The ids have no gap, so any nodes that were lost are the last ones. Other faults come first.
+  if pieces[0].tree_size is some(size) and joined.nodes.size < size {
+    proof next_id_is_missing(joined, pieces)
+    fail :missing_node(joined.nodes.size)
   }
 
   joined

@@ -11,6 +11,7 @@ fn Tree.lay_out<T: Owned + Copy>(self, children: [List<Id>], plan: Plan) -> List
   claim never panics
   claim terminates
   claim is_packing_of(self, result, plan.limits.capacity, plan.limits.stub)
+  claim record_size(self, result)
   claim every piece in result {
     is_frugal(result, piece, plan.limits.capacity, plan.limits.stub)
   }
@@ -18,10 +19,13 @@ fn Tree.lay_out<T: Owned + Copy>(self, children: [List<Id>], plan: Plan) -> List
   var pages = List<Page>()
   proof pending.top_holds_its_load(@nodes, plan, root)
   nodes = @gather([root], children, plan, edit pages)
-  var pieces: List<Piece<T>> = [Piece { number: 0, parent: none, weight: plan.loads[root], nodes }]
+  var pieces: List<Piece<T>> = [
+    Piece { number: 0, parent: none, weight: plan.loads[root], nodes, tree_size: @nodes.size },
+  ]
+
   prove is_laid(self, plan, pieces[0], pages)
   while pieces.size <= pages.size {
-    invariant are_laid(self, plan, pieces, pages)
+    invariant are_laid(self, plan, pieces, pages) and record_size(self, pieces)
     decreases work_of_pages(@nodes, plan, pages[pieces.size - 1..])
 
     spec before = pages
@@ -47,7 +51,7 @@ fn Tree.piece_for<T: Owned + Copy>(
   claim never panics
   claim terminates
   claim grows_into(old pages, pages) and are_pages(@nodes, plan, pages)
-  claim result.number == number and is_laid(self, plan, result, pages)
+  claim result.number == number and result.tree_size is none and is_laid(self, plan, result, pages)
   claim every later: Size {
     if old pages.size < later <= pages.size { holds_page(result, pages[later - 1].parent, later) }
   }

@@ -35,6 +35,7 @@ pub fn Tree.pack<T: Owned + Copy>(
   claim never panics
   claim terminates
   claim if succeeds { is_packing_of(self, result, capacity, stub_weight) }
+  claim if succeeds { record_size(self, result) }
   claim if succeeds {
     every piece in result {
       is_frugal(result, piece, capacity, stub_weight) and piece.label == label

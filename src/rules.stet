@@ -33,6 +33,20 @@ pub spec fn hold_tree<T: Owned>(tree: Tree<T>, pieces: [Piece<T>]) -> Bool {
     }
 }
 
+// Piece 0 says how many nodes the tree has, and no other piece does.
+pub spec fn record_size<T: Owned>(tree: Tree<T>, pieces: [Piece<T>]) -> Bool {
+  every number, piece in pieces {
+    if number == 0 { piece.tree_size == tree.nodes.size } else { piece.tree_size is none }
+  }
+}
+
+// Piece 0 says that its tree had more nodes than this one has.
+pub spec fn expect_more<T: Owned>(tree: Tree<T>, pieces: [Piece<T>]) -> Bool {
+  any piece in pieces {
+    piece.number == 0 and piece.tree_size is some(size) and size > tree.nodes.size
+  }
+}
+
 // It's the top node of one of a split's pieces.
 pub spec fn is_a_top<T: Owned>(pieces: [Piece<T>], id: Int) -> Bool {
   any piece in pieces { piece.nodes.size > 0 and piece.nodes[0].id == id }
@@ -117,10 +131,13 @@ spec fn keeps_links<T: Owned>(nodes: [Node], pieces: [Piece<T>]) -> Bool {
   }
 }
 
-// These are the original pieces, in their order, except for any values and weights.
+// These are the original pieces, in their order, except for any values and weights. Piece 0 may
+// also lack its `tree_size`, as if it had been stored before that field.
 pub spec fn are_edits_of<T: Owned>(edited: [Piece<T>], original: [Piece<T>]) -> Bool {
-  have_same_links(edited, original)
-    and every number, piece in edited { piece.label == original[number].label }
+  have_same_links(edited, original) and every number, piece in edited {
+    piece.label == original[number].label
+      and (piece.tree_size is none or piece.tree_size == original[number].tree_size)
+  }
 }
 
 spec fn have_same_links<T: Owned>(edited: [Piece<T>], original: [Piece<T>]) -> Bool {
@@ -202,6 +219,11 @@ pub spec fn times_given<T: Owned>(pieces: [Piece<T>], number: Int) -> Int {
 // How many of their nodes have this id.
 pub spec fn nodes_with_id<T: Owned>(pieces: [Piece<T>], id: Int) -> Int {
   pieces.sum(piece => piece.nodes.count(node => node.id == id))
+}
+
+// No node has this id, and some node has each of those below it.
+pub spec fn is_lowest_missing<T: Owned>(pieces: [Piece<T>], id: Int) -> Bool {
+  nodes_with_id(pieces, id) == 0 and every lower in 0..id { nodes_with_id(pieces, lower) > 0 }
 }
 
 pub spec fn has_one_of_each_below<T: Owned>(pieces: [Piece<T>], end: Int) -> Bool {

@@ -10,6 +10,9 @@ part of treecut
 //
 // A packed piece, other than piece 0, has a `run` of `parent`'s children in place of one top node.
 // It may have no nodes, and its `weight` includes its stubs.
+//
+// Piece 0 alone has a `tree_size`, which is how many nodes the whole tree had. Without it, nothing
+// would show that the last ones were lost. A piece that was stored before that field has none.
 pub data Piece<T: Owned> {
   number: Size,
   parent: Id?,
@@ -18,6 +21,7 @@ pub data Piece<T: Owned> {
   label: Text? = none,
   // The box keeps a split's pieces small, and a million of them quick to join.
   run: Box<Run>? = none,
+  tree_size: Size? = none,
 }
 
 // A piece can be stored or sent in either format, if its values can.
@@ -62,7 +66,7 @@ pub fn Tree.split<T: Owned + Copy>(self, capacity: Weight, label: Str? = none) -
     fails Overweight {
   claim never panics
   claim terminates
-  claim if succeeds { are_pieces_of(self, result) }
+  claim if succeeds { are_pieces_of(self, result) and record_size(self, result) }
   claim if succeeds {
     every piece in result { piece.weight <= capacity and piece.label == label }
   }
@@ -131,7 +135,7 @@ pub fn Tree.split_at<T: Owned + Copy>(
 
   claim never panics
   claim terminates
-  claim if succeeds { are_pieces_of(self, result) }
+  claim if succeeds { are_pieces_of(self, result) and record_size(self, result) }
   claim if succeeds {
     every piece in result { piece.weight <= capacity and piece.label == label }
   }
@@ -189,7 +193,8 @@ pub fn Tree.split_into<T: Owned + Copy>(self, count: Int, label: Str? = none) ->
   claim never panics
   claim terminates
   claim succeeds == (1 <= count <= @nodes.count(node => not node.is_pinned))
-  claim if succeeds { are_pieces_of(self, result) and result.size == count }
+  claim if succeeds { are_pieces_of(self, result) and record_size(self, result) }
+  claim if succeeds { result.size == count }
   claim if succeeds {
     every piece in result { piece.label == label }
   }
@@ -233,6 +238,7 @@ fn Tree.pieces<T: Owned + Copy>(self, starts: [Bool]) -> List<Piece<T>> {
   proved require shape.is_cutting(@nodes, starts)
   claim never panics
   claim are_pieces_of(self, result) and result.size == shape.piece_total(starts)
+  claim record_size(self, result)
   claim every piece in result {
     piece.weight == shape.piece_weight(@nodes, starts, piece.nodes[0].id)
   }
@@ -247,6 +253,7 @@ fn Tree.pieces<T: Owned + Copy>(self, starts: [Bool]) -> List<Piece<T>> {
     invariant is_numbered(pieces)
       and (id == 0 or (pieces.size > 0 and pieces[0].nodes[0].id == root))
     invariant every piece in pieces { is_plain(piece) }
+    invariant record_size(self, pieces)
     invariant pieces.sum(piece => piece.nodes.size) == id
     invariant every piece in pieces { piece.weight <= @nodes[..id].sum(done => done.weight) }
     invariant is_placed(pieces, places)
@@ -263,7 +270,8 @@ fn Tree.pieces<T: Owned + Copy>(self, starts: [Bool]) -> List<Piece<T>> {
     above = node.parent.map(parent => places[parent])
     number = if above is some(place) and not starts[id] { place.piece } else { pieces.size }
     if number == pieces.size {
-      pieces.push(Piece { number, parent: node.parent, weight: 0, nodes: [] })
+      tree_size: Size? = if number == 0 { @nodes.size } else { none }
+      pieces.push(Piece { number, parent: node.parent, weight: 0, nodes: [], tree_size })
     }
 
     index = pieces[number].nodes.size

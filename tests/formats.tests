@@ -20,11 +20,16 @@ test "a label is read back as it was written" (label: Text?) {
   }
 }
 
-test "a piece's JSON shows its links" {
-  expect json.encode(path([1, 2, 3]).split(3)[0])
+test "a piece's JSON shows its links, and only piece 0's has the tree's size" {
+  pieces = path([1, 2, 3]).split(3)
+  expect json.encode(pieces[0])
     == `{"number":0,"weight":3,"nodes":[`
       + `{"id":0,"value":"n0","weight":1,"is_pinned":false,"children":[{"here":1}]},`
-      + `{"id":1,"value":"n1","weight":2,"is_pinned":false,"children":[{"stub":1}]}]}`
+      + `{"id":1,"value":"n1","weight":2,"is_pinned":false,"children":[{"stub":1}]}],`
+      + `"tree_size":3}`
+  expect json.encode(pieces[1])
+    == `{"number":1,"parent":1,"weight":3,"nodes":[`
+      + `{"id":2,"value":"n2","weight":3,"is_pinned":false,"children":[]}]}`
 }
 
 // Users keep pieces on disk, and a round trip wouldn't notice a renamed field or case.
@@ -63,7 +68,8 @@ test "a list of pieces that was stored as bytes, before there were labels, can s
   hex = "a2043016766b14c119cee000a1054a2bd85d94917bae19ce0000426e3061c1b9010101"
     + "010001a1054a2bd85d94917bae19ce0001426e31600202"
   stored = codec.from_hex(hex) else panic("the sample is valid hex")
-  expect bytes.try_decode<List<Piece<Text>>>(stored) == path([1, 2]).split(2)
+  expect bytes.try_decode<List<Piece<Text>>>(stored)
+    == path([1, 2]).split(2).map(piece => Piece { ..piece, tree_size: none })
 }
 
 test "packed pieces survive JSON and bytes" (sketch: Sketch) {

@@ -168,27 +168,33 @@ test "values and weights may be changed between splitting and joining" {
   expect join(pieces) fails WeightOverflow {}
 }
 
-// These three are the limit that README.md gives: unlabeled pieces that fit are joined.
-test "another tree's piece is joined if it fits, even into a tree that is neither" {
+// These three show the limit that README.md gives: unlabeled pieces that fit are joined, unless
+// they make a smaller tree than piece 0 came from.
+test "another tree's piece is joined if it fits and is large enough, even into a third tree" {
   ours = path([2, 1, 1]).split(2)
   theirs = star([9, 7, 8]).split(9)
   expect ids(ours) == [[0], [1, 2]] and ids(theirs) == [[0], [1], [2]]
-  expect join([ours[0], theirs[1]]) == path([2, 7])
+  expect join([ours[0], theirs[1]]) fails JoinError.missing_node(2)
+  expect join([ours[0], path([9, 4, 5]).split(9)[1]]) == path([2, 4, 5])
 }
 
-test "a stale piece, from before the tree grew, is joined if it fits" {
+test "a stale piece, from before the tree grew, is joined only with a stale piece 0" {
   var tree = path([2, 1])
   stale = tree.split(2)
   _ = tree.add(1, "n2", 1)
-  expect join([tree.split(2)[0], stale[1]]) == path([2, 1])
+  expect join([tree.split(2)[0], stale[1]]) fails JoinError.missing_node(2)
+  expect join(stale) == path([2, 1])
 }
 
-test "the loss of the last node goes unnoticed only if its link is lost too" {
+test "the loss of the last node goes unnoticed only if its link and the tree's size are too" {
   var pieces = path([1, 2, 3]).split(6)
   _ = pieces[0].nodes.pop()
   expect join(pieces) fails JoinError.mismatched(0)
 
   _ = pieces[0].nodes[1].children.pop()
+  expect join(pieces) fails JoinError.missing_node(2)
+
+  pieces[0].tree_size = none
   expect join(pieces) == path([1, 2])
 }
 
@@ -296,7 +302,8 @@ test "a node that's said to be missing or repeated really is" (
   spare: u8,
   changes: List<Damage>,
 ) {
-  original = pieces_of(tree_of(sketch), spare)
+  tree = tree_of(sketch)
+  original = pieces_of(tree, spare)
   var pieces = copy original
   for change in changes {
     var once = copy original
@@ -306,7 +313,10 @@ test "a node that's said to be missing or repeated really is" (
       held = ids(given).flat_map(listed => listed)
       _ = join(given) catch JoinError(fault) {
         if fault is :repeated_node(id) { expect held.count(other => other == id) > 1 }
-        if fault is :missing_node(id) { expect not held.has(id) and held.any(other => other > id) }
+        if fault is :missing_node(id) {
+          expect not held.has(id) and (id < tree.nodes.size or held.any(other => other > id))
+          expect every lower in 0..id { held.has(lower) }
+        }
       }
     }
   }
@@ -334,6 +344,38 @@ test "a label that all the pieces share changes no tree and no error" (
       expect outcome(given.map(piece => Piece { ..piece, label })) == outcome(given)
     }
   }
+}
+
+test "the tree's size changes no error, and refuses only a tree that's smaller" (
+  sketch: SmallSketch,
+  spare: u8,
+  changes: List<Damage>,
+) {
+  tree = tree_of(sketch)
+  original = pieces_of(tree, spare)
+  var pieces = copy original
+  for change in changes {
+    var once = copy original
+    damage(edit once, change)
+    damage(edit pieces, change)
+    for given in [once, pieces] {
+      unsized = outcome(given.map(piece => Piece { ..piece, tree_size: none }))
+      if unsized.0 is some(joined) and joined.nodes.size < tree.nodes.size {
+        size = joined.nodes.size
+        expect join(given) fails JoinError.missing_node(size)
+      } else {
+        expect outcome(given) == unsized
+      }
+    }
+  }
+}
+
+test "weights that overflow are reported ahead of a lost last node" {
+  var pieces = path([1, 1, 1]).split(3)
+  _ = pieces[0].nodes.pop()
+  _ = pieces[0].nodes[1].children.pop()
+  pieces[0].nodes[1].weight = Int.max_value()
+  expect join(pieces) fails WeightOverflow {}
 }
 
 expect "{JoinError.missing(3)}" == "piece 3 is missing"

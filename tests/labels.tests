@@ -40,12 +40,13 @@ test "a stale page is refused if each version has its own label" {
   expect join(fresh) == path([2, 1, 1])
 }
 
-test "a stale page is still joined if the versions share a label, or have none" {
+test "if versions share a label, or have none, a stale page is refused only if it lacks nodes" {
   label: Text? = each(none, "v1")
   var tree = path([2, 1])
   stale = tree.split(2, label)
   _ = tree.add(1, "n2", 1)
-  expect join([tree.split(2, label)[0], stale[1]]) == path([2, 1])
+  expect join([tree.split(2, label)[0], stale[1]]) fails JoinError.missing_node(2)
+  expect join([path([2, 2]).split(2, label)[0], stale[1]]) == path([2, 1])
 }
 
 test "pieces that share a label may be changed, but not lost or repeated" {

@@ -104,6 +104,7 @@ pub fn expect_pieces_of(tree: Tree<Text>, pieces: [Piece<Text>]) {
     expect piece.number == number and piece.weight == piece.nodes.sum(node => node.weight)
     expect piece.parent == tree.nodes[piece.nodes[0].id].parent
     expect piece.run is none
+    expect piece.tree_size == if number == 0 { some(tree.nodes.size) } else { none }
     expect not piece.nodes.is_empty() and piece.nodes.map(node => node.id).is_sorted()
   }
 }

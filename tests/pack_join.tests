@@ -138,7 +138,10 @@ test "damage is blamed truly, or else the tree has all that the pieces hold" (
             })
           }
           :repeated_node(id) => { expect held.count(other => other == id) > 1 }
-          :missing_node(id) => { expect not held.has(id) and held.any(other => other > id) }
+          :missing_node(id) => {
+            expect not held.has(id) and (id < tree.nodes.size or held.any(other => other > id))
+            expect every lower in 0..id { held.has(lower) }
+          }
           :missing(number) => { expect pieces.all(piece => piece.number != number) }
           :repeated(number) => { expect pieces.count(piece => piece.number == number) > 1 }
           :mixed_labels(_) => panic("no piece has a label")

@@ -145,6 +145,7 @@ pub fn expect_packing_of(tree: Tree<Text>, pieces: [Piece<Text>], capacity: Int,
     }
 
     expect piece.weight == weight and weight <= capacity
+    expect piece.tree_size == if piece.number == 0 { some(tree.nodes.size) } else { none }
     for node in piece.nodes {
       reached = reach(pieces, piece.number, node.children)
       var log = 0
