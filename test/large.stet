@@ -68,7 +68,7 @@ fn try_count(shape: Shape, tree: Tree<Int>, count: Int) {
   )
 }
 
-// A wrong id is the last fault that `join` looks for, so this takes it through all of its checks.
+// `join` looks for a wrong id only after every link, so this takes it through all of those checks.
 fn try_damage(shape: Shape, tree: Tree<Int>) {
   var pieces = tree.split_into(600_000)
   for edit piece in pieces {
@@ -77,6 +77,20 @@ fn try_damage(shape: Shape, tree: Tree<Int>) {
     }
   }
 
+  try_missing("{shape} with a wrong id", pieces)
+}
+
+fn try_lost_last_node() {
+  (tree, _) = Tree.from_rows(rows_of(:path))
+  var pieces = tree.split(100)
+  check(pieces.size == 10_000, "the number of a path's pieces")
+  _ = pieces[9_999].nodes.pop()
+  pieces[9_999].nodes[98].children.clear()
+  try_missing("path without its last node", pieces)
+}
+
+// Checks that `join` refuses these pieces, and names the tree's last node as missing.
+fn try_missing(what: Str, take pieces: List<Piece<Int>>) {
   start = Clock.monotonic()
   is_named = {
     _ = join(pieces)
@@ -85,8 +99,8 @@ fn try_damage(shape: Shape, tree: Tree<Int>) {
     fault == :missing_node(size - 1)
   }
 
-  check(is_named, "the missing node")
-  Console.print("{shape} with a wrong id: join {(Clock.monotonic() - start).ms()} ms")
+  check(is_named, "the missing node of the {what}")
+  Console.print("{what}: join {(Clock.monotonic() - start).ms()} ms")
 }
 
 // Checks that `join` refuses these pieces for their labels, with just these entries and message.
@@ -137,5 +151,6 @@ fn main() {
     try_damage(shape, tree)
   }
 
+  try_lost_last_node()
   try_stale_pages()
 }
