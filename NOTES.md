@@ -31,6 +31,7 @@
 13. Whenever I get pieces, every node that I listed starts one.
 14. Joining never gives me fewer nodes than were in the tree that piece 0 came from, unless that
     piece was stored before it had a `tree_size`, or that field has been altered.
+15. A program that says `must not panic` can use every call, and be released.
 
 ## Other rules
 - A number of pieces is exact, and isn't an upper limit, even where fewer pieces would be as light.

@@ -237,6 +237,9 @@ pattern that lists every field of `Piece` needs `label`.
 Each call under [Calls](#calls), and `children` and `most_pieces`, ends without a panic on any
 arguments of its types. That leaves out a negative weight or capacity.
 
+A program that says `must not panic` can use every call. Its first release proves that again, for
+its own type of value, which takes about a minute.
+
 An *uncuttable group* is a set of nodes that are pinned together, or one node that's pinned to no
 other.
 
@@ -325,6 +328,8 @@ other.
 - The wording of every error.
 - The evenness of the pieces other than the heaviest.
 - The examples above build, and print what's shown, in a new project that adds the package.
+- A program that says `must not panic`, and makes every call, can be released. That's tried for five
+  types of value.
 
 The tests also compare all three splits, and packing's refusals, with a search of all the ways to cut
 or pack trees of up to ten nodes.

@@ -49,7 +49,10 @@ fn tightest_cuts(groups: Groups, count: Int) -> List<Bool> {
   claim is_cutting(nodes, result) and piece_total(result) <= count
   claim is_lightest(nodes, result, count)
 
-  var low: Weight = 0, high: Weight = groups.nodes.sum(node => node.weight)
+  // With `sum` here, a caller's `must not panic` can't rule out an overflow.
+  var low: Weight = 0, high: Weight = 0
+  for node in groups.nodes { high += node.weight }
+
   var best = List.filled(groups.nodes.size, false)
   best[0] = true
   proof first_bounds(nodes, best, count)

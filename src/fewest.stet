@@ -7,7 +7,7 @@ import ../proofs/settling {
   settle_one_more,
 }
 import ./groups { Groups }
-import ./shape { Id, Weight, is_cutting }
+import ./shape { Id, Weight, is_cutting, max_weight }
 
 // It adds to the cuts that are given. A group that's over the capacity by itself gets a piece with
 // no other weight in it.
@@ -49,7 +49,7 @@ fn shed(
 ) -> Weight {
   proved require loads.size == starts.size and has_no_repeats(children)
   proved require every child in children { child < starts.size and not starts[child] }
-  proved require weight + children.sum(child => loads.get(child) else 0) <= Int.max_value()
+  proved require weight + children.sum(child => loads.get(child) else 0) <= max_weight
   claim never panics
   claim is_shed(weight, children, loads, capacity, old starts, starts, result)
 

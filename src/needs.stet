@@ -6,7 +6,7 @@ import ../proofs/totals {
 }
 import ./shape {
   Id, Node, Weight, are_children, are_members, ended_need, group_need, has_int_total, is_tree,
-  node_need, stretch_before, stretches_need, weights_below, whole_weight,
+  max_weight, node_need, stretch_before, stretches_need, weights_below, whole_weight,
 }
 
 // It's indexed by Id, and is 0 for a pinned node, which isn't a group.
@@ -58,7 +58,7 @@ pub fn group_needs(
 
 fn sum_at(ids: [Id], weights: [Weight]) -> Weight {
   proved require every id in ids { id < weights.size }
-  proved require ids.sum(id => weights.get(id) else 0) <= Int.max_value()
+  proved require ids.sum(id => weights.get(id) else 0) <= max_weight
   claim never panics
   claim result == ids.sum(id => weights.get(id) else 0)
 
@@ -76,7 +76,7 @@ pub fn weights_of(nodes: [Node], children: [Id], weights: [Weight]) -> List<Weig
 }
 
 fn need_of_stretches(weights: [Weight?], stub_weight: Weight) -> Weight {
-  proved require weights.sum(weight => weight else 0) <= Int.max_value()
+  proved require weights.sum(weight => weight else 0) <= max_weight
   claim result == stretches_need(weights, stub_weight)
 
   var need: Weight = 0, stretch: Weight = 0

@@ -6,7 +6,7 @@ import ../proofs/paging {
   is_stretch, is_tight, join_lists, lists_all, relist_more, repage_more, slice_is_list, total,
   two_stubs_cost,
 }
-import ./shape { Weight, ended_need, stretch_before, stretches_need }
+import ./shape { Weight, ended_need, max_weight, stretch_before, stretches_need }
 
 // Any piece has room for two stubs, so an index page always shortens a list.
 pub data Limits { capacity: Weight, stub: Weight } where stub <= capacity - stub
@@ -21,7 +21,7 @@ fn Entry.cost(self, limits: Limits) -> Weight {
 }
 
 pub fn cost_of(entries: [Entry], limits: Limits) -> Weight {
-  proved require total(entries, limits) <= Int.max_value()
+  proved require total(entries, limits) <= max_weight
   claim result == total(entries, limits)
 
   var sum: Weight = 0
@@ -36,7 +36,7 @@ pub fn cost_of(entries: [Entry], limits: Limits) -> Weight {
 
 // Lists the children so that no stretch of unpinned ones costs more than one stub.
 pub fn lightest_list(loads: [Weight?], limits: Limits) -> List<Entry> {
-  proved require loads.sum(load => load else 0) <= Int.max_value()
+  proved require loads.sum(load => load else 0) <= max_weight
   proved require every load in loads { (load else 0) <= limits.capacity }
   claim never panics
   claim terminates
@@ -70,7 +70,7 @@ pub fn lightest_list(loads: [Weight?], limits: Limits) -> List<Entry> {
 // makes a level of index pages, and at least halves the number of stubs.
 fn add_stretch(edit list: List<Entry>, take stretch: List<Entry>, limits: Limits) {
   proved require is_list(list, limits) and is_list(stretch, limits) and has_no_stubs(stretch)
-  proved require total(stretch, limits) <= Int.max_value()
+  proved require total(stretch, limits) <= max_weight
   proved require if list.last() is some(last) {
     last.page is none and (stretch.size == 0 or last.to == stretch[0].from)
   }

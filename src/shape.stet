@@ -3,6 +3,10 @@
 pub type Id = Size
 pub type Weight = Int where it >= 0
 
+// A `proved require` has to use this in place of `Int.max_value()`. With the call, it's only proved
+// given that the call returns, which isn't enough for a caller's `must not panic`.
+pub const max_weight: Weight = Int.max_value()
+
 // A pinned node always stays in the same piece as its parent. Only the root has no parent.
 pub data Node { parent: Id?, weight: Weight, is_pinned: Bool }
 
@@ -16,9 +20,7 @@ pub spec fn is_tree(nodes: [Node]) -> Bool {
 }
 
 // The weights add up to an Int, so no sum of some of them can overflow.
-pub spec fn has_int_total(nodes: [Node]) -> Bool {
-  nodes.sum(node => node.weight) <= Int.max_value()
-}
+pub spec fn has_int_total(nodes: [Node]) -> Bool { nodes.sum(node => node.weight) <= max_weight }
 
 // The claims speak of a way to cut a tree as a list `starts`, indexed by Id, that says which nodes
 // start a piece. The root always does, and any other node does if the link to its parent is cut.
