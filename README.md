@@ -58,8 +58,14 @@ a negative Int for one panics. If yours might be negative, check it first with `
 |-|-|
 | `split` | Each piece has to be one connected subtree, you want the fewest, and links take no room. |
 | `split_at` | As for `split`, and some nodes, such as chapters, each have to start a piece. |
-| `split_into` | You have a number of workers, and want to share the tree evenly among them. |
+| `split_into` | You have a number of workers, each needs one connected subtree, and the heaviest should be as light as it can be. The shares needn't be even. |
 | `pack` | Pieces are pages or messages of a fixed size, and a node may have many children, or links take room. `split` gives each child that it cuts off a piece of its own, however small. |
+
+**`split_into` can't share out a wide tree.** A root with 1,000 leaves, all of weight 1, gives four
+workers 998, 1, 1 and 1, and no connected pieces do better. [Packing](#packing) serves such a tree,
+since siblings can share a piece: `pack(251, stub_weight: 0)` gives 248, 251, 251 and 251. It takes
+a capacity and not a count, so start from the total weight divided by the number of workers, and
+raise that if it's refused or makes too many pieces.
 
 ## Pieces
 
@@ -326,7 +332,7 @@ other.
   `WeightOverflow` only for their weight.
 - Neither `tree_size` nor a label that all the pieces share changes which of those errors it gives.
 - The wording of every error.
-- The evenness of the pieces other than the heaviest.
+- The evenness of the pieces other than the heaviest, and the shares of the tree with 1,000 leaves.
 - The examples above build, and print what's shown, in a new project that adds the package.
 - A program that says `must not panic`, and makes every call, can be released. That's tried for five
   types of value.

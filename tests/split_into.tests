@@ -11,6 +11,12 @@ test "one huge node doesn't leave the other pieces uneven" {
   expect weights(path([100, 1, 1, 1, 1, 1, 1, 1, 1, 1]).split_into(4)) == [100, 3, 3, 3]
 }
 
+test "a wide tree can't be split evenly, but can be packed evenly" {
+  tree = star(List.filled(1001, 1))
+  expect weights(tree.split_into(4)) == [998, 1, 1, 1]
+  expect weights(tree.pack(251, stub_weight: 0)) == [248, 251, 251, 251]
+}
+
 test "a spare piece halves one of the heaviest" {
   tree = path(List.filled(36, 1))
   expect weights(tree.split_into(6)) == [6, 6, 6, 6, 6, 6]
