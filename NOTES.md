@@ -1,10 +1,5 @@
 # Notes
 
-## Open questions
-- What should happen if I list a node that I also pinned? It can't start a piece unless its link is
-  cut, so no pieces keep both rule 3 and rule 13. For now the split is refused, and names the lowest
-  such node. An unknown id is reported ahead of that, and so is a group that's too heavy.
-
 ## Rules that must always hold
 1. Every node lands in exactly one piece. Each piece of a split is connected, though a packed one
    needn't be.
@@ -32,6 +27,8 @@
 14. Joining never gives me fewer nodes than were in the tree that piece 0 came from, unless that
     piece was stored before it had a `tree_size`, or that field has been altered.
 15. A program that says `must not panic` can use every call, and be released.
+16. If I list a node that I pinned, the split is refused, and names the lowest such node. An unknown
+    id, or a group that's too heavy, is reported first.
 
 ## Other rules
 - A number of pieces is exact, and isn't an upper limit, even where fewer pieces would be as light.
