@@ -59,7 +59,5 @@ proof fn next_id_is_missing<T: Owned>(tree: Tree<T>, pieces: [Piece<T>]) {
 
   prove every place: Place {
     if id_at(pieces, place) >= 0 { nodes_with_id(pieces, id_at(pieces, place)) > 0 }
-  } by {
-    prove pieces[place.piece].nodes.count(node => node.id == id_at(pieces, place)) > 0
   }
 }

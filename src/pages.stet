@@ -54,7 +54,6 @@ pub fn lightest_list(loads: [Weight?], limits: Limits) -> List<Entry> {
     entry = Entry { from: at, to: at + 1, weight: load else 0 }
     if load is none {
       add_stretch(edit list, stretch, limits)
-      proof join_lists(list, [entry], limits)
       list.push(entry)
       stretch = []
     } else {
