@@ -150,17 +150,6 @@ pub spec fn entry_size(entry: Entry) -> Int {
 
 pub spec fn size_of(entries: [Entry]) -> Int { entries.sum(entry => entry_size(entry)) }
 
-pub proof fn join_lists(first: [Entry], second: [Entry], limits: Limits) {
-  require is_list(first, limits), is_list(second, limits)
-  require if first.size > 0 and second.size > 0 {
-    first[first.size - 1].to == second[0].from
-      and are_apart(first[first.size - 1], second[0], limits)
-  }
-
-  claim is_list(first + second, limits)
-  claim total(first + second, limits) == total(first, limits) + total(second, limits)
-}
-
 pub proof fn two_stubs_cost(entries: [Entry], at: Int, limits: Limits) {
   require 0 <= at < entries.size
   claim total(entries, limits)

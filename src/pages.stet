@@ -3,8 +3,7 @@
 
 import ../proofs/paging {
   are_light, carry, cost, covers, has_no_stubs, is_list, is_relisted, is_repaged, is_sound,
-  is_stretch, is_tight, join_lists, lists_all, relist_more, repage_more, slice_is_list, total,
-  two_stubs_cost,
+  is_stretch, is_tight, lists_all, relist_more, repage_more, slice_is_list, total, two_stubs_cost,
 }
 import ./shape { Weight, ended_need, max_weight, stretch_before, stretches_need }
 
