@@ -202,9 +202,9 @@ whole weight with all that's below it, whichever is less. If any group needs mor
 `mismatched`.
 
 Pieces that were stored before there was packing still read, and the JSON of a split's piece doesn't
-mention a run. But a program that was built before then can't use packed pieces, or read the bytes of any
-piece that's written now, so upgrade the readers first. A `match` on every case of `Child` needs
-`:run`, and a pattern that lists every field of `Piece` needs `run`.
+mention a run. But a program that was built before then can't use packed pieces, or read the bytes
+of any piece that's written now, so upgrade the readers first. A `match` on every case of `Child`
+needs `:run`, and a pattern that lists every field of `Piece` needs `run`.
 
 ## Labels
 
@@ -229,9 +229,9 @@ label can still go unnoticed. If every page is stale, they join into the old tre
 tell, by reading `piece.label`.
 
 Pieces that were stored before there were labels still read, and have none. The JSON of a piece with
-no label doesn't mention one. But a program that was built before then can't read the bytes of any piece
-that's written now, and drops the label from JSON, so upgrade the readers first. Calls without a
-label work as they did, though a `match` on every case of `JoinError` needs the new case, and a
+no label doesn't mention one. But a program that was built before then can't read the bytes of any
+piece that's written now, and drops the label from JSON, so upgrade the readers first. Calls without
+a label work as they did, though a `match` on every case of `JoinError` needs the new case, and a
 pattern that lists every field of `Piece` needs `label`.
 
 ## What's proved
