@@ -25,6 +25,15 @@ test "joining in any order restores the tree" (sketch: Sketch, spare: u8, seed: 
   expect join(shuffled(pieces_of(tree, spare), seed)) == tree
 }
 
+test "a joined tree can grow, and be split again" {
+  var tree = join(path([1, 1, 1, 1, 1, 1]).split(3))
+  id = tree.add(5, "n6", 1)
+  expect id == 6 and tree.total_weight == 7
+
+  pieces = tree.split(3)
+  expect ids(pieces) == [[0], [1, 2, 3], [4, 5, 6]] and pieces[0].tree_size == 7
+}
+
 test "a lost piece is named, and so is a repeated one" (sketch: SmallSketch, spare: u8, seed: u64) {
   pieces = pieces_of(tree_of(sketch), spare)
   for number, piece in pieces {

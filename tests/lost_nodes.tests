@@ -148,6 +148,16 @@ test "only piece 0's word on the tree's size counts" {
   expect join(pieces) == path([1, 1])
 }
 
+test "a tree's size that has been altered is refused only if it's too large" {
+  tree = path([1, 1, 1, 1, 1, 1])
+  var pieces = tree.split(3)
+  pieces[0].tree_size = each(7, 1 << 56)
+  expect join(pieces) fails JoinError.missing_node(6)
+
+  pieces[0].tree_size = each(0, 5)
+  expect join(pieces) == tree
+}
+
 // Cuts a tree in each of the four ways.
 fn cuts_of(tree: Tree<Text>, pick: u8) -> List<List<Piece<Text>>> {
   (stub_weight, id) = (Int(pick) % 3, Int(pick) % tree.nodes.size)

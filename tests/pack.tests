@@ -34,6 +34,25 @@ test "a pinned child stays, and has a stub on either side" {
   expect weights(pinned_in_the_middle(0).pack(9, 1)) == [9, 6]
 }
 
+test "a refusal says how large the pinned group is, and where" {
+  message = {
+    _ = pinned_in_the_middle(3).pack(9, 1)
+    "packed"
+  } catch refusal {
+    "{refusal}"
+  }
+
+  expect message
+    == "the group of 2 nodes pinned together at node 0 needs 10 with what stands for its children, "
+      + "which is over the capacity of 9"
+}
+
+test "a lone weightless node packs at a capacity of 0" {
+  pieces = path([0]).pack(0, 0)
+  expect ids(pieces) == [[0]] and weights(pieces) == [0]
+  expect pieces[0].run is none and pieces[0].tree_size == 1
+}
+
 test "a piece may hold only stubs" {
   pieces = star([8, 10, 10, 10, 10]).pack(10, 2)
   expect ids(pieces) == [[0], [], [1], [2], [3], [4]]

@@ -1,8 +1,8 @@
 // Joining what packing made, after it has been changed, lost, mixed or damaged.
 
 import random
-import treecut { Child, JoinError, LabelEntry, Piece, Tree, join }
-import ./model { SmallSketch, ids, star }
+import treecut { Child, JoinError, LabelEntry, Piece, Tree, WeightOverflow, join }
+import ./model { SmallSketch, ids, path, star }
 import ./pack_model { expect_links_of, least_capacity, lists_in, trees_of }
 
 // The first tree of the ticket's case 3, whose piece 1 has only stubs.
@@ -35,6 +35,49 @@ test "an index page that's lost, repeated, miscounted or stale is refused" {
   ]
 
   expect join(pieces) fails JoinError.mixed_labels(entries)
+}
+
+test "a node that's lost from a run is blamed on each piece that still counts it, and then on none" {
+  var pieces = star([9, 3, 3, 3]).pack(10, 1)
+  _ = pieces[1].nodes.pop()
+  if edit pieces[1].run is some(run) { _ = run.children.pop() }
+  expect join(pieces) fails JoinError.mismatched(1)
+
+  if edit pieces[1].run is some(run) { (run.count, run.last) = (2, 2) }
+  expect join(pieces) fails JoinError.mismatched(0)
+
+  pieces[0].nodes[0].children = [:run(1, 2)]
+  expect join(pieces) fails JoinError.missing_node(3)
+}
+
+test "a split's pieces don't stand in for packed ones, or the other way around" {
+  tree = star([9, 3, 3, 3])
+  (split, pages) = (tree.split(10), tree.pack(10, 1))
+  expect split.size == 4 and pages.size == 2
+  expect join([split[0], pages[1]]) fails JoinError.missing(2)
+  expect join([split[0], pages[1], split[2], split[3]]) fails JoinError.mismatched(0)
+  expect join([pages[0], split[1]]) fails JoinError.mismatched(0)
+  expect join([pages[0], split[1], split[2], split[3]]) fails JoinError.mismatched(2)
+}
+
+// Gives node 1 a weight that overflows, and one node another link.
+fn overflowing(take pieces: List<Piece<Text>>, id: Int, link: Child) -> List<Piece<Text>> {
+  for edit piece in pieces {
+    for edit node in piece.nodes {
+      if node.id == 1 { node.weight = Int.max_value() }
+      if node.id == id { node.children.push(link) }
+    }
+  }
+
+  pieces
+}
+
+test "an overflow is reported ahead of a later bad link, unless the pieces are packed" {
+  tree = path([1, 1, 1, 1, 1, 1])
+  link = each(Child.here(9), :run(1, 1))
+  expect join(overflowing(tree.split(3), 5, link)) fails WeightOverflow {}
+  expect join(overflowing(tree.split(3), 0, link)) fails JoinError.mismatched(0)
+  expect join(overflowing(tree.pack(4, 1), 5, link)) fails JoinError.mismatched(1)
 }
 
 fn packed(tree: Tree<Text>, pick: Int) -> List<Piece<Text>> {

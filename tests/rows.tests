@@ -1,5 +1,6 @@
+import json { Json }
 import random
-import treecut { Row, RowsError, Tree, WeightOverflow }
+import treecut { Piece, Row, RowsError, Tree, WeightOverflow, join }
 import ./model { Sketch, tree_of }
 
 fn rows_under(parents: [Int?]) -> List<Row<Text>> {
@@ -18,6 +19,24 @@ test "children may come before their parents, and keep their order" {
 test "a node's descendants come before its next sibling" {
   (_, ids) = Tree.from_rows(rows_under([none, 0, 0, 1, 3, 2]))
   expect ids == [0, 1, 4, 2, 3, 5]
+}
+
+data Heading { title: Text, page: Int }
+
+Heading is Json
+
+test "rows of the caller's own type are split at a row's id, sent as JSON and joined" {
+  parents: List<Int?> = [2, 3, 3, none]
+  headings = List.filled_by(4, row => Heading { title: "r{row}", page: row })
+  rows = List.filled_by(4, row => Row { parent: parents[row], value: headings[row], weight: 1 })
+  (tree, ids) = Tree.from_rows(rows)
+  expect ids == [3, 1, 2, 0]
+
+  pieces = tree.split_at([ids[2]], 10)
+  expect pieces.map(piece => piece.nodes.map(node => node.value.page)) == [[3, 1], [2, 0]]
+
+  arrived = pieces.map(piece => json.decode<Piece<Heading>>(json.encode(piece)))
+  expect join(arrived.reversed()) == tree
 }
 
 test "rows that aren't a tree are refused" {
