@@ -2,8 +2,8 @@ import bytes
 import codec
 import json
 import treecut { Child, Piece, PieceNode, Run, join }
-import ./model { Sketch, path, star, tree_of }
-import ./pack_model { least_capacity, trees_of }
+import ./pack_model { least_capacity }
+import ./trees { Sketch, path, star, tree_of, trees_of }
 
 test "pieces that were sent as JSON or as bytes join again" (sketch: Sketch, pick: u8) {
   tree = tree_of(sketch)

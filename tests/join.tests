@@ -1,6 +1,8 @@
 import random
 import treecut { Child, JoinError, Piece, PieceNode, Tree, WeightOverflow, join, root }
-import ./model { Sketch, SmallSketch, expect_pieces_of, ids, path, star, tree_of }
+import ./helpers { ids }
+import ./model { expect_pieces_of }
+import ./trees { Sketch, SmallSketch, path, star, tree_of }
 
 // Splits a tree at a capacity that's a little over the least that will do.
 fn pieces_of(tree: Tree<Text>, spare: u8) -> List<Piece<Text>> {

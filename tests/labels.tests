@@ -1,6 +1,7 @@
 import treecut { JoinError, LabelEntry, Piece, WeightOverflow, join }
-import ./model { Sketch, label_entries, path, star, tree_of }
+import ./model { label_entries }
 import ./routes { Route, sent }
+import ./trees { Sketch, path, star, tree_of }
 
 fn relabeled(pieces: [Piece<Text>], label: Text?) -> List<Piece<Text>> {
   pieces.map(piece => Piece { ..piece, label })

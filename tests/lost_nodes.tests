@@ -4,9 +4,10 @@ import bytes
 import codec
 import json
 import treecut { Child, JoinError, LabelEntry, Piece, Tree, join, root }
-import ./model { Sketch, ids, path, star, tree_of }
+import ./helpers { ids }
 import ./pack_model { least_capacity }
 import ./routes { Route, sent }
+import ./trees { Sketch, path, star, tree_of }
 
 // Takes a leaf out of its piece, along with the link to it. Its parent has to be in that piece.
 fn lose(edit pieces: [Piece<Text>], id: Int) {

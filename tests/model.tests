@@ -1,44 +1,7 @@
-// Trees to test with, and a slow model that tries every way to cut one. The model is written from
-// SPEC.md, and calls nothing of the package's.
+// What splitting and joining should give, with a slow search of every way to cut a tree. It's
+// written from SPEC.md and README.md, and calls nothing of the package's.
 
-import treecut { Child, LabelEntry, Node, Piece, Tree, Weight, root }
-
-// Small weights make ties and zeros common.
-pub type Light = Int where 0 <= it <= 6
-
-// `pick` chooses among the nodes so far. A quarter of the links are pinned.
-pub data Twig { pick: u8, weight: Light, pin: u8 }
-pub data Sketch { root_weight: Light, twigs: List<Twig> }
-
-// This has few enough links to try every set of them.
-pub type SmallSketch = Sketch where it.twigs.size <= 9
-
-pub fn tree_of(sketch: Sketch) -> Tree<Text> {
-  var tree = Tree<Text>.new("n0", sketch.root_weight)
-  for twig in sketch.twigs {
-    size = tree.nodes.size
-    _ = tree.add(Int(twig.pick) % size, "n{size}", twig.weight, twig.pin % 4 == 3)
-  }
-
-  tree
-}
-
-pub fn path(weights: [Weight]) -> Tree<Text> {
-  var tree = Tree<Text>.new("n0", weights[0])
-  for id in 1..weights.size { _ = tree.add(id - 1, "n{id}", weights[id]) }
-  tree
-}
-
-// The first weight is the center's.
-pub fn star(weights: [Weight]) -> Tree<Text> {
-  var tree = Tree<Text>.new("n0", weights[0])
-  for id in 1..weights.size { _ = tree.add(root, "n{id}", weights[id]) }
-  tree
-}
-
-pub fn ids(pieces: [Piece<Text>]) -> List<List<Int>> {
-  pieces.map(piece => piece.nodes.map(node => Int(node.id)))
-}
+import treecut { LabelEntry, Node, Piece, Tree, root }
 
 // `runner_up` is the weight of the second heaviest piece, or 0 if there's just one.
 pub data Outcome { count: Int, heaviest: Int, runner_up: Int, lightest: Int }

@@ -1,7 +1,8 @@
 import random
 import treecut { HeavyStub, NoRoom, Piece, Tree, Weight, join, root }
-import ./model { Sketch, SmallSketch, ids, path, star }
-import ./pack_model { expect_packing_of, least_capacity, lightest_packing, neediest, trees_of }
+import ./helpers { ids }
+import ./pack_model { expect_packing_of, least_capacity, lightest_packing, neediest }
+import ./trees { Sketch, SmallSketch, path, star, trees_of }
 
 fn weights(pieces: [Piece<Text>]) -> List<Int> { pieces.map(piece => Int(piece.weight)) }
 

@@ -2,10 +2,11 @@
 
 import random
 import treecut { Child, JoinError, LabelEntry, Piece, Tree, WeightOverflow, join }
-import ./model { SmallSketch, ids, path, star }
-import ./pack_model { expect_links_of, least_capacity, lists_in, trees_of }
+import ./helpers { ids }
+import ./pack_model { expect_links_of, least_capacity, lists_in }
+import ./trees { SmallSketch, path, star, trees_of }
 
-// The first tree of the ticket's case 3, whose piece 1 has only stubs.
+// Four leaves that each fill a page. Piece 1 is their index, and has only stubs.
 fn indexed(label: Str) -> List<Piece<Text>> { star([8, 10, 10, 10, 10]).pack(10, 2, label) }
 
 test "a worker's changes to packed pieces are in the tree" {

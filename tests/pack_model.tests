@@ -1,18 +1,6 @@
-// What packing should give, written from the ticket. It calls nothing of the package's.
+// What packing should give, written from README.md. It calls nothing of the package's.
 
 import treecut { Child, NoRoom, Node, Piece, Tree, Weight, root }
-import ./model { Sketch, Twig, tree_of }
-
-// Each sketch gives a bushy tree, and a wide one whose nodes mostly hang from the first few.
-pub fn trees_of(sketch: Sketch) -> List<Tree<Text>> {
-  wide = sketch.twigs.map(twig => Twig {
-    ..twig,
-    pick: if twig.pick % 8 < 6 { 0 } else { twig.pick % 3 },
-    pin: if twig.pin % 16 == 3 { 3 } else { 0 },
-  })
-
-  [tree_of(sketch), tree_of(Sketch { ..sketch, twigs: wide })]
-}
 
 fn children_of(nodes: [Node], parent: Int) -> List<Int> {
   List.filled_by(nodes.size, id => Int(id)).filter(id => nodes[id].parent == parent)

@@ -1,7 +1,7 @@
 import json { Json }
 import random
 import treecut { Piece, Row, RowsError, Tree, WeightOverflow, join }
-import ./model { Sketch, tree_of }
+import ./trees { Sketch, tree_of }
 
 fn rows_under(parents: [Int?]) -> List<Row<Text>> {
   List.filled_by(parents.size, row => Row<Text> {

@@ -1,7 +1,7 @@
 // Joining packed pieces that are written out by hand.
 
 import treecut { Child, JoinError, Piece, PieceNode, Run, join }
-import ./model { star }
+import ./trees { star }
 
 fn node(id: Size, take children: List<Child> = []) -> PieceNode<Text> {
   PieceNode { id, value: "n{id}", weight: 1, is_pinned: false, children }

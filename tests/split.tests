@@ -1,5 +1,7 @@
 import treecut { Overweight, Tree, root }
-import ./model { Sketch, SmallSketch, expect_pieces_of, ids, outcomes, path, star, tree_of }
+import ./helpers { ids }
+import ./model { expect_pieces_of, outcomes }
+import ./trees { Sketch, SmallSketch, path, star, tree_of }
 
 test "a tree that fits exactly stays whole" {
   expect ids(path([1, 2, 3]).split(6)) == [[0, 1, 2]]

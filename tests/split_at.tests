@@ -2,7 +2,9 @@ import bytes
 import json
 import random
 import treecut { JoinError, Overweight, Piece, PinnedNode, Tree, UnknownNode, Weight, join, root }
-import ./model { Sketch, SmallSketch, expect_pieces_of, ids, outcomes, path, star, tree_of }
+import ./helpers { ids }
+import ./model { expect_pieces_of, outcomes }
+import ./trees { Sketch, SmallSketch, path, star, tree_of }
 
 fn weights(pieces: [Piece<Text>]) -> List<Int> { pieces.map(piece => Int(piece.weight)) }
 
