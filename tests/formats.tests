@@ -1,23 +1,27 @@
 import bytes
 import codec
 import json
-import treecut { Child, Piece, PieceNode, Run, join }
-import ./pack_model { least_capacity }
+import treecut { Child, Piece, PieceNode, Run, Tree, join }
+import ./pack_model { least_pack_capacity }
+import ./routes { Route, sent }
 import ./trees { Sketch, path, star, tree_of, trees_of }
+
+fn expect_round_trips(tree: Tree<Text>, pieces: [Piece<Text>]) {
+  for route in Route.all {
+    arrived = sent(pieces, route)
+    expect arrived == pieces and join(arrived) == tree
+  }
+}
 
 test "pieces that were sent as JSON or as bytes join again" (sketch: Sketch, pick: u8) {
   tree = tree_of(sketch)
   pieces = tree.split_into(1 + Int(pick) % tree.most_pieces())
-  expect join(pieces.map(piece => json.decode<Piece<Text>>(json.encode(piece)))) == tree
-  expect pieces.map(piece => bytes.try_decode<Piece<Text>>(bytes.encode(piece)))
-    == pieces.map(piece => some(piece))
+  expect_round_trips(tree, pieces)
 }
 
 test "a label is read back as it was written" (label: Text?) {
-  for piece in star([2, 2, 2]).split_into(3, each(label, "a", "", none)) {
-    expect json.decode<Piece<Text>>(json.encode(piece)) == piece
-    expect bytes.try_decode<Piece<Text>>(bytes.encode(piece)) == piece
-  }
+  pieces = star([2, 2, 2]).split_into(3, each(label, "a", "", none))
+  for route in Route.all { expect sent(pieces, route) == pieces }
 }
 
 test "a piece's JSON shows its links, and only piece 0's has the tree's size" {
@@ -74,11 +78,7 @@ test "a list of pieces that was stored as bytes, before there were labels, can s
 
 test "packed pieces survive JSON and bytes" (sketch: Sketch) {
   for tree in trees_of(sketch) + [star([8, 10, 10, 10, 10])] {
-    pieces = tree.pack(least_capacity(tree, 2), 2, "a")
-    from_json = pieces.map(piece => json.decode<Piece<Text>>(json.encode(piece)))
-    from_bytes = pieces.filter_map(piece => bytes.try_decode<Piece<Text>>(bytes.encode(piece)))
-    expect from_json == pieces and from_bytes == pieces
-    expect join(from_json) == tree and join(from_bytes) == tree
+    expect_round_trips(tree, tree.pack(least_pack_capacity(tree, 2), 2, "a"))
   }
 }
 

@@ -1,19 +1,11 @@
 import random
 import treecut { Child, JoinError, Piece, PieceNode, Tree, WeightOverflow, join, root }
-import ./helpers { ids }
-import ./model { expect_pieces_of }
+import ./helpers { expect_node_fault_is_real, has_stub, ids, least_split_capacity }
 import ./trees { Sketch, SmallSketch, path, star, tree_of }
 
 // Splits a tree at a capacity that's a little over the least that will do.
 fn pieces_of(tree: Tree<Text>, spare: u8) -> List<Piece<Text>> {
-  least = {
-    _ = tree.split(0)
-    0
-  } catch refusal {
-    refusal.weight
-  }
-
-  tree.split(least + spare % 8)
+  tree.split(least_split_capacity(tree) + spare % 8)
 }
 
 fn shuffled(take pieces: List<Piece<Text>>, seed: u64) -> List<Piece<Text>> {
@@ -281,8 +273,17 @@ test "damaged pieces are refused, or make a tree that has all they hold" (
   }
 }
 
-fn has_stub(piece: Piece<Text>, number: Size) -> Bool {
-  piece.nodes.any(node => node.children.has(:stub(number)))
+// The pieces after each change by itself, and after it together with all those before it.
+fn damaged_versions(original: [Piece<Text>], changes: [Damage]) -> List<List<Piece<Text>>> {
+  var versions = List<List<Piece<Text>>>(), so_far = copy original
+  for change in changes {
+    var once = copy original
+    damage(edit once, change)
+    damage(edit so_far, change)
+    versions.append([once, so_far])
+  }
+
+  versions
 }
 
 test "only a damaged piece or its neighbor is ever blamed" (
@@ -292,18 +293,12 @@ test "only a damaged piece or its neighbor is ever blamed" (
 ) {
   original = pieces_of(tree_of(sketch), spare)
   for number, sound in original {
-    var pieces = copy original
-    for (node, harm) in harms {
-      change = Damage { piece: u8(number), node, harm }
-      var once = copy original
-      damage(edit once, change)
-      damage(edit pieces, change)
-      for given in [once, pieces] {
-        named = blamed(given) else continue
-        expect named == given[number].number
-          or has_stub(sound, named)
-          or has_stub(original[named], number)
-      }
+    changes = harms.map(((node, harm)) => Damage { piece: u8(number), node, harm })
+    for given in damaged_versions(original, changes) {
+      named = blamed(given) else continue
+      expect named == given[number].number
+        or has_stub(sound, named)
+        or has_stub(original[named], number)
     }
   }
 }
@@ -314,22 +309,8 @@ test "a node that's said to be missing or repeated really is" (
   changes: List<Damage>,
 ) {
   tree = tree_of(sketch)
-  original = pieces_of(tree, spare)
-  var pieces = copy original
-  for change in changes {
-    var once = copy original
-    damage(edit once, change)
-    damage(edit pieces, change)
-    for given in [once, pieces] {
-      held = ids(given).flat_map(listed => listed)
-      _ = join(given) catch JoinError(fault) {
-        if fault is :repeated_node(id) { expect held.count(other => other == id) > 1 }
-        if fault is :missing_node(id) {
-          expect not held.has(id) and (id < tree.nodes.size or held.any(other => other > id))
-          expect every lower in 0..id { held.has(lower) }
-        }
-      }
-    }
+  for given in damaged_versions(pieces_of(tree, spare), changes) {
+    _ = join(given) catch JoinError(fault) { expect_node_fault_is_real(tree, given, fault) }
   }
 }
 
@@ -346,14 +327,8 @@ test "a label that all the pieces share changes no tree and no error" (
   label: Text,
 ) {
   original = pieces_of(tree_of(sketch), spare)
-  var pieces = copy original
-  for change in changes {
-    var once = copy original
-    damage(edit once, change)
-    damage(edit pieces, change)
-    for given in [original, once, pieces] {
-      expect outcome(given.map(piece => Piece { ..piece, label })) == outcome(given)
-    }
+  for given in [original] + damaged_versions(original, changes) {
+    expect outcome(given.map(piece => Piece { ..piece, label })) == outcome(given)
   }
 }
 
@@ -363,20 +338,13 @@ test "the tree's size changes no error, and refuses only a tree that's smaller" 
   changes: List<Damage>,
 ) {
   tree = tree_of(sketch)
-  original = pieces_of(tree, spare)
-  var pieces = copy original
-  for change in changes {
-    var once = copy original
-    damage(edit once, change)
-    damage(edit pieces, change)
-    for given in [once, pieces] {
-      unsized = outcome(given.map(piece => Piece { ..piece, tree_size: none }))
-      if unsized.0 is some(joined) and joined.nodes.size < tree.nodes.size {
-        size = joined.nodes.size
-        expect join(given) fails JoinError.missing_node(size)
-      } else {
-        expect outcome(given) == unsized
-      }
+  for given in damaged_versions(pieces_of(tree, spare), changes) {
+    unsized = outcome(given.map(piece => Piece { ..piece, tree_size: none }))
+    if unsized.0 is some(joined) and joined.nodes.size < tree.nodes.size {
+      size = joined.nodes.size
+      expect join(given) fails JoinError.missing_node(size)
+    } else {
+      expect outcome(given) == unsized
     }
   }
 }

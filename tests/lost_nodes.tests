@@ -5,8 +5,8 @@ import codec
 import json
 import treecut { Child, JoinError, LabelEntry, Piece, Tree, join, root }
 import ./helpers { ids }
-import ./pack_model { least_capacity }
-import ./routes { Route, sent }
+import ./pack_model { least_pack_capacity }
+import ./routes { delivered }
 import ./trees { Sketch, path, star, tree_of }
 
 // Takes a leaf out of its piece, along with the link to it. Its parent has to be in that piece.
@@ -42,11 +42,6 @@ test "a chapter that has lost its paragraphs is refused, even if it's the last" 
 fn halves(label: Str?) -> List<Piece<Text>> {
   tree = path([1, 1, 1, 1, 1, 1])
   each(tree.split(3, label), tree.split_into(2, label), tree.pack(4, 1, label))
-}
-
-fn delivered(pieces: [Piece<Text>]) -> List<Piece<Text>> {
-  arrived = sent(pieces, each(Route.all))
-  each(arrived, arrived.reversed())
 }
 
 test "the loss of the last node is noticed, however the pieces were made and sent" {
@@ -162,7 +157,7 @@ test "a tree's size that has been altered is refused only if it's too large" {
 // Cuts a tree in each of the four ways.
 fn cuts_of(tree: Tree<Text>, pick: u8) -> List<List<Piece<Text>>> {
   (stub_weight, id) = (Int(pick) % 3, Int(pick) % tree.nodes.size)
-  capacity = least_capacity(tree, stub_weight) + pick % 4
+  capacity = least_pack_capacity(tree, stub_weight) + pick % 4
   [
     tree.split(capacity),
     tree.split_at(if tree.nodes[id].is_pinned { [] } else { [id] }, capacity),

@@ -1,10 +1,8 @@
 import random
 import treecut { HeavyStub, NoRoom, Piece, Tree, Weight, join, root }
-import ./helpers { ids }
-import ./pack_model { expect_packing_of, least_capacity, lightest_packing, neediest }
+import ./helpers { ids, weights }
+import ./pack_model { expect_packing_of, least_pack_capacity, lightest_packing, neediest }
 import ./trees { Sketch, SmallSketch, path, star, trees_of }
-
-fn weights(pieces: [Piece<Text>]) -> List<Int> { pieces.map(piece => Int(piece.weight)) }
 
 test "siblings share a piece, behind one stub" {
   tree = star([9, 3, 3, 3])
@@ -136,7 +134,7 @@ test "weights near the largest Int don't overflow" {
 test "a packing keeps every rule, and joins again" (sketch: Sketch, spare: u8) {
   for tree in trees_of(sketch) {
     for stub_weight in 0..=4 {
-      capacity = least_capacity(tree, stub_weight) + spare % 8
+      capacity = least_pack_capacity(tree, stub_weight) + spare % 8
       pieces = tree.pack(capacity, stub_weight)
       expect_packing_of(tree, pieces, capacity, stub_weight)
       expect join(pieces.reversed()) == tree
@@ -157,7 +155,7 @@ test "packing is refused only if no packing would do" (sketch: SmallSketch, pick
   stub_weight = Int(pick % 5)
   for tree in trees_of(sketch) {
     NoRoom { nodes, needed, .. } = neediest(tree.nodes, stub_weight)
-    for capacity in 2 * stub_weight..=least_capacity(tree, stub_weight) + 1 {
+    for capacity in 2 * stub_weight..=least_pack_capacity(tree, stub_weight) + 1 {
       if lightest_packing(tree.nodes, root, capacity, stub_weight) <= capacity {
         expect_packing_of(tree, tree.pack(capacity, stub_weight), capacity, stub_weight)
       } else {
@@ -169,7 +167,7 @@ test "packing is refused only if no packing would do" (sketch: SmallSketch, pick
 
 test "with weightless stubs, packing never makes more pieces than splitting" (sketch: Sketch) {
   for tree in trees_of(sketch) {
-    least = least_capacity(tree, 0)
+    least = least_pack_capacity(tree, 0)
     for capacity in least..least + 20 {
       expect tree.pack(capacity, 0).size <= tree.split(capacity).size
     }
@@ -188,7 +186,7 @@ test "a page that ties for the last room doesn't lose it to a heavier one" {
 
 test "a label changes no packed piece" (sketch: Sketch, label: Text) {
   for tree in trees_of(sketch) {
-    capacity = least_capacity(tree, 1)
+    capacity = least_pack_capacity(tree, 1)
     plain = tree.pack(capacity, 1)
     expect plain.all(piece => piece.label is none)
     expect tree.pack(capacity, 1, label) == plain.map(piece => Piece { ..piece, label })

@@ -2,8 +2,8 @@
 
 import random
 import treecut { Child, JoinError, LabelEntry, Piece, Tree, WeightOverflow, join }
-import ./helpers { ids }
-import ./pack_model { expect_links_of, least_capacity, lists_in }
+import ./helpers { expect_node_fault_is_real, has_stub }
+import ./pack_model { expect_links_of, least_pack_capacity }
 import ./trees { SmallSketch, path, star, trees_of }
 
 // Four leaves that each fill a page. Piece 1 is their index, and has only stubs.
@@ -83,7 +83,7 @@ test "an overflow is reported ahead of a later bad link, unless the pieces are p
 
 fn packed(tree: Tree<Text>, pick: Int) -> List<Piece<Text>> {
   stub_weight = pick % 4
-  tree.pack(least_capacity(tree, stub_weight) + pick / 4 % 4, stub_weight)
+  tree.pack(least_pack_capacity(tree, stub_weight) + pick / 4 % 4, stub_weight)
 }
 
 test "the first packed piece that's lost or repeated is named" (sketch: SmallSketch, seed: u64) {
@@ -154,10 +154,6 @@ fn damage(edit piece: Piece<Text>, edit rng: random.Rng) {
   }
 }
 
-fn has_stub(piece: Piece<Text>, number: Size) -> Bool {
-  lists_in(piece).any(list => list.any(link => link is :run(other, _) and other == number))
-}
-
 test "damage is blamed truly, or else the tree has all that the pieces hold" (
   sketch: SmallSketch,
   seed: u64,
@@ -171,7 +167,6 @@ test "damage is blamed truly, or else the tree has all that the pieces hold" (
       for number in harmed { damage(edit pieces[number], edit rng) }
 
       joined = join(pieces) catch JoinError(fault) {
-        held = ids(pieces).flat_map(listed => listed)
         match fault {
           :mismatched(named) => {
             expect harmed.any(number => {
@@ -181,11 +176,7 @@ test "damage is blamed truly, or else the tree has all that the pieces hold" (
                 or (named < original.size and has_stub(original[named], number))
             })
           }
-          :repeated_node(id) => { expect held.count(other => other == id) > 1 }
-          :missing_node(id) => {
-            expect not held.has(id) and (id < tree.nodes.size or held.any(other => other > id))
-            expect every lower in 0..id { held.has(lower) }
-          }
+          :repeated_node(_) | :missing_node(_) => expect_node_fault_is_real(tree, pieces, fault)
           :missing(number) => { expect pieces.all(piece => piece.number != number) }
           :repeated(number) => { expect pieces.count(piece => piece.number == number) > 1 }
           :mixed_labels(_) => panic("no piece has a label")

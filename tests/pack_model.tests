@@ -34,8 +34,7 @@ pub fn neediest(nodes: [Node], stub_weight: Weight) -> NoRoom {
   most
 }
 
-// The least capacity that a tree can be packed at.
-pub fn least_capacity(tree: Tree<Text>, stub_weight: Weight) -> Weight {
+pub fn least_pack_capacity(tree: Tree<Text>, stub_weight: Weight) -> Weight {
   max(neediest(tree.nodes, stub_weight).needed, 2 * stub_weight)
 }
 

@@ -13,3 +13,9 @@ pub fn sent(pieces: [Piece<Text>], route: Route) -> List<Piece<Text>> {
     :bytes => bytes.try_decode<Piece<Text>>(bytes.encode(piece)) else panic("it was just written")
   })
 }
+
+// Tries each route, with the pieces in order and reversed.
+pub fn delivered(pieces: [Piece<Text>]) -> List<Piece<Text>> {
+  arrived = sent(pieces, each(Route.all))
+  each(arrived, arrived.reversed())
+}

@@ -1,5 +1,5 @@
 import treecut { Overweight, Tree, root }
-import ./helpers { ids }
+import ./helpers { ids, least_split_capacity }
 import ./model { expect_pieces_of, outcomes }
 import ./trees { Sketch, SmallSketch, path, star, tree_of }
 
@@ -67,14 +67,7 @@ test "at every capacity, no other cuts give fewer pieces" (sketch: SmallSketch) 
 
 test "a larger tree's pieces hold it all, and fit" (sketch: Sketch, spare: u8) {
   tree = tree_of(sketch)
-  least = {
-    _ = tree.split(0)
-    0
-  } catch refusal {
-    refusal.weight
-  }
-
-  capacity = least + spare % 16
+  capacity = least_split_capacity(tree) + spare % 16
   pieces = tree.split(capacity)
   expect pieces.all(piece => piece.weight <= capacity)
   expect_pieces_of(tree, pieces)

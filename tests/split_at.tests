@@ -1,12 +1,9 @@
-import bytes
-import json
 import random
-import treecut { JoinError, Overweight, Piece, PinnedNode, Tree, UnknownNode, Weight, join, root }
-import ./helpers { ids }
+import treecut { JoinError, Overweight, PinnedNode, Tree, UnknownNode, join, root }
+import ./helpers { ids, least_split_capacity, weights }
 import ./model { expect_pieces_of, outcomes }
+import ./routes { delivered }
 import ./trees { Sketch, SmallSketch, path, star, tree_of }
-
-fn weights(pieces: [Piece<Text>]) -> List<Int> { pieces.map(piece => Int(piece.weight)) }
 
 test "a listed node starts a piece, even if it would fit in the one above" {
   tree = star([1, 2, 3, 4])
@@ -80,9 +77,7 @@ test "the pieces are labeled, stored and joined like any split's, and don't reco
   expect pieces.map(piece => piece.label) == ["a", "a", "a", "a"]
   expect pieces == tree.split_into(4, "a")
 
-  as_json = pieces.map(piece => json.decode<Piece<Text>>(json.encode(piece)))
-  as_bytes = pieces.filter_map(piece => bytes.try_decode<Piece<Text>>(bytes.encode(piece)))
-  joined = join(each(pieces.reversed(), as_json, as_bytes))
+  joined = join(delivered(pieces))
   expect joined == tree and joined.split(10).size == 1
   expect join([pieces[0], pieces[1], pieces[3]]) fails JoinError.missing(2)
 }
@@ -90,11 +85,6 @@ test "the pieces are labeled, stored and joined like any split's, and don't reco
 // Turns any numbers into ids of nodes that aren't pinned.
 fn unpinned_ids(tree: Tree<Text>, picks: [u8]) -> List<Int> {
   picks.map(pick => Int(pick) % tree.nodes.size).filter(id => not tree.nodes[id].is_pinned)
-}
-
-fn least_capacity(tree: Tree<Text>) -> Weight {
-  _ = tree.split(0) catch refusal { return refusal.weight }
-  0
 }
 
 test "no other cuts at the listed nodes give fewer pieces" (sketch: SmallSketch, picks: [u8; 3]) {
@@ -133,14 +123,14 @@ test "a node is refused just if no cuts could start a piece there" (sketch: Smal
 
 test "an empty list gives just the pieces of a split" (sketch: Sketch, spare: u8, label: Text?) {
   tree = tree_of(sketch)
-  capacity = least_capacity(tree) + spare % 16
+  capacity = least_split_capacity(tree) + spare % 16
   expect tree.split_at([], capacity, label) == tree.split(capacity, label)
 }
 
 test "any order of a list gives the same pieces" (sketch: Sketch, picks: List<u8>, seed: u64) {
   tree = tree_of(sketch)
   var rng = random.new(seed)
-  capacity = least_capacity(tree) + rng.below(16)
+  capacity = least_split_capacity(tree) + rng.below(16)
   listed = unpinned_ids(tree, picks)
   pieces = tree.split_at(listed, capacity)
   expect_pieces_of(tree, pieces)

@@ -1,9 +1,7 @@
-import treecut { ImpossibleCount, Piece, Tree, join, root }
-import ./helpers { ids }
+import treecut { ImpossibleCount, join, root }
+import ./helpers { ids, weights }
 import ./model { expect_pieces_of, outcomes }
 import ./trees { Sketch, SmallSketch, path, star, tree_of }
-
-fn weights(pieces: [Piece<Text>]) -> List<Int> { pieces.map(piece => Int(piece.weight)) }
 
 test "a path is divided where the heaviest piece is lightest" {
   expect ids(path([1, 2, 3, 4, 5, 6, 7, 8, 9]).split_into(3)) == [[0, 1, 2, 3, 4], [5, 6], [7, 8]]
