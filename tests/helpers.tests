@@ -1,6 +1,6 @@
 // Helpers that several files of tests share.
 
-import treecut { JoinError, Piece, Tree, Weight }
+import treecut { JoinError, Piece, Tree, Weight, join }
 import ./pack_model { lists_in }
 
 pub fn ids(pieces: [Piece<Text>]) -> List<List<Int>> {
@@ -12,6 +12,17 @@ pub fn weights(pieces: [Piece<Text>]) -> List<Int> { pieces.map(piece => Int(pie
 pub fn least_split_capacity(tree: Tree<Text>) -> Weight {
   _ = tree.split(0) catch refusal { return refusal.weight }
   0
+}
+
+// Splits a tree at a capacity that's a little over the least that will do.
+pub fn pieces_of(tree: Tree<Text>, spare: u8) -> List<Piece<Text>> {
+  tree.split(least_split_capacity(tree) + spare % 8)
+}
+
+// The tree that `join` gives, or else its error's message.
+pub fn outcome(pieces: [Piece<Text>]) -> (Tree<Text>?, Text) {
+  tree = join(pieces) catch fault { return (none, "{fault}") }
+  (tree, "")
 }
 
 pub fn has_stub(piece: Piece<Text>, number: Size) -> Bool {

@@ -1,12 +1,8 @@
 import random
-import treecut { Child, JoinError, Piece, PieceNode, Tree, WeightOverflow, join, root }
-import ./helpers { expect_node_fault_is_real, has_stub, ids, least_split_capacity }
+import treecut { Child, JoinError, Piece, WeightOverflow, join, root }
+import ./damage { Damage, Harm, damage, damaged_versions }
+import ./helpers { expect_node_fault_is_real, has_stub, ids, outcome, pieces_of }
 import ./trees { Sketch, SmallSketch, path, star, tree_of }
-
-// Splits a tree at a capacity that's a little over the least that will do.
-fn pieces_of(tree: Tree<Text>, spare: u8) -> List<Piece<Text>> {
-  tree.split(least_split_capacity(tree) + spare % 8)
-}
 
 fn shuffled(take pieces: List<Piece<Text>>, seed: u64) -> List<Piece<Text>> {
   var rng = random.new(seed)
@@ -171,82 +167,6 @@ test "values and weights may be changed between splitting and joining" {
   expect join(pieces) fails WeightOverflow {}
 }
 
-// These three show the limit that README.md gives: unlabeled pieces that fit are joined, unless
-// they make a smaller tree than piece 0 came from.
-test "another tree's piece is joined if it fits and is large enough, even into a third tree" {
-  ours = path([2, 1, 1]).split(2)
-  theirs = star([9, 7, 8]).split(9)
-  expect ids(ours) == [[0], [1, 2]] and ids(theirs) == [[0], [1], [2]]
-  expect join([ours[0], theirs[1]]) fails JoinError.missing_node(2)
-  expect join([ours[0], path([9, 4, 5]).split(9)[1]]) == path([2, 4, 5])
-}
-
-test "a stale piece, from before the tree grew, is joined only with a stale piece 0" {
-  var tree = path([2, 1])
-  stale = tree.split(2)
-  _ = tree.add(1, "n2", 1)
-  expect join([tree.split(2)[0], stale[1]]) fails JoinError.missing_node(2)
-  expect join(stale) == path([2, 1])
-}
-
-test "the loss of the last node goes unnoticed only if its link and the tree's size are too" {
-  var pieces = path([1, 2, 3]).split(6)
-  _ = pieces[0].nodes.pop()
-  expect join(pieces) fails JoinError.mismatched(0)
-
-  _ = pieces[0].nodes[1].children.pop()
-  expect join(pieces) fails JoinError.missing_node(2)
-
-  pieces[0].tree_size = none
-  expect join(pieces) == path([1, 2])
-}
-
-type Few = Size where it <= 11
-
-type Harm =
-  | number(Few)
-  | parent(Few?)
-  | id(Few)
-  | pin
-  | drop_node
-  | copy_node
-  | drop_link
-  | add_link(Bool, Few)
-  | swap_links
-  | prune
-  | graft(Few)
-
-data Damage { piece: u8, node: u8, harm: Harm }
-
-fn damage(edit pieces: List<Piece<Text>>, change: Damage) {
-  edit piece = pieces[Int(change.piece) % pieces.size]
-  if piece.nodes.is_empty() { return }
-  index = Int(change.node) % piece.nodes.size
-  match change.harm {
-    :number(number) => piece.number = number
-    :parent(parent) => piece.parent = parent
-    :id(id) => piece.nodes[index].id = id
-    :pin => piece.nodes[index].is_pinned = true
-    :drop_node => _ = piece.nodes.remove(index)
-    :copy_node => piece.nodes.push(piece.nodes[index])
-    :drop_link => _ = piece.nodes[index].children.pop()
-    :add_link(is_stub, to) => {
-      piece.nodes[index].children.push(if is_stub { :stub(to) } else { :here(to) })
-    }
-    :swap_links => piece.nodes[index].children.reverse()
-    :prune => {
-      _ = piece.nodes.pop()
-      gone = Child.here(piece.nodes.size)
-      for edit node in piece.nodes { node.children.retain(child => child != gone) }
-    }
-    :graft(id) => {
-      link = Child.here(piece.nodes.size)
-      piece.nodes[index].children.push(link)
-      piece.nodes.push(PieceNode { id, value: "new", weight: 1, is_pinned: false, children: [] })
-    }
-  }
-}
-
 test "damaged pieces are refused, or make a tree that has all they hold" (
   sketch: SmallSketch,
   spare: u8,
@@ -271,19 +191,6 @@ test "damaged pieces are refused, or make a tree that has all they hold" (
       }
     }
   }
-}
-
-// The pieces after each change by itself, and after it together with all those before it.
-fn damaged_versions(original: [Piece<Text>], changes: [Damage]) -> List<List<Piece<Text>>> {
-  var versions = List<List<Piece<Text>>>(), so_far = copy original
-  for change in changes {
-    var once = copy original
-    damage(edit once, change)
-    damage(edit so_far, change)
-    versions.append([once, so_far])
-  }
-
-  versions
 }
 
 test "only a damaged piece or its neighbor is ever blamed" (
@@ -314,12 +221,6 @@ test "a node that's said to be missing or repeated really is" (
   }
 }
 
-// The tree that `join` gives, or else its error's message.
-fn outcome(pieces: [Piece<Text>]) -> (Tree<Text>?, Text) {
-  tree = join(pieces) catch fault { return (none, "{fault}") }
-  (tree, "")
-}
-
 test "a label that all the pieces share changes no tree and no error" (
   sketch: SmallSketch,
   spare: u8,
@@ -330,31 +231,6 @@ test "a label that all the pieces share changes no tree and no error" (
   for given in [original] + damaged_versions(original, changes) {
     expect outcome(given.map(piece => Piece { ..piece, label })) == outcome(given)
   }
-}
-
-test "the tree's size changes no error, and refuses only a tree that's smaller" (
-  sketch: SmallSketch,
-  spare: u8,
-  changes: List<Damage>,
-) {
-  tree = tree_of(sketch)
-  for given in damaged_versions(pieces_of(tree, spare), changes) {
-    unsized = outcome(given.map(piece => Piece { ..piece, tree_size: none }))
-    if unsized.0 is some(joined) and joined.nodes.size < tree.nodes.size {
-      size = joined.nodes.size
-      expect join(given) fails JoinError.missing_node(size)
-    } else {
-      expect outcome(given) == unsized
-    }
-  }
-}
-
-test "weights that overflow are reported ahead of a lost last node" {
-  var pieces = path([1, 1, 1]).split(3)
-  _ = pieces[0].nodes.pop()
-  _ = pieces[0].nodes[1].children.pop()
-  pieces[0].nodes[1].weight = Int.max_value()
-  expect join(pieces) fails WeightOverflow {}
 }
 
 expect "{JoinError.missing(3)}" == "piece 3 is missing"

@@ -3,25 +3,12 @@
 import bytes
 import codec
 import json
-import treecut { Child, JoinError, LabelEntry, Piece, Tree, join, root }
-import ./helpers { ids }
+import treecut { JoinError, LabelEntry, Piece, Tree, WeightOverflow, join, root }
+import ./damage { Damage, damaged_versions, lose }
+import ./helpers { ids, outcome, pieces_of }
 import ./pack_model { least_pack_capacity }
 import ./routes { delivered }
-import ./trees { Sketch, path, star, tree_of }
-
-// Takes a leaf out of its piece, along with the link to it. Its parent has to be in that piece.
-fn lose(edit pieces: [Piece<Text>], id: Int) {
-  for edit piece in pieces {
-    index = piece.nodes.find_where(node => node.id == id) else continue
-    _ = piece.nodes.remove(index)
-    for edit node in piece.nodes {
-      node.children.retain(child => child != Child.here(index))
-      for edit child in node.children {
-        if child is :here(later) and later > index { child = :here(later - 1) }
-      }
-    }
-  }
-}
+import ./trees { Sketch, SmallSketch, path, star, tree_of }
 
 test "a chapter that has lost its paragraphs is refused, even if it's the last" {
   var book = Tree<Text>.new("Book", 1)
@@ -79,6 +66,36 @@ fn cut_path(size: Size, label: Str? = none) -> List<Piece<Text>> {
 test "a stale piece is refused if it leaves the tree smaller than piece 0's" {
   expect join([cut_path(2)[0], cut_path(3)[1]]) == path([1, 1, 1])
   expect join([cut_path(3)[0], cut_path(2)[1]]) fails JoinError.missing_node(2)
+}
+
+// These three show the limit that README.md gives: unlabeled pieces that fit are joined, unless
+// they make a smaller tree than piece 0 came from.
+test "another tree's piece is joined if it fits and is large enough, even into a third tree" {
+  ours = path([2, 1, 1]).split(2)
+  theirs = star([9, 7, 8]).split(9)
+  expect ids(ours) == [[0], [1, 2]] and ids(theirs) == [[0], [1], [2]]
+  expect join([ours[0], theirs[1]]) fails JoinError.missing_node(2)
+  expect join([ours[0], path([9, 4, 5]).split(9)[1]]) == path([2, 4, 5])
+}
+
+test "a stale piece, from before the tree grew, is joined only with a stale piece 0" {
+  var tree = path([2, 1])
+  stale = tree.split(2)
+  _ = tree.add(1, "n2", 1)
+  expect join([tree.split(2)[0], stale[1]]) fails JoinError.missing_node(2)
+  expect join(stale) == path([2, 1])
+}
+
+test "the loss of the last node goes unnoticed only if its link and the tree's size are too" {
+  var pieces = path([1, 2, 3]).split(6)
+  _ = pieces[0].nodes.pop()
+  expect join(pieces) fails JoinError.mismatched(0)
+
+  _ = pieces[0].nodes[1].children.pop()
+  expect join(pieces) fails JoinError.missing_node(2)
+
+  pieces[0].tree_size = none
+  expect join(pieces) == path([1, 2])
 }
 
 test "different labels are reported ahead of a lost node" {
@@ -186,4 +203,29 @@ test "pieces join only if they have as many nodes as piece 0's tree had" (
       }
     }
   }
+}
+
+test "the tree's size changes no error, and refuses only a tree that's smaller" (
+  sketch: SmallSketch,
+  spare: u8,
+  changes: List<Damage>,
+) {
+  tree = tree_of(sketch)
+  for given in damaged_versions(pieces_of(tree, spare), changes) {
+    unsized = outcome(given.map(piece => Piece { ..piece, tree_size: none }))
+    if unsized.0 is some(joined) and joined.nodes.size < tree.nodes.size {
+      size = joined.nodes.size
+      expect join(given) fails JoinError.missing_node(size)
+    } else {
+      expect outcome(given) == unsized
+    }
+  }
+}
+
+test "weights that overflow are reported ahead of a lost last node" {
+  var pieces = path([1, 1, 1]).split(3)
+  _ = pieces[0].nodes.pop()
+  _ = pieces[0].nodes[1].children.pop()
+  pieces[0].nodes[1].weight = Int.max_value()
+  expect join(pieces) fails WeightOverflow {}
 }
