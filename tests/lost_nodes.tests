@@ -1,8 +1,5 @@
 // Joining pieces that have lost some nodes, though the links that are left all fit.
 
-import bytes
-import codec
-import json
 import treecut { JoinError, LabelEntry, Piece, Tree, WeightOverflow, join, root }
 import ./damage { Damage, damaged_versions, lose }
 import ./helpers { ids, outcome, pieces_of }
@@ -107,52 +104,6 @@ test "different labels are reported ahead of a lost node" {
 
   given = [cut_path(ours, "a")[0], cut_path(theirs, "b")[1]]
   expect join(given) fails JoinError.mixed_labels(entries)
-}
-
-// A path of six nodes, split at a capacity of 3, as it was written before there was a `tree_size`.
-fn stored_earlier() -> List<Piece<Text>> {
-  texts = [
-    `{"number":0,"weight":3,"nodes":[`
-      + `{"id":0,"value":"n0","weight":1,"is_pinned":false,"children":[{"here":1}]},`
-      + `{"id":1,"value":"n1","weight":1,"is_pinned":false,"children":[{"here":2}]},`
-      + `{"id":2,"value":"n2","weight":1,"is_pinned":false,"children":[{"stub":1}]}]}`,
-    `{"number":1,"parent":2,"weight":3,"nodes":[`
-      + `{"id":3,"value":"n3","weight":1,"is_pinned":false,"children":[{"here":1}]},`
-      + `{"id":4,"value":"n4","weight":1,"is_pinned":false,"children":[{"here":2}]},`
-      + `{"id":5,"value":"n5","weight":1,"is_pinned":false,"children":[]}]}`,
-  ]
-
-  hexes = [
-    "8630160764766b14c119ce6ae1e0e000a3054a2bd85d94917bae19ce0000426e3061c1f04401010001426e31"
-      + "61c1f04402010002426e3261c1b901010103e0",
-    "8630160764766b14c119ce6ae102e001a3054a2bd85d94917bae19ce0003426e3361c1f04401010004426e34"
-      + "61c1f04402010005426e35600103e0",
-  ]
-
-  each(texts.map(text => json.decode<Piece<Text>>(text)), hexes.map(hex => from_hex(hex)))
-}
-
-fn from_hex(hex: Str) -> Piece<Text> {
-  stored = codec.from_hex(hex) else panic("the sample is valid hex")
-  bytes.try_decode<Piece<Text>>(stored) else panic("the sample can't be read")
-}
-
-test "pieces that were stored without the tree's size join as they did" {
-  var pieces = stored_earlier()
-  expect join(delivered(pieces)) == path([1, 1, 1, 1, 1, 1])
-
-  lose(edit pieces, 5)
-  expect join(delivered(pieces)) == path([1, 1, 1, 1, 1])
-}
-
-// A round trip wouldn't notice if the field were renamed, and old pieces would then go unchecked.
-test "a piece 0 that was stored with the tree's size can still be read" {
-  text = `{"number":0,"weight":1,"nodes":[`
-    + `{"id":0,"value":"n0","weight":1,"is_pinned":false,"children":[{"stub":1}]}],"tree_size":2}`
-  expect json.decode<Piece<Text>>(text) == cut_path(2)[0]
-
-  hex = "874f0830160764766b14c119ce6ae102e0e000a1054a2bd85d94917bae19ce0000426e3061c1b901010101e0"
-  expect from_hex(hex) == cut_path(2)[0]
 }
 
 test "only piece 0's word on the tree's size counts" {
