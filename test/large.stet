@@ -2,57 +2,18 @@
 // step, and prints how long each call took.
 
 import random
-import treecut { JoinError, LabelEntry, Piece, Row, Tree, join, root }
-
-pub const size = 1_000_000
-
-pub type Shape = path | star | binary | bushy | pinned | weightless
-
-pub fn rows_of(shape: Shape) -> List<Row<Int>> {
-  var rng = random.new(1), rows = List<Row<Int>>()
-  for id in 0..size {
-    parent: Int? = if id == 0 {
-      none
-    } else {
-      match shape {
-        :path => id - 1
-        :star | :weightless => 0
-        :binary => (id - 1) / 2
-        :bushy | :pinned => rng.below(id)
-      }
-    }
-
-    weight = match shape {
-      :path | :binary => 1
-      :star | :bushy | :pinned => 1 + rng.below(1000)
-      :weightless => 0
-    }
-
-    rows.push(Row { parent, value: id, weight, is_pinned: shape is :pinned and rng.below(4) == 0 })
-  }
-
-  rows
-}
-
-pub data Wrong { what: Text }
-
-pub fn check(is_right: Bool, what: Str) {
-  if not is_right { fail Wrong { what } }
-}
-
-pub fn heaviest(pieces: [Piece<Int>]) -> Int {
-  pieces.map(piece => piece.weight).max() else panic("a tree has a piece")
-}
+import treecut { JoinError, LabelEntry, Piece, Tree, join, root }
+import ./support/large_trees { Shape, Wrong, check, heaviest, rows_of, size }
 
 fn try_count(shape: Shape, tree: Tree<Int>, count: Int) {
   start = Clock.monotonic()
   balanced = tree.split_into(count)
-  balanced_at = Clock.monotonic()
+  after_balancing = Clock.monotonic()
   capacity = heaviest(balanced)
   fewest = tree.split(capacity)
-  split_at = Clock.monotonic()
+  after_splitting = Clock.monotonic()
   joined = join(balanced.reversed())
-  joined_at = Clock.monotonic()
+  after_joining = Clock.monotonic()
 
   check(balanced.size == count, "the number of pieces")
   check(fewest.size <= count and heaviest(fewest) <= capacity, "the pieces under a capacity")
@@ -63,8 +24,9 @@ fn try_count(shape: Shape, tree: Tree<Int>, count: Int) {
   }
 
   Console.print(
-    "{shape} into {count}: split_into {(balanced_at - start).ms()} ms, "
-      + "split {(split_at - balanced_at).ms()} ms, join {(joined_at - split_at).ms()} ms"
+    "{shape} into {count}: split_into {(after_balancing - start).ms()} ms, "
+      + "split {(after_splitting - after_balancing).ms()} ms, "
+      + "join {(after_joining - after_splitting).ms()} ms"
   )
 }
 

@@ -2,7 +2,7 @@
 
 import random
 import treecut { Tree, Weight, join }
-import ./large { Shape, check, heaviest, rows_of, size }
+import ./support/large_trees { Shape, check, heaviest, rows_of, size }
 
 // Splits a tree at these ids and joins it again, and returns the number of pieces.
 fn try_list(what: Str, tree: Tree<Int>, ids: [Int], capacity: Weight) -> Size {

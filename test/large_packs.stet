@@ -1,20 +1,20 @@
 // Packs and joins trees of a million nodes, and prints how long each call took.
 
 import treecut { Piece, Tree, Weight, join, root }
-import ./large { Shape, check, heaviest, rows_of, size }
+import ./support/large_trees { Shape, check, heaviest, rows_of, size }
 
 // Packs a tree and joins it again, and returns the pieces.
 fn try_packing(what: Str, tree: Tree<Int>, capacity: Weight, stub: Weight) -> List<Piece<Int>> {
   start = Clock.monotonic()
   pieces = tree.pack(capacity, stub)
-  packed_at = Clock.monotonic()
+  after_packing = Clock.monotonic()
   joined = join(pieces.reversed())
-  joined_at = Clock.monotonic()
+  after_joining = Clock.monotonic()
 
   check(joined == tree and heaviest(pieces) <= capacity, "the packed pieces of {what}")
   Console.print(
-    "{what} packed in {pieces.size}: pack {(packed_at - start).ms()} ms, "
-      + "join {(joined_at - packed_at).ms()} ms"
+    "{what} packed in {pieces.size}: pack {(after_packing - start).ms()} ms, "
+      + "join {(after_joining - after_packing).ms()} ms"
   )
 
   pieces
