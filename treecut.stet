@@ -3,7 +3,7 @@
 
 pub module
 
-part src/tree, src/rows, src/split, src/pack, src/lay_out
+part src/tree, src/rows, src/piece, src/split, src/pack, src/lay_out
 part src/runs, src/labels, src/join, src/faults
 part src/rules, src/link_rules, src/pack_rules, src/row_rules
 part proofs/walking, proofs/refusing, proofs/layout
@@ -25,7 +25,7 @@ import ./proofs/pending
 import ./proofs/totals
 import ./src/balanced { balanced_cuts }
 import ./src/fewest { fewest_cuts }
-import ./src/groups { Groups }
+import ./src/groups { Groups, describe_group }
 import ./src/needs { group_needs }
 import ./src/pages { Entry, Limits }
 import ./src/plan { Plan, plan_pages }

@@ -131,3 +131,12 @@ pub fn Groups.all_members(self) -> List<List<Id>> {
 
   members
 }
+
+// Names a group in a message, given its nodes.
+pub fn describe_group(nodes: [Id]) -> Text {
+  match nodes {
+    [only] => "node {only}"
+    [top, ..] => "the group of {nodes.size} nodes pinned together at node {top}"
+    [] => "an empty group"
+  }
+}

@@ -223,13 +223,6 @@ fn check_numbers<T: Owned>(pieces: [Piece<T>]) fails JoinError {
   }
 }
 
-fn Piece.has_stub_for(self, number: Size) -> Bool {
-  claim result == points_to_piece(self, number)
-
-  @nodes.any(node => node.children.any(child => child.piece() == number))
-    or (@run is some(run) and run.children.any(child => child.piece() == number))
-}
-
 // The pieces' links and ids don't make one tree. `find_fault` says why.
 data NotATree {}
 
@@ -386,16 +379,4 @@ fn follow_links<T: Owned>(pieces: [Piece<T>], from: Place, edit arrivals: [Arriv
     arrivals[below.id] = Arrival { place, parent: node.id }
     previous = below.id
   }
-}
-
-// Where a link that isn't a run leads, from a node of the given piece.
-fn Child.place(self, piece: Size) -> Place {
-  match self {
-    :here(index) => Place { piece, index }
-    :stub(number) | :run(number, _) => Place { piece: number, index: 0 }
-  }
-}
-
-fn node_at<T: Owned>(pieces: [Piece<T>], place: Place) -> read PieceNode<T>? {
-  (try pieces.get(place.piece)).nodes.get(place.index)
 }

@@ -1,27 +1,6 @@
-// Runs of siblings, which packed pieces hold, and following the stubs that stand for them.
+// Following the stubs that stand for runs of siblings.
 
 part of treecut
-
-// Some neighboring children of one node, in order. Each is here, or is behind a stub for part of
-// the run. There are `count` in all, from the id `first` to the id `last`. With those, `join` can
-// check a list by looking just one piece down, and so can tell where any damage is.
-pub data Run { first: Id, last: Id, count: Size, children: List<Child> }
-
-// How many children this entry of a list stands for.
-pub fn Child.count(self) -> Size {
-  match self {
-    :here(_) | :stub(_) => 1
-    :run(_, count) => count
-  }
-}
-
-// The number of the piece that a stub of either kind leads to.
-fn Child.piece(self) -> Size? {
-  match self {
-    :here(_) => none
-    :stub(number) | :run(number, _) => number
-  }
-}
 
 // A link, and the number of the piece that has it.
 data Link { piece: Size, child: Child }

@@ -2,46 +2,6 @@
 
 part of treecut
 
-// A part of a tree. Pieces are numbered from 0, which starts with the root, and a piece's number is
-// less than those of its child pieces. `label` is the one that its split was given, if any.
-//
-// A split's piece is connected. `nodes` is in order of id, so it starts with the top one. `parent`
-// is the id of that node's parent, which has the stub for this piece.
-//
-// A packed piece, other than piece 0, has a `run` of `parent`'s children in place of one top node.
-// It may have no nodes, and its `weight` includes its stubs.
-//
-// Piece 0 alone has a `tree_size`, which is how many nodes the whole tree had. Without it, nothing
-// would show that the last ones were lost. A piece that was stored before that field has none.
-pub data Piece<T: Owned> {
-  number: Size,
-  parent: Id?,
-  weight: Weight,
-  nodes: List<PieceNode<T>>,
-  label: Text? = none,
-  // The box keeps a split's pieces small, and a million of them quick to join.
-  run: Box<Run>? = none,
-  tree_size: Size? = none,
-}
-
-// A piece can be stored or sent in either format, if its values can.
-pub Piece<T: Owned + Json> is Json
-pub Piece<T: Owned + Bytes<For>> is Bytes
-
-// `id` is the node's id in the whole tree. All of its children are listed, in their order.
-pub data PieceNode<T: Owned> {
-  id: Id,
-  value: T,
-  weight: Weight,
-  is_pinned: Bool,
-  children: List<Child>,
-}
-
-// A child is either `here`, at this index of the same piece's nodes, or it was cut off, and is the
-// top node of the piece with the `stub`'s number. Packing's stubs are `run`s, which stand for the
-// `count` children in the run of the piece with that `number`.
-pub type Child = here(Size) | stub(Size) | run(number: Size, count: Size)
-
 // These nodes are pinned together, or are just one node, and weigh more than the capacity. No group
 // is heavier, so `weight` is the least capacity that would do.
 pub data Overweight { nodes: List<Id>, weight: Weight, capacity: Weight }
@@ -49,14 +9,6 @@ pub data Overweight { nodes: List<Id>, weight: Weight, capacity: Weight }
 Overweight is Shown {
   fn text(self) -> Text {
     "{describe_group(@nodes)} weighs {@weight}, which is over the capacity of {@capacity}"
-  }
-}
-
-fn describe_group(nodes: [Id]) -> Text {
-  match nodes {
-    [only] => "node {only}"
-    [top, ..] => "the group of {nodes.size} nodes pinned together at node {top}"
-    [] => "an empty group"
   }
 }
 
@@ -229,9 +181,6 @@ pub fn Tree.most_pieces(self) -> Size {
 
   @nodes.count(node => not node.is_pinned)
 }
-
-// Where a node is: the number of its piece, and its index among that piece's nodes.
-data Place { piece: Size, index: Size }
 
 // Makes a piece for each node that `starts` marks.
 fn Tree.pieces<T: Owned + Copy>(self, starts: [Bool]) -> List<Piece<T>> {
