@@ -25,7 +25,7 @@ import ./proofs/pending
 import ./proofs/totals
 import ./src/balanced { balanced_cuts }
 import ./src/fewest { fewest_cuts }
-import ./src/groups { Groups, describe_group }
+import ./src/groups { Groups, describe_group, first_heaviest, starts_just_at }
 import ./src/needs { group_needs }
 import ./src/pages { Entry, Limits }
 import ./src/plan { Plan, plan_pages }

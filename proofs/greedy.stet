@@ -6,8 +6,8 @@
 
 import ../src/groups { hangs_from, starts_just_at }
 import ../src/shape {
-  Node, fits, group_above, group_weight, is_cutting, is_tree, needs_pieces_at, starts_at,
-  nothing_fits, piece_total,
+  Node, fits, group_above, group_weight, is_cutting, is_tree, needs_pieces, starts_at, nothing_fits,
+  piece_total,
 }
 import ./loads { attached, load_of, loads_fit, pieces_fit_when_loads_do }
 
@@ -240,20 +240,16 @@ pub proof fn greedy_is_fewest(
   every_cut_is_counted(nodes, other, 1)
 }
 
-pub proof fn greedy_is_best(
-  nodes: [Node],
-  listed: [Int],
-  given: [Bool],
-  ours: [Bool],
-  capacity: Int,
-) {
-  require starts_just_at(given, listed)
+pub proof fn greedy_is_best(nodes: [Node], given: [Bool], ours: [Bool], capacity: Int) {
   require is_tree(nodes), is_cutting(nodes, ours), is_greedy(nodes, given, ours, capacity)
   require every group in 0..nodes.size { group_weight(nodes, group) <= capacity }
-  claim fits(nodes, ours, capacity) and needs_pieces_at(nodes, listed, capacity, piece_total(ours))
+  claim fits(nodes, ours, capacity)
+  claim every listed: List<Int> {
+    if starts_just_at(given, listed) { needs_pieces(nodes, listed, capacity, piece_total(ours)) }
+  }
 
   prove every other: List<Bool> {
-    if is_cutting(nodes, other) and starts_at(other, listed) and fits(nodes, other, capacity) {
+    if is_cutting(nodes, other) and keeps_cuts(given, other) and fits(nodes, other, capacity) {
       piece_total(ours) <= piece_total(other)
     }
   } by {
@@ -263,7 +259,7 @@ pub proof fn greedy_is_best(
 
 pub proof fn heavy_group_never_fits(nodes: [Node], group: Int, capacity: Int) {
   require 0 <= group < nodes.size, group_weight(nodes, group) > capacity
-  claim nothing_fits(nodes, capacity)
+  claim nothing_fits(nodes, [], capacity)
 
   prove every other: List<Bool> {
     not (is_cutting(nodes, other) and fits(nodes, other, capacity))

@@ -3,6 +3,7 @@
 
 import ./shape {
   Id, Node, Weight, are_members, group_above, group_of, group_weight, has_int_total, is_tree,
+  members_of,
 }
 
 // Each list is indexed by Id. A pinned node isn't a group, so its weight here is 0 and it has no
@@ -97,16 +98,8 @@ pub fn Groups.of(nodes: [Node], listed: [Int] = []) -> Groups {
   Groups { nodes, tops, weights, given, children }
 }
 
-// If several are as heavy, this is the first of them.
-pub fn Groups.heaviest(self) -> Id {
-  claim result < @nodes.size and every weight in @weights { weight <= @weights[result] }
-  claim every earlier in 0..result { @weights[earlier] < @weights[result] }
-
-  @weights.find_max_by(weight => weight) else panic("the root is always in a group")
-}
-
 pub fn Groups.members(self, group: Id) -> List<Id> {
-  claim result == range_list(0, @nodes.size).filter(id => group_of(@nodes, id) == group)
+  claim result == members_of(@nodes, group)
 
   var members = List<Id>()
   for id, top in @tops {
@@ -130,6 +123,15 @@ pub fn Groups.all_members(self) -> List<List<Id>> {
   }
 
   members
+}
+
+// The group with the greatest of these weights, which are indexed by Id, or the first in a tie.
+pub fn first_heaviest(weights: [Weight]) -> Id {
+  proved require weights.size > 0
+  claim result < weights.size and every weight in weights { weight <= weights[result] }
+  claim every earlier in 0..result { weights[earlier] < weights[result] }
+
+  weights.find_max_by(weight => weight) else panic("the root is always in a group")
 }
 
 // Names a group in a message, given its nodes.

@@ -8,11 +8,11 @@ test "pinned nodes join their parent's group, and hand it their children" {
   expect groups.tops == [0, 1, 1, 1, 4]
   expect groups.weights == [1, 14, 0, 0, 9]
   expect groups.children == [[1], [4], [], [], []]
-  expect groups.heaviest() == 1 and groups.members(1) == [1, 2, 3]
+  expect first_heaviest(groups.weights) == 1 and groups.members(1) == [1, 2, 3]
 }
 
 test "the first group wins a tie for the heaviest" {
-  expect Groups.of([node(none, 1), node(0, 5), node(0, 5)]).heaviest() == 1
+  expect first_heaviest(Groups.of([node(none, 1), node(0, 5), node(0, 5)]).weights) == 1
 }
 
 test "the root and the listed nodes start pieces, and hang from no group" {

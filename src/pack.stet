@@ -63,7 +63,7 @@ pub fn Tree.pack<T: Owned + Copy>(
   children = @children()
   members = Groups.of(@nodes).all_members()
   needs = group_needs(@nodes, children, members, stub_weight)
-  neediest = needs.find_max_by(need => need) else panic("the root is always in a group")
+  neediest = first_heaviest(needs)
   prove every group in 0..@nodes.size {
     shape.group_need(@nodes, group, stub_weight) <= needs[neediest]
   }

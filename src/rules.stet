@@ -281,6 +281,11 @@ spec fn comes_before(a: Text?, b: Text?) -> Bool {
   b is some(later) and if a is some(earlier) { earlier.bytes < later.bytes }
 }
 
+// It gives the capacity that was asked for, and names the heaviest group, which is over that.
+spec fn is_true_overweight(nodes: [Node], capacity: Int, named: Overweight) -> Bool {
+  named.capacity == capacity and named.weight > capacity and names_heaviest_group(nodes, named)
+}
+
 // It lists all of one group's nodes, gives their weight, and no other group weighs more. In a tie,
 // it's the first.
 pub spec fn names_heaviest_group(nodes: [Node], named: Overweight) -> Bool {
@@ -288,7 +293,6 @@ pub spec fn names_heaviest_group(nodes: [Node], named: Overweight) -> Bool {
     and any group in 0..nodes.size {
       named.weight == shape.group_weight(nodes, group)
         and (every earlier in 0..group { shape.group_weight(nodes, earlier) < named.weight })
-        and named.nodes
-          == range_list(0, nodes.size).filter(id => shape.group_of(nodes, id) == group)
+        and named.nodes == shape.members_of(nodes, group)
     }
 }

@@ -98,28 +98,15 @@ pub spec fn groups_fit(nodes: [Node], capacity: Int) -> Bool {
   every group in 0..nodes.size { group_weight(nodes, group) <= capacity }
 }
 
-// No way of cutting the tree keeps every piece within the capacity.
-pub spec fn nothing_fits(nodes: [Node], capacity: Int) -> Bool {
-  every other: List<Bool> {
-    not (is_cutting(nodes, other) and fits(nodes, other, capacity))
-  }
-}
-
-// Any way that does keep within it makes at least `count` pieces.
-pub spec fn needs_pieces(nodes: [Node], capacity: Int, count: Int) -> Bool {
-  every other: List<Bool> {
-    if is_cutting(nodes, other) and fits(nodes, other, capacity) { count <= piece_total(other) }
-  }
-}
-
-// These two say the same of just the ways that start a piece at each of the listed nodes.
-pub spec fn nothing_fits_at(nodes: [Node], listed: [Int], capacity: Int) -> Bool {
+// No way of cutting the tree at each of the listed nodes keeps every piece within the capacity.
+pub spec fn nothing_fits(nodes: [Node], listed: [Int], capacity: Int) -> Bool {
   every other: List<Bool> {
     not (is_cutting(nodes, other) and starts_at(other, listed) and fits(nodes, other, capacity))
   }
 }
 
-pub spec fn needs_pieces_at(nodes: [Node], listed: [Int], capacity: Int, count: Int) -> Bool {
+// Any such way that does keep within it makes at least `count` pieces.
+pub spec fn needs_pieces(nodes: [Node], listed: [Int], capacity: Int, count: Int) -> Bool {
   every other: List<Bool> {
     if is_cutting(nodes, other) and starts_at(other, listed) and fits(nodes, other, capacity) {
       count <= piece_total(other)

@@ -23,37 +23,13 @@ pub fn Tree.split<T: Owned + Copy>(self, capacity: Weight, label: Str? = none) -
     every piece in result { piece.weight <= capacity and piece.label == label }
   }
 
-  claim if succeeds { shape.needs_pieces(@nodes, capacity, result.size) }
-  claim if fails { shape.nothing_fits(@nodes, capacity) }
-  claim if fails Overweight(named) {
-    named.capacity == capacity and named.weight > capacity and names_heaviest_group(@nodes, named)
-  }
+  claim if succeeds { shape.needs_pieces(@nodes, [], capacity, result.size) }
+  claim if fails { shape.nothing_fits(@nodes, [], capacity) }
+  claim if fails Overweight(named) { is_true_overweight(@nodes, capacity, named) }
 
   groups = Groups.of(@nodes)
   check_capacity(groups, capacity)
-
-  starts = fewest_cuts(groups, capacity)
-  proof greedy.greedy_is_best(@nodes, [], groups.given, starts, capacity)
-  with_label(@pieces(starts), label)
-}
-
-// Fails if any group is over the capacity.
-fn check_capacity(groups: Groups, capacity: Weight) fails Overweight {
-  spec nodes = groups.nodes
-
-  claim never panics
-  claim succeeds == shape.groups_fit(nodes, capacity)
-  claim if fails { shape.nothing_fits(nodes, capacity) }
-  claim if fails Overweight(named) {
-    named.capacity == capacity and named.weight > capacity and names_heaviest_group(nodes, named)
-  }
-
-  heaviest = groups.heaviest()
-  weight = groups.weights[heaviest]
-  if weight > capacity {
-    proof greedy.heavy_group_never_fits(nodes, heaviest, capacity)
-    fail Overweight { nodes: groups.members(heaviest), weight, capacity }
-  }
+  with_label(@fewest_pieces(groups, capacity), label)
 }
 
 // This is the lowest of the listed ids that aren't in the tree.
@@ -96,8 +72,8 @@ pub fn Tree.split_at<T: Owned + Copy>(
     every id in ids { is_a_top(result, id) }
   }
 
-  claim if succeeds { shape.needs_pieces_at(@nodes, ids, capacity, result.size) }
-  claim if fails { shape.nothing_fits_at(@nodes, ids, capacity) }
+  claim if succeeds { shape.needs_pieces(@nodes, ids, capacity, result.size) }
+  claim if fails { shape.nothing_fits(@nodes, ids, capacity) }
 
   claim fails UnknownNode == not are_known
   claim if fails UnknownNode(named) {
@@ -107,9 +83,7 @@ pub fn Tree.split_at<T: Owned + Copy>(
   }
 
   claim fails Overweight == (are_known and not shape.groups_fit(@nodes, capacity))
-  claim if fails Overweight(named) {
-    named.capacity == capacity and named.weight > capacity and names_heaviest_group(@nodes, named)
-  }
+  claim if fails Overweight(named) { is_true_overweight(@nodes, capacity, named) }
 
   claim if fails PinnedNode(named) {
     ids.has(named.id)
@@ -123,9 +97,46 @@ pub fn Tree.split_at<T: Owned + Copy>(
   check_capacity(groups, capacity)
   if ids.filter(id => @nodes[id].is_pinned).min() is some(id) { fail PinnedNode { id } }
 
+  with_label(@fewest_pieces(groups, capacity), label)
+}
+
+// Fails if any group is over the capacity.
+fn check_capacity(groups: Groups, capacity: Weight) fails Overweight {
+  spec nodes = groups.nodes
+
+  claim never panics
+  claim succeeds == shape.groups_fit(nodes, capacity)
+  claim if fails { shape.nothing_fits(nodes, [], capacity) }
+  claim if fails Overweight(named) { is_true_overweight(nodes, capacity, named) }
+
+  heaviest = first_heaviest(groups.weights)
+  weight = groups.weights[heaviest]
+  if weight > capacity {
+    proof greedy.heavy_group_never_fits(nodes, heaviest, capacity)
+    fail Overweight { nodes: groups.members(heaviest), weight, capacity }
+  }
+}
+
+// Makes the fewest pieces that fit, and that start one wherever the groups were given a cut.
+fn Tree.fewest_pieces<T: Owned + Copy>(self, groups: Groups, capacity: Weight) -> List<Piece<T>> {
+  proved require groups.nodes == @nodes and shape.is_cutting(@nodes, groups.given)
+  proved require shape.groups_fit(@nodes, capacity)
+  claim never panics
+  claim are_pieces_of(self, result) and record_size(self, result)
+  claim every piece in result { piece.weight <= capacity }
+  claim every id in 0..@nodes.size {
+    if groups.given[id] { is_a_top(result, id) }
+  }
+
+  claim every listed: List<Int> {
+    if starts_just_at(groups.given, listed) {
+      shape.needs_pieces(@nodes, listed, capacity, result.size)
+    }
+  }
+
   starts = fewest_cuts(groups, capacity)
-  proof greedy.greedy_is_best(@nodes, ids, groups.given, starts, capacity)
-  with_label(@pieces(starts), label)
+  proof greedy.greedy_is_best(@nodes, groups.given, starts, capacity)
+  @pieces(starts)
 }
 
 // A tree can be split into any number of pieces from 1 to `most`, which is one more than the number
