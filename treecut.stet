@@ -4,7 +4,7 @@
 pub module
 
 part src/tree, src/rows, src/piece, src/split, src/pack, src/lay_out
-part src/runs, src/labels, src/join, src/faults
+part src/runs, src/labels, src/join, src/join_error, src/numbers, src/assemble, src/faults
 part src/rules, src/link_rules, src/pack_rules, src/row_rules
 part proofs/walking, proofs/refusing, proofs/layout
 part proofs/spreading, proofs/fitting

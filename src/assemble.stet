@@ -1,0 +1,161 @@
+// The walk that makes a tree by following the pieces' links.
+
+part of treecut
+
+// The pieces' links and ids don't make one tree. `find_fault` says why.
+data NotATree {}
+
+// A node that some link has led to.
+data Arrival { place: Place, parent: Id? }
+
+spec fn parents_come_first(arrivals: [Arrival?]) -> Bool {
+  every id in 1..arrivals.size {
+    if arrivals[id] is some(arrival) { arrival.parent is some(parent) and parent < id }
+  }
+}
+
+// Follows the links down from the root, in order of id. There are as many ids as the pieces have
+// nodes, and each has to be reached exactly once, so no node is left out.
+fn assemble<T: Owned + Copy>(pieces: [Piece<T>], is_packed: Bool) -> Tree<T>
+    fails NotATree | WeightOverflow {
+  proved require pieces.size > 0 and is_numbered(pieces)
+  proved require if is_packed {
+    fit_together(pieces)
+  } else {
+    every piece in pieces { piece.run is none }
+  }
+
+  claim if succeeds { hold_tree(result, pieces) }
+  claim every tree: Tree<T> {
+    if hold_tree(tree, pieces) { succeeds and identical(result, tree) }
+  }
+
+  prove every tree: Tree<T> {
+    if hold_tree(tree, pieces) { is_packed or not are_packed(pieces) }
+  }
+
+  size = count_nodes(pieces)
+  top = pieces[0].nodes[0]
+  if top.id != root or top.is_pinned or pieces[0].parent is not none { fail NotATree {} }
+
+  var arrivals = List<Arrival?>.filled(size, none)
+  arrivals[root] = Arrival { place: Place { piece: 0, index: 0 }, parent: none }
+
+  var nodes = List<Node>(), values = List<T>(), total_weight: Weight = 0
+  for id in 0..size {
+    invariant nodes.size == id and values.size == id and (id == 0 or shape.is_tree(nodes))
+    invariant total_weight == nodes.sum(node => node.weight)
+
+    // Whatever the pieces are, the tree so far has their links and their nodes.
+    invariant are_sound(pieces, arrivals)
+      and has_followed(pieces, arrivals, id)
+      and has_copied(pieces, arrivals, nodes, values)
+
+    // Pieces that weren't checked first have to turn out to be a split's.
+    invariant is_packed or has_met_no_runs(pieces, arrivals, id)
+
+    invariant every tree: Tree<T> {
+      if hold_tree(tree, pieces) {
+        has_arrived(tree.nodes, pieces, arrivals, id, id)
+          and nodes == tree.nodes[..id]
+          and identical(values, tree.values[..id])
+      }
+    }
+
+    prove every tree: Tree<T> {
+      if hold_tree(tree, pieces) {
+        arrivals[id] is some(arrival)
+          and id_at(pieces, arrival.place) == id
+          and has_children(tree.nodes, pieces, arrival.place)
+          and total_weight + tree.nodes[id].weight <= tree.total_weight
+      }
+    } by {
+      next_has_arrived(tree, pieces, arrivals, id)
+    }
+
+    Arrival { place, parent } = arrivals[id] else fail NotATree {}
+    node = pieces[place.piece].nodes[place.index]
+    total_weight = total_weight.checked_add(node.weight) else fail WeightOverflow {}
+    nodes.push(Node { parent, weight: node.weight, is_pinned: node.is_pinned })
+    values.push(node.value)
+
+    // If no piece has a run, a stub for one leads nowhere.
+    if not is_packed and node.children.any(child => child is :run(_, _)) { fail NotATree {} }
+
+    spec before = arrivals
+    follow_links(pieces, place, edit arrivals)
+    proof follow_one_more(pieces, before, arrivals, id, place)
+  }
+
+  joined = Tree { nodes, values, total_weight }
+  proof assembly_is_whole(joined, pieces, arrivals)
+  joined
+}
+
+// No tree has more nodes than an Int can count. Memory runs out long before that, but refusing it
+// here leaves `join` with no way to panic.
+fn count_nodes<T: Owned>(pieces: [Piece<T>]) -> Int fails NotATree {
+  spec total = pieces.sum(piece => piece.nodes.size)
+
+  claim if total <= Int.max_value() { succeeds and result == total } else { fails }
+
+  var count = 0
+  for piece in pieces {
+    count = count.checked_add(piece.nodes.size) else fail NotATree {}
+  }
+
+  count
+}
+
+// Records the arrival of each child of the node at `from`.
+fn follow_links<T: Owned>(pieces: [Piece<T>], from: Place, edit arrivals: [Arrival?])
+    fails NotATree {
+  proved require id_at(pieces, from) >= 0 and are_sound(pieces, arrivals)
+  claim arrivals.size == old arrivals.size
+  claim if old arrivals.size > 0 { arrivals[root] == (old arrivals)[root] }
+  claim if parents_come_first(old arrivals) { parents_come_first(arrivals) }
+
+  spec id = id_at(pieces, from)
+  spec ids = linked_ids(pieces, from)
+
+  claim are_sound(pieces, arrivals)
+  claim if succeeds { adds_arrivals(old arrivals, arrivals, id, ids) }
+  claim every nodes: List<Node> {
+    if has_children(nodes, pieces, from) and has_arrived(nodes, pieces, old arrivals, id, id) {
+      succeeds and has_arrived(nodes, pieces, arrivals, id + 1, id + 1)
+    }
+  }
+
+  node = pieces[from.piece].nodes[from.index]
+
+  // A split's links each lead straight to one child, and listing those places would slow it down.
+  is_spread = node.children.any(child => child is :run(_, _))
+  spread: List<Place> = if is_spread { spread_runs(pieces, from.piece, node.children) } else { [] }
+
+  proof if not is_spread { plain_targets(pieces, from.piece, node.children) }
+  proof targets_are_ways_in(pieces, from.piece, node.children)
+
+  // A tree orders children by id, so any other order would silently be lost.
+  var previous = node.id
+  for at in 0..if is_spread { spread.size } else { node.children.size } {
+    invariant adds_arrivals(old arrivals, arrivals, id, ids[..at])
+    invariant previous >= id and every done in ids[..at] { done <= previous }
+    invariant every nodes: List<Node> {
+      if has_children(nodes, pieces, from) and has_arrived(nodes, pieces, old arrivals, id, id) {
+        has_arrived(nodes, pieces, arrivals, id, previous)
+          and previous
+            == if at == 0 { id } else { shape.children_of(nodes, id, nodes.size)[at - 1] }
+      }
+    }
+
+    place = if is_spread { spread[at] } else { node.children[at].place(from.piece) }
+    prove place == targets_of(pieces, from.piece, node.children)[at]
+    below = node_at(pieces, place) else fail NotATree {}
+    is_new = previous < below.id < arrivals.size and arrivals[below.id] is none
+    is_top = place.index == 0 and pieces[place.piece].run is none
+    is_bad_top = is_top and (below.is_pinned or pieces[place.piece].parent != node.id)
+    if not is_new or is_bad_top { fail NotATree {} }
+    arrivals[below.id] = Arrival { place, parent: node.id }
+    previous = below.id
+  }
+}
