@@ -52,9 +52,11 @@ spec fn adds_arrivals(before: [Arrival?], after: [Arrival?], parent: Int, ids: [
 }
 
 // The links of each node before `end` lead to just the nodes that have arrived from it, in order.
+// Each of those has a higher id than its parent.
 spec fn has_followed<T: Owned>(pieces: [Piece<T>], arrivals: [Arrival?], end: Int) -> Bool {
   end <= arrivals.size
     and (every id in 0..arrivals.size { came_from(arrivals, id) < end })
+    and (every id in 1..arrivals.size { arrivals[id] is none or 0 <= came_from(arrivals, id) < id })
     and every parent in 0..end {
       arrivals[parent] is some(arrival)
         and lists_arrivals(linked_ids(pieces, arrival.place), arrivals, parent)

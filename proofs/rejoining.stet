@@ -31,8 +31,32 @@ spec fn has_children<T: Owned>(nodes: [Node], pieces: [Piece<T>], from: Place) -
       pieces[from.piece].nodes[from.index].children,
       shape.children_of(nodes, id_at(pieces, from), nodes.size),
     )
+    and can_open_runs(pieces, from.piece, pieces[from.piece].nodes[from.index].children)
     and every piece in pieces {
       if piece.run is none { knows_parent(nodes, piece) and not piece.nodes[0].is_pinned }
+    }
+}
+
+// The first `count` children of the node at `from` have arrived, and `last` is the id of the last
+// of those, or else the node's own.
+spec fn has_reached<T: Owned>(
+  pieces: [Piece<T>],
+  from: Place,
+  before: [Arrival?],
+  after: [Arrival?],
+  count: Int,
+  last: Int,
+) -> Bool {
+  id = id_at(pieces, from)
+  ids = linked_ids(pieces, from)
+  0 <= count <= ids.size
+    and are_sound(pieces, after)
+    and adds_arrivals(before, after, id, ids[..count])
+    and last == (if count == 0 { id } else { ids[count - 1] })
+    and every nodes: List<Node> {
+      if has_children(nodes, pieces, from) and has_arrived(nodes, pieces, before, id, id) {
+        has_arrived(nodes, pieces, after, id, last)
+      }
     }
 }
 

@@ -2,6 +2,16 @@
 
 part of treecut
 
+spec fn leads_to_run<T: Owned>(pieces: [Piece<T>], piece: Size, link: Child) -> Bool {
+  link is :run(number, _) and piece < number < pieces.size and pieces[number].run is not none
+}
+
+spec fn can_open_runs<T: Owned>(pieces: [Piece<T>], piece: Size, links: [Child]) -> Bool {
+  every link in links {
+    if link is :run(_, _) { leads_to_run(pieces, piece, link) }
+  }
+}
+
 // How many links are met in following this one to the end.
 spec fn steps_behind<T: Owned>(pieces: [Piece<T>], piece: Size, link: Child) -> Int {
   claim result > 0
@@ -34,17 +44,20 @@ proof fn links_wait<T: Owned>(pieces: [Piece<T>], piece: Size, links: [Child], w
   }
 }
 
-// Without runs, each link has one target.
-proof fn plain_targets<T: Owned>(pieces: [Piece<T>], piece: Size, links: [Child]) {
-  require not has_runs(links)
-  claim targets_of(pieces, piece, links).size == links.size
-  claim every at, link in links {
-    targets_of(pieces, piece, links)[at] == target_of(link, piece)
+// A link's targets come just after those of the links before it.
+proof fn targets_come_in_turn<T: Owned>(pieces: [Piece<T>], piece: Size, links: [Child], at: Int) {
+  spec earlier = targets_of(pieces, piece, links[..at])
+  spec own = places_behind(pieces, piece, links[at])
+
+  require 0 <= at < links.size
+
+  claim targets_of(pieces, piece, links[..at + 1]).size == earlier.size + own.size
+  claim every inner, place in own {
+    targets_of(pieces, piece, links).get(earlier.size + inner) == place
   }
 
-  decreases links.size
-
-  if links.size > 0 { plain_targets(pieces, piece, links[..links.size - 1]) }
+  prove targets_of(pieces, piece, links[..at + 1]) == earlier + own
+  prove targets_of(pieces, piece, links[..at + 1]).is_prefix_of(targets_of(pieces, piece, links))
 }
 
 // A link from another piece can only come in by the top, unless this one has a run.

@@ -8,30 +8,14 @@ data NotATree {}
 // A node that some link has led to.
 data Arrival { place: Place, parent: Id? }
 
-spec fn parents_come_first(arrivals: [Arrival?]) -> Bool {
-  every id in 1..arrivals.size {
-    if arrivals[id] is some(arrival) { arrival.parent is some(parent) and parent < id }
-  }
-}
-
 // Follows the links down from the root, in order of id. There are as many ids as the pieces have
 // nodes, and each has to be reached exactly once, so no node is left out.
-fn assemble<T: Owned + Copy>(pieces: [Piece<T>], is_packed: Bool) -> Tree<T>
-    fails NotATree | WeightOverflow {
+fn assemble<T: Owned + Copy>(pieces: [Piece<T>]) -> Tree<T> fails NotATree | WeightOverflow {
   proved require pieces.size > 0 and is_numbered(pieces)
-  proved require if is_packed {
-    fit_together(pieces)
-  } else {
-    every piece in pieces { piece.run is none }
-  }
-
+  proved require have_no_run(pieces) or fit_together(pieces)
   claim if succeeds { hold_tree(result, pieces) }
   claim every tree: Tree<T> {
     if hold_tree(tree, pieces) { succeeds and identical(result, tree) }
-  }
-
-  prove every tree: Tree<T> {
-    if hold_tree(tree, pieces) { is_packed or not are_packed(pieces) }
   }
 
   size = count_nodes(pieces)
@@ -51,8 +35,8 @@ fn assemble<T: Owned + Copy>(pieces: [Piece<T>], is_packed: Bool) -> Tree<T>
       and has_followed(pieces, arrivals, id)
       and has_copied(pieces, arrivals, nodes, values)
 
-    // Pieces that weren't checked first have to turn out to be a split's.
-    invariant is_packed or has_met_no_runs(pieces, arrivals, id)
+    // If no piece has a run, a stub for one stops the walk.
+    invariant if have_no_run(pieces) { has_met_no_runs(pieces, arrivals, id) }
 
     invariant every tree: Tree<T> {
       if hold_tree(tree, pieces) {
@@ -78,9 +62,6 @@ fn assemble<T: Owned + Copy>(pieces: [Piece<T>], is_packed: Bool) -> Tree<T>
     total_weight = total_weight.checked_add(node.weight) else fail WeightOverflow {}
     nodes.push(Node { parent, weight: node.weight, is_pinned: node.is_pinned })
     values.push(node.value)
-
-    // If no piece has a run, a stub for one leads nowhere.
-    if not is_packed and node.children.any(child => child is :run(_, _)) { fail NotATree {} }
 
     spec before = arrivals
     follow_links(pieces, place, edit arrivals)
@@ -113,13 +94,17 @@ fn follow_links<T: Owned>(pieces: [Piece<T>], from: Place, edit arrivals: [Arriv
   proved require id_at(pieces, from) >= 0 and are_sound(pieces, arrivals)
   claim arrivals.size == old arrivals.size
   claim if old arrivals.size > 0 { arrivals[root] == (old arrivals)[root] }
-  claim if parents_come_first(old arrivals) { parents_come_first(arrivals) }
 
   spec id = id_at(pieces, from)
+  spec links = pieces[from.piece].nodes[from.index].children
+  spec targets = targets_of(pieces, from.piece, links)
   spec ids = linked_ids(pieces, from)
 
   claim are_sound(pieces, arrivals)
-  claim if succeeds { adds_arrivals(old arrivals, arrivals, id, ids) }
+  claim if succeeds {
+    adds_arrivals(old arrivals, arrivals, id, ids) and can_open_runs(pieces, from.piece, links)
+  }
+
   claim every nodes: List<Node> {
     if has_children(nodes, pieces, from) and has_arrived(nodes, pieces, old arrivals, id, id) {
       succeeds and has_arrived(nodes, pieces, arrivals, id + 1, id + 1)
@@ -127,35 +112,49 @@ fn follow_links<T: Owned>(pieces: [Piece<T>], from: Place, edit arrivals: [Arriv
   }
 
   node = pieces[from.piece].nodes[from.index]
+  proof targets_are_ways_in(pieces, from.piece, links)
 
-  // A split's links each lead straight to one child, and listing those places would slow it down.
-  is_spread = node.children.any(child => child is :run(_, _))
-  spread: List<Place> = if is_spread { spread_runs(pieces, from.piece, node.children) } else { [] }
+  var previous = node.id, places = List<Place>()
+  spec var done = 0
+  for at, child in node.children {
+    invariant done == targets_of(pieces, from.piece, links[..at]).size
+    invariant has_reached(pieces, from, old arrivals, arrivals, done, previous)
+    invariant can_open_runs(pieces, from.piece, links[..at])
 
-  proof if not is_spread { plain_targets(pieces, from.piece, node.children) }
-  proof targets_are_ways_in(pieces, from.piece, node.children)
+    proof targets_come_in_turn(pieces, from.piece, links, at)
 
-  // A tree orders children by id, so any other order would silently be lost.
-  var previous = node.id
-  for at in 0..if is_spread { spread.size } else { node.children.size } {
-    invariant adds_arrivals(old arrivals, arrivals, id, ids[..at])
-    invariant previous >= id and every done in ids[..at] { done <= previous }
-    invariant every nodes: List<Node> {
-      if has_children(nodes, pieces, from) and has_arrived(nodes, pieces, old arrivals, id, id) {
-        has_arrived(nodes, pieces, arrivals, id, previous)
-          and previous
-            == if at == 0 { id } else { shape.children_of(nodes, id, nodes.size)[at - 1] }
+    // Most links lead straight to one child, and listing their places too would slow the walk down.
+    if child.place(from.piece) is some(place) {
+      prove targets.get(done) == place
+      previous = arrive(pieces, place, node.id, previous, edit arrivals)
+    } else {
+      spread_run(pieces, Link { piece: from.piece, child }, edit places)
+      for inner, place in places {
+        invariant has_reached(pieces, from, old arrivals, arrivals, done + inner, previous)
+
+        prove targets.get(done + inner) == place
+        previous = arrive(pieces, place, node.id, previous, edit arrivals)
       }
     }
 
-    place = if is_spread { spread[at] } else { node.children[at].place(from.piece) }
-    prove place == targets_of(pieces, from.piece, node.children)[at]
-    below = node_at(pieces, place) else fail NotATree {}
-    is_new = previous < below.id < arrivals.size and arrivals[below.id] is none
-    is_top = place.index == 0 and pieces[place.piece].run is none
-    is_bad_top = is_top and (below.is_pinned or pieces[place.piece].parent != node.id)
-    if not is_new or is_bad_top { fail NotATree {} }
-    arrivals[below.id] = Arrival { place, parent: node.id }
-    previous = below.id
+    spec done += places_behind(pieces, from.piece, child).size
   }
+}
+
+// Records that the node at `place` is the next child of `parent`, and returns its id. That has to
+// be over `previous`, since a tree orders children by id, and any other order would be lost.
+inline fn arrive<T: Owned>(
+  pieces: [Piece<T>],
+  place: Place,
+  parent: Id,
+  previous: Id,
+  edit arrivals: [Arrival?],
+) -> Id fails NotATree {
+  below = node_at(pieces, place) else fail NotATree {}
+  is_new = previous < below.id < arrivals.size and arrivals[below.id] is none
+  is_top = place.index == 0 and pieces[place.piece].run is none
+  is_bad_top = is_top and (below.is_pinned or pieces[place.piece].parent != parent)
+  if not is_new or is_bad_top { fail NotATree {} }
+  arrivals[below.id] = Arrival { place, parent }
+  below.id
 }

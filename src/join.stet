@@ -110,12 +110,8 @@ pub fn join<T: Owned + Copy>(take pieces: List<Piece<T>>) -> Tree<T>
 
   check_numbers(pieces)
 
-  // The walk reads no count, and would miss a stray piece with no nodes, so packed pieces are
-  // checked first. That also stops stubs from leading it down the same run again and again.
-  is_packed = pieces.any(piece => piece.run is not none)
-  if is_packed and find_misfit(pieces) is some(number) { fail :mismatched(number) }
-
-  joined = assemble(pieces, is_packed) catch NotATree(_) { fail find_fault(pieces) }
+  check_packed_links(pieces)
+  joined = assemble(pieces) catch NotATree(_) { fail find_fault(pieces) }
   prove every tree: Tree<T> {
     if every piece in old pieces { is_a_piece_of(tree, piece) } { identical(joined, tree) }
   } by {
@@ -129,4 +125,19 @@ pub fn join<T: Owned + Copy>(take pieces: List<Piece<T>>) -> Tree<T>
   }
 
   joined
+}
+
+// This is the one place where packed pieces are treated differently. The walk reads no count, would
+// miss a stray piece with no nodes, and could be led down the same run again and again, so their
+// links are checked before it. It finds any fault in a split's links by itself, so those pieces
+// skip this pass, and join faster.
+fn check_packed_links<T: Owned>(pieces: [Piece<T>]) fails JoinError {
+  proved require pieces.size > 0 and is_numbered(pieces)
+  claim succeeds == (have_no_run(pieces) or fit_together(pieces))
+  claim if fails JoinError(fault) {
+    fault is :mismatched(number) and is_near_damage(pieces, number)
+  }
+
+  is_packed = pieces.any(piece => piece.run is not none)
+  if is_packed and find_misfit(pieces) is some(number) { fail :mismatched(number) }
 }

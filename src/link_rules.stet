@@ -11,6 +11,10 @@ spec fn is_plain<T: Owned>(piece: Piece<T>) -> Bool {
   piece.run is none and every node in piece.nodes { not has_runs(node.children) }
 }
 
+spec fn have_no_run<T: Owned>(pieces: [Piece<T>]) -> Bool {
+  every piece in pieces { piece.run is none }
+}
+
 spec fn has_runs(links: [Child]) -> Bool {
   any link in links { link is :run(_, _) }
 }

@@ -74,11 +74,12 @@ fn Piece.has_stub_for(self, number: Size) -> Bool {
 // Where a node is: the number of its piece, and its index among that piece's nodes.
 data Place { piece: Size, index: Size }
 
-// Where a link that isn't a run leads, from a node of the given piece.
-fn Child.place(self, piece: Size) -> Place {
+// Where this link leads, from the given piece. A stub for a run has no one place.
+fn Child.place(self, piece: Size) -> Place? {
   match self {
     :here(index) => Place { piece, index }
-    :stub(number) | :run(number, _) => Place { piece: number, index: 0 }
+    :stub(number) => Place { piece: number, index: 0 }
+    :run(_, _) => none
   }
 }
 

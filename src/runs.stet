@@ -5,28 +5,42 @@ part of treecut
 // A link, and the number of the piece that has it.
 data Link { piece: Size, child: Child }
 
-// The places of all the children that these links, in the given piece, stand for. A run is only
-// opened from an earlier piece, so this ends.
-fn spread_runs<T: Owned>(pieces: [Piece<T>], piece: Size, links: [Child]) -> List<Place> {
-  claim result == targets_of(pieces, piece, links)
+// Sets `places` to those of all the children that a stub for a run stands for. The caller lends the
+// list, since a node may have a great many stubs.
+fn spread_run<T: Owned>(pieces: [Piece<T>], stub: Link, edit places: List<Place>) fails NotATree {
+  claim succeeds == leads_to_run(pieces, stub.piece, stub.child)
+  claim if succeeds { places == places_behind(pieces, stub.piece, stub.child) }
 
-  var waiting = links.map(child => Link { piece, child }), backward = List<Place>()
-  proof links_wait(pieces, piece, links, waiting)
+  // The last link is taken first, so the places are found backward.
+  var waiting = open_run(pieces, stub) else fail NotATree {}
+  places.clear()
   while waiting.pop() is some(link) {
-    invariant places_ahead(pieces, waiting) + backward.reversed()
-      == targets_of(pieces, piece, links)
+    invariant places_ahead(pieces, waiting) + places.reversed()
+      == places_behind(pieces, stub.piece, stub.child)
     decreases steps_ahead(pieces, waiting)
 
-    if link.child is :run(number, _) {
-      if link.piece < number < pieces.size and pieces[number].run is some(run) {
-        inner = run.children.map(child => Link { piece: number, child })
-        proof links_wait(pieces, number, run.children, inner)
-        waiting.append(inner)
-      }
-    } else {
-      backward.push(link.child.place(link.piece))
+    if link.child.place(link.piece) is some(place) {
+      places.push(place)
+    } else if open_run(pieces, link) is some(inner) {
+      waiting.append(inner)
     }
   }
 
-  backward.reversed()
+  places.reverse()
+}
+
+// The links of the run that a stub leads to. Only a later piece's run counts, so spreading ends.
+fn open_run<T: Owned>(pieces: [Piece<T>], stub: Link) -> List<Link>? {
+  claim (result is not none) == leads_to_run(pieces, stub.piece, stub.child)
+  claim if result is some(inner) {
+    places_ahead(pieces, inner) == places_behind(pieces, stub.piece, stub.child)
+      and steps_ahead(pieces, inner) < steps_behind(pieces, stub.piece, stub.child)
+  }
+
+  :run(number, _) = stub.child else return none
+  if not stub.piece < number < pieces.size { return none }
+  run = pieces[number].run else return none
+  links = run.children.map(child => Link { piece: number, child })
+  proof links_wait(pieces, number, run.children, links)
+  links
 }
