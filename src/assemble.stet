@@ -18,6 +18,13 @@ fn assemble<T: Owned + Copy>(pieces: [Piece<T>]) -> Tree<T> fails NotATree | Wei
     if hold_tree(tree, pieces) { succeeds and identical(result, tree) }
   }
 
+  // A mix of different splits or packings of one tree makes no tree but that one.
+  claim every tree: Tree<T> {
+    if succeeds and every piece in pieces { is_a_piece_of(tree, piece) } { identical(result, tree) }
+  } by {
+    mix_is_same_tree(tree, result, pieces)
+  }
+
   size = count_nodes(pieces)
   top = pieces[0].nodes[0]
   if top.id != root or top.is_pinned or pieces[0].parent is not none { fail NotATree {} }

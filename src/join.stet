@@ -84,46 +84,13 @@ pub fn join<T: Owned + Copy>(take pieces: List<Piece<T>>) -> Tree<T>
   claim fails JoinError.mixed_labels(_) == not share_a_label(old pieces)
   claim if fails JoinError.mixed_labels(entries) { lists_labels(entries, old pieces) }
 
+  // The order of these checks decides which fault is reported when there are several.
   check_labels(pieces)
-  pieces.sort_by(piece => piece.number)
-  prove every number: Int {
-    times_given(pieces, number) == times_given(old pieces, number)
-  }
-
-  prove every original: List<Piece<T>> {
-    if are_among(old pieces, original) { are_among(pieces, original) }
-  }
-
-  prove every original: List<Piece<T>> {
-    if is_numbered(original) and is_permutation(old pieces, original) {
-      identical(pieces, original)
-    }
-  }
-
-  prove every tree: Tree<T> {
-    every original: List<Piece<T>> {
-      if hold_in_order(tree, original) { has_earlier_stubs(original) }
-    }
-  } by {
-    stubs_come_earlier(tree, original)
-  }
-
+  sort_by_number(edit pieces)
   check_numbers(pieces)
-
   check_packed_links(pieces)
   joined = assemble(pieces) catch NotATree(_) { fail find_fault(pieces) }
-  prove every tree: Tree<T> {
-    if every piece in old pieces { is_a_piece_of(tree, piece) } { identical(joined, tree) }
-  } by {
-    mix_is_same_tree(tree, joined, pieces)
-  }
-
-  // The ids have no gap, so any nodes that were lost are the last ones. Other faults come first.
-  if pieces[0].tree_size is some(size) and joined.nodes.size < size {
-    proof next_id_is_missing(joined, pieces)
-    fail :missing_node(joined.nodes.size)
-  }
-
+  check_size(joined, pieces)
   joined
 }
 
@@ -140,4 +107,18 @@ fn check_packed_links<T: Owned>(pieces: [Piece<T>]) fails JoinError {
 
   is_packed = pieces.any(piece => piece.run is not none)
   if is_packed and find_misfit(pieces) is some(number) { fail :mismatched(number) }
+}
+
+// Fails if piece 0 came from a larger tree. The ids have no gap, so it's the last that were lost.
+fn check_size<T: Owned>(joined: Tree<T>, pieces: [Piece<T>]) fails JoinError {
+  proved require hold_tree(joined, pieces)
+  claim fails == expect_more(joined, pieces)
+  claim if fails JoinError(fault) {
+    fault is :missing_node(id) and id == joined.nodes.size and is_lowest_missing(pieces, id)
+  }
+
+  if pieces[0].tree_size is some(size) and joined.nodes.size < size {
+    proof next_id_is_missing(joined, pieces)
+    fail :missing_node(joined.nodes.size)
+  }
 }

@@ -2,6 +2,27 @@
 
 part of treecut
 
+// By these claims, what `join` finds in the sorted pieces is also true of those that it was given.
+fn sort_by_number<T: Owned>(edit pieces: List<Piece<T>>) {
+  claim is_sorted_by_number(pieces) and is_permutation(old pieces, pieces)
+  claim every number: Int {
+    times_given(pieces, number) == times_given(old pieces, number)
+  }
+
+  claim every original: List<Piece<T>> {
+    if are_among(old pieces, original) { are_among(pieces, original) }
+  }
+
+  // A whole set goes back to its own order, however it was shuffled.
+  claim every original: List<Piece<T>> {
+    if is_numbered(original) and is_permutation(old pieces, original) {
+      identical(pieces, original)
+    }
+  }
+
+  pieces.sort_by(piece => piece.number)
+}
+
 // Fails unless these pieces, which are sorted by number, are a whole set.
 fn check_numbers<T: Owned>(pieces: [Piece<T>]) fails JoinError {
   proved require is_sorted_by_number(pieces)
@@ -17,15 +38,15 @@ fn check_numbers<T: Owned>(pieces: [Piece<T>]) fails JoinError {
     fault is not :missing_node(_) | :repeated_node(_) | :mixed_labels(_)
   }
 
-  claim every original: List<Piece<T>> {
-    if succeeds and has_earlier_stubs(original) and are_among(pieces, original) {
+  claim every tree: Tree<T>, original: List<Piece<T>> {
+    if succeeds and hold_in_order(tree, original) and are_among(pieces, original) {
       identical(pieces, original)
     }
   }
 
-  claim every original: List<Piece<T>> {
+  claim every tree: Tree<T>, original: List<Piece<T>> {
     every number in 0..original.size {
-      if has_earlier_stubs(original)
+      if hold_in_order(tree, original)
           and are_among(pieces, original)
           and has_one_of_each_below(pieces, number) {
         (if times_given(pieces, number) == 0 { fails JoinError.missing(number) })
@@ -34,6 +55,14 @@ fn check_numbers<T: Owned>(pieces: [Piece<T>]) fails JoinError {
     }
   }
 
+  // No piece can be lost without a trace, since an earlier one has its stub.
+  prove every tree: Tree<T>, original: List<Piece<T>> {
+    if hold_in_order(tree, original) { has_earlier_stubs(original) }
+  } by {
+    stubs_come_earlier(tree, original)
+  }
+
+  // A whole set has no stub for a piece after its last.
   prove every tree: Tree<T> {
     if hold_tree(tree, pieces) {
       every piece in pieces { not piece.has_stub_for(pieces.size) }
