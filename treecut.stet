@@ -24,12 +24,18 @@ import ./proofs/paging
 import ./proofs/pending
 import ./proofs/totals
 import ./src/balanced { balanced_cuts }
+import ./src/cut_rules
 import ./src/fewest { fewest_cuts }
 import ./src/groups { Groups, describe_group, first_heaviest, starts_just_at }
+import ./src/need_rules
 import ./src/needs { group_needs }
 import ./src/pages { Entry, Limits }
 import ./src/plan { Plan, plan_pages }
 import ./src/shape
+import ./src/shape_rules {
+  are_children, children_of, group_of, group_weight, groups_fit, is_tree, members_of, parent_of,
+  unpinned_total,
+}
 
 // A node's position in its tree. The root is 0, and a parent's id is less than its children's.
 pub type Id = shape.Id

@@ -134,10 +134,10 @@ proof fn every_place_is_reached<T: Owned>(pieces: [Piece<T>], arrivals: [Arrival
 
 proof fn arrivals_are_children(nodes: [Node], arrivals: [Arrival?], parent: Int, ids: [Int]) {
   require arrivals.size == nodes.size, parent >= 0, lists_arrivals(ids, arrivals, parent)
-  require every id in 0..arrivals.size { came_from(arrivals, id) == shape.parent_of(nodes, id) }
-  claim ids == shape.children_of(nodes, parent, nodes.size)
+  require every id in 0..arrivals.size { came_from(arrivals, id) == parent_of(nodes, id) }
+  claim ids == children_of(nodes, parent, nodes.size)
 
-  same_members_sorted(ids, shape.children_of(nodes, parent, nodes.size), (a, b) => a < b)
+  same_members_sorted(ids, children_of(nodes, parent, nodes.size), (a, b) => a < b)
 }
 
 proof fn assembly_is_whole<T: Owned>(tree: Tree<T>, pieces: [Piece<T>], arrivals: [Arrival?]) {
@@ -160,7 +160,7 @@ proof fn assembly_is_whole<T: Owned>(tree: Tree<T>, pieces: [Piece<T>], arrivals
     every_place_is_reached(pieces, arrivals, place)
   }
 
-  prove every id in 0..arrivals.size { came_from(arrivals, id) == shape.parent_of(tree.nodes, id) }
+  prove every id in 0..arrivals.size { came_from(arrivals, id) == parent_of(tree.nodes, id) }
   prove every number, piece in pieces {
     every index, node in piece.nodes {
       node.id < arrivals.size
@@ -174,7 +174,7 @@ proof fn assembly_is_whole<T: Owned>(tree: Tree<T>, pieces: [Piece<T>], arrivals
 
   prove every id in 0..arrivals.size {
     arrivals[id] is some(arrival)
-      and linked_ids(pieces, arrival.place) == shape.children_of(tree.nodes, id, tree.nodes.size)
+      and linked_ids(pieces, arrival.place) == children_of(tree.nodes, id, tree.nodes.size)
   } by {
     if arrivals[id] is some(arrival) {
       arrivals_are_children(tree.nodes, arrivals, id, linked_ids(pieces, arrival.place))

@@ -33,12 +33,10 @@ proof fn same_links_hold<T: Owned>(
   claim hold_in_order(changed, edited)
 
   size = tree.nodes.size
-  prove every id: Int {
-    shape.parent_of(changed.nodes, id) == shape.parent_of(tree.nodes, id)
-  }
+  prove every id: Int { parent_of(changed.nodes, id) == parent_of(tree.nodes, id) }
 
   prove every id: Int {
-    shape.children_of(changed.nodes, id, size) == shape.children_of(tree.nodes, id, size)
+    children_of(changed.nodes, id, size) == children_of(tree.nodes, id, size)
   }
 
   prove edited.map(piece => piece.nodes.size) == pieces.map(piece => piece.nodes.size)

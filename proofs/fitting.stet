@@ -14,7 +14,7 @@ proof fn top_is_lowest<T: Owned>(nodes: [Node], piece: Piece<T>) {
 spec fn keeps_plain_links<T: Owned>(nodes: [Node], pieces: [Piece<T>]) -> Bool {
   every piece in pieces {
     every node in piece.nodes {
-      ids = shape.children_of(nodes, node.id, nodes.size)
+      ids = children_of(nodes, node.id, nodes.size)
       node.children.size == ids.size and every at, link in node.children {
         id_at(pieces, target_of(link, piece.number)) == ids[at]
       }
@@ -36,7 +36,7 @@ proof fn links_are_plain<T: Owned>(nodes: [Node], pieces: [Piece<T>]) {
 }
 
 spec fn hold_as_split<T: Owned>(nodes: [Node], pieces: [Piece<T>]) -> Bool {
-  shape.is_tree(nodes)
+  is_tree(nodes)
     and is_numbered(pieces)
     and pieces.size > 0
     and pieces[0].nodes[0].id == root
@@ -55,7 +55,7 @@ proof fn piece_has_stub<T: Owned>(nodes: [Node], pieces: [Piece<T>], number: Siz
   top = pieces[number].nodes[0].id
   prove id_at(pieces, Place { piece: number, index: 0 }) == top
   prove id_at(pieces, Place { piece: 0, index: 0 }) == 0
-  parent = shape.parent_of(nodes, top)
+  parent = parent_of(nodes, top)
   prove 0 <= parent < top
   top_is_lowest(nodes, pieces[number])
   prove every place: Place {
@@ -64,7 +64,7 @@ proof fn piece_has_stub<T: Owned>(nodes: [Node], pieces: [Piece<T>], number: Siz
     // The parent is lower than the top, so it's in another piece, and its link has to be a stub.
     prove place.piece != number
     above = pieces[place.piece].nodes[place.index]
-    if shape.children_of(nodes, parent, nodes.size).find(top) is some(at) {
+    if children_of(nodes, parent, nodes.size).find(top) is some(at) {
       prove id_at(pieces, target_of(above.children[at], place.piece)) == top
       prove lists_stub(above.id, above.children, pieces[number])
     }
@@ -77,9 +77,9 @@ proof fn node_is_listed<T: Owned>(nodes: [Node], pieces: [Piece<T>], place: Plac
 
   piece = pieces[place.piece]
   id = id_at(pieces, place)
-  parent = shape.parent_of(nodes, id)
+  parent = parent_of(nodes, id)
   if piece.nodes.first_where(node => node.id == parent) is some(above)
-      and shape.children_of(nodes, parent, nodes.size).find(id) is some(at) {
+      and children_of(nodes, parent, nodes.size).find(id) is some(at) {
     prove has_link(piece, above.id, :here(place.index))
   }
 }
@@ -94,12 +94,11 @@ proof fn split_piece_fits<T: Owned>(nodes: [Node], pieces: [Piece<T>], number: S
   if number > 0 { piece_has_stub(nodes, pieces, number) }
   prove every node in piece.nodes {
     every at, link in node.children {
-      shape.parent_of(nodes, id_at(pieces, target_of(link, number))) == node.id
+      parent_of(nodes, id_at(pieces, target_of(link, number))) == node.id
         and is_true_link(pieces, number, node.id, link)
     }
   } by {
-    prove id_at(pieces, target_of(link, number))
-      == shape.children_of(nodes, node.id, nodes.size)[at]
+    prove id_at(pieces, target_of(link, number)) == children_of(nodes, node.id, nodes.size)[at]
   }
 
   prove every index in 1..piece.nodes.size {

@@ -96,7 +96,7 @@ spec fn is_laid_node<T: Owned>(
 }
 
 spec fn load_around(nodes: [Node], plan: Plan, id: Int) -> Int {
-  plan.loads.get(shape.group_of(nodes, id)) else 0
+  plan.loads.get(group_of(nodes, id)) else 0
 }
 
 // The piece is the root's or its page's, and weighs at least as much as each of its groups.

@@ -16,8 +16,7 @@ spec fn follows_cuts(nodes: [Node], starts: [Bool], places: [Place]) -> Bool {
   places.size <= starts.size and every id, place in places {
     (place.index == 0) == starts[id]
       and (starts[id]
-        or (shape.parent_of(nodes, id) >= 0
-          and place.piece == places[shape.parent_of(nodes, id)].piece))
+        or (parent_of(nodes, id) >= 0 and place.piece == places[parent_of(nodes, id)].piece))
   }
 }
 
@@ -28,7 +27,7 @@ spec fn knows_tops<T: Owned>(
   places: [Place],
 ) -> Bool {
   every id, place in places {
-    id_at(pieces, Place { piece: place.piece, index: 0 }) == shape.top_of(nodes, starts, id)
+    id_at(pieces, Place { piece: place.piece, index: 0 }) == cut_rules.top_of(nodes, starts, id)
   }
 }
 
@@ -37,13 +36,13 @@ spec fn weight_so_far(nodes: [Node], starts: [Bool], top: Int, end: Int) -> Int 
   claim if top >= end { result == 0 }
 
   range_list(0, end)
-    .sum(id => if shape.top_of(nodes, starts, id) == top { nodes[id].weight } else { 0 })
+    .sum(id => if cut_rules.top_of(nodes, starts, id) == top { nodes[id].weight } else { 0 })
 }
 
 spec fn is_linked<T: Owned>(nodes: [Node], pieces: [Piece<T>], places: [Place]) -> Bool {
   every piece in pieces {
     every node in piece.nodes {
-      points_at(places, piece.number, node.children, shape.children_of(nodes, node.id, places.size))
+      points_at(places, piece.number, node.children, children_of(nodes, node.id, places.size))
     }
   }
 }
@@ -59,7 +58,7 @@ proof fn layout_is_whole<T: Owned>(
   pieces: [Piece<T>],
   places: [Place],
 ) {
-  require shape.is_cutting(tree.nodes, starts), places.size == tree.nodes.size
+  require cut_rules.is_cutting(tree.nodes, starts), places.size == tree.nodes.size
   require is_numbered(pieces), is_placed(pieces, places), follows_cuts(tree.nodes, starts, places)
   require copies_nodes(tree, pieces), is_linked(tree.nodes, pieces, places)
   require not are_packed(pieces)

@@ -9,10 +9,9 @@ spec fn agrees_with<T: Owned>(tree: Tree<T>, piece: Piece<T>) -> Bool {
       and identical(node.value, tree.values[node.id])
       and node.weight == tree.nodes[node.id].weight
       and node.is_pinned == tree.nodes[node.id].is_pinned
-      and stated_count(node.children)
-        == shape.children_of(tree.nodes, node.id, tree.nodes.size).size
+      and stated_count(node.children) == children_of(tree.nodes, node.id, tree.nodes.size).size
       and every parent: Id {
-        if has_link(piece, parent, :here(index)) { shape.parent_of(tree.nodes, node.id) == parent }
+        if has_link(piece, parent, :here(index)) { parent_of(tree.nodes, node.id) == parent }
       }
   }
 }
@@ -24,14 +23,14 @@ proof fn own_piece_agrees<T: Owned>(tree: Tree<T>, pieces: [Piece<T>], number: S
   piece = pieces[number]
   whole_pieces_fit(tree, pieces)
   prove every node in piece.nodes {
-    stated_count(node.children) == shape.children_of(tree.nodes, node.id, tree.nodes.size).size
+    stated_count(node.children) == children_of(tree.nodes, node.id, tree.nodes.size).size
   } by {
     counts_are_true(pieces, number, node.id, node.children)
   }
 
   prove every index, node in piece.nodes {
     every parent: Id {
-      if has_link(piece, parent, :here(index)) { shape.parent_of(tree.nodes, node.id) == parent }
+      if has_link(piece, parent, :here(index)) { parent_of(tree.nodes, node.id) == parent }
     }
   } by {
     listed_is_child(tree.nodes, pieces, Place { piece: number, index }, parent)
@@ -61,18 +60,18 @@ spec fn is_same_at<T: Owned>(tree: Tree<T>, joined: Tree<T>, id: Int) -> Bool {
     and id < joined.nodes.size
     and joined.nodes[id] == tree.nodes[id]
     and identical(joined.values[id], tree.values[id])
-    and shape.children_of(joined.nodes, id, joined.nodes.size).size
-      == shape.children_of(tree.nodes, id, tree.nodes.size).size
+    and children_of(joined.nodes, id, joined.nodes.size).size
+      == children_of(tree.nodes, id, tree.nodes.size).size
 }
 
 proof fn children_only_grow(short: [Node], long: [Node], parent: Int, end: Int) {
   require 0 <= end <= long.size, short.is_prefix_of(long)
   claim if end <= short.size {
-    shape.children_of(short, parent, end) == shape.children_of(long, parent, end)
+    children_of(short, parent, end) == children_of(long, parent, end)
   }
 
-  claim if end > short.size and shape.parent_of(long, short.size) == parent {
-    shape.children_of(short, parent, short.size).size < shape.children_of(long, parent, end).size
+  claim if end > short.size and parent_of(long, short.size) == parent {
+    children_of(short, parent, short.size).size < children_of(long, parent, end).size
   }
 
   decreases end
@@ -101,7 +100,7 @@ proof fn mix_is_same_tree<T: Owned>(tree: Tree<T>, joined: Tree<T>, pieces: [Pie
 
   // If a node were left out, the first such node's parent would have a link too many.
   if joined.nodes.size < tree.nodes.size {
-    parent = shape.parent_of(tree.nodes, joined.nodes.size)
+    parent = parent_of(tree.nodes, joined.nodes.size)
     children_only_grow(joined.nodes, tree.nodes, parent, tree.nodes.size)
     prove any place: Place { id_at(pieces, place) == parent }
   }

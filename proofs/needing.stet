@@ -36,7 +36,7 @@ spec fn share_below<T: Owned>(
 
   if from >= nodes.size { return 0 }
   later = share_below(nodes, piece, stub_weight, id, from + 1)
-  if shape.parent_of(nodes, from) != id { return later }
+  if parent_of(nodes, from) != id { return later }
   later
     + share_of(piece.nodes, stub_weight, from)
     + share_below(nodes, piece, stub_weight, from, from + 1)
@@ -67,8 +67,8 @@ proof fn share_adds_children<T: Owned>(
 ) {
   require 0 <= id < nodes.size
   claim share_at(nodes, piece, stub_weight, id)
-    == share_of(piece.nodes, stub_weight, id) + shape.children_of(nodes, id, nodes.size)
-      .sum(child => share_at(nodes, piece, stub_weight, child))
+    == share_of(piece.nodes, stub_weight, id)
+      + children_of(nodes, id, nodes.size).sum(child => share_at(nodes, piece, stub_weight, child))
 
   share_below_is_a_sum(nodes, piece, stub_weight, id, id + 1)
   totals.sum_of_children(nodes, id, child => share_at(nodes, piece, stub_weight, child))
@@ -99,7 +99,7 @@ proof fn share_is_within_piece<T: Owned>(
 
   prove every at in 0..nodes.size {
     share_at(nodes, piece, stub_weight, at)
-      == share_of(piece.nodes, stub_weight, at) + shape.children_of(nodes, at, nodes.size)
+      == share_of(piece.nodes, stub_weight, at) + children_of(nodes, at, nodes.size)
         .sum(child => share_at(nodes, piece, stub_weight, child))
   } by {
     share_adds_children(nodes, piece, stub_weight, at)
@@ -144,13 +144,15 @@ proof fn no_pin_is_behind_a_stub<T: Owned>(
 
 // What the stretches among the first `end` children need, if the last of those ended one.
 spec fn need_up_to(nodes: [Node], id: Int, stub_weight: Int, end: Int) -> Int {
-  weights = shape.weights_below(nodes, id)
-  shape.ended_need(weights, stub_weight, end) + min(stub_weight, shape.stretch_before(weights, end))
+  weights = need_rules.weights_below(nodes, id)
+  need_rules.ended_need(weights, stub_weight, end)
+    + min(stub_weight, need_rules.stretch_before(weights, end))
 }
 
 proof fn stretch_ends_nothing(weights: [Int?], stub_weight: Int, from: Int, to: Int) {
   require 0 <= from <= to <= weights.size, every at in from..to { weights[at] is not none }
-  claim shape.ended_need(weights, stub_weight, to) == shape.ended_need(weights, stub_weight, from)
+  claim need_rules.ended_need(weights, stub_weight, to)
+    == need_rules.ended_need(weights, stub_weight, from)
   decreases to - from
 
   if from < to { stretch_ends_nothing(weights, stub_weight, from, to - 1) }
@@ -172,7 +174,7 @@ proof fn links_need_room<T: Owned>(
   end: Int,
 ) {
   spec nodes = tree.nodes
-  spec children = shape.children_of(nodes, id, nodes.size)
+  spec children = children_of(nodes, id, nodes.size)
 
   require is_numbered(pieces),
     fit_together(pieces),
@@ -183,13 +185,13 @@ proof fn links_need_room<T: Owned>(
   require every child in children {
     if has_node(pieces[number], child) {
       share_at(nodes, pieces[number], stub_weight, child)
-        >= min(stub_weight, shape.whole_weight(nodes, child))
+        >= min(stub_weight, need_rules.whole_weight(nodes, child))
     }
   }
 
   claim stubs_weight(links, stub_weight)
       + children[..end].sum(child => share_at(nodes, pieces[number], stub_weight, child))
-    >= min(stub_weight, children[..end].sum(child => shape.whole_weight(nodes, child)))
+    >= min(stub_weight, children[..end].sum(child => need_rules.whole_weight(nodes, child)))
   claim stubs_weight(links, stub_weight)
       + children[..end].sum(child => loose_share(nodes, pieces[number], stub_weight, child))
     >= need_up_to(nodes, id, stub_weight, end)
@@ -200,7 +202,7 @@ proof fn links_need_room<T: Owned>(
     earlier = links[..links.size - 1]
     behind = places_behind(pieces, number, last)
     start = end - behind.size
-    weights = shape.weights_below(nodes, id)
+    weights = need_rules.weights_below(nodes, id)
     prove targets_of(pieces, number, links) == targets_of(pieces, number, earlier) + behind
     prove every at in start..end { id_at(pieces, behind[at - start]) == children[at] }
     links_need_room(tree, pieces, number, stub_weight, id, earlier, start)
@@ -242,19 +244,19 @@ proof fn node_needs_room<T: Owned>(
     has_node(pieces[number], id)
 
   claim share_at(nodes, pieces[number], stub_weight, id)
-    >= min(stub_weight, shape.whole_weight(nodes, id))
+    >= min(stub_weight, need_rules.whole_weight(nodes, id))
   claim share_at(nodes, pieces[number], stub_weight, id)
-    >= shape.node_need(nodes, id, stub_weight)
+    >= need_rules.node_need(nodes, id, stub_weight)
       + totals.pinned_sum(nodes, id, child => share_at(nodes, pieces[number], stub_weight, child))
 
   decreases nodes.size - id
 
   piece = pieces[number]
-  children = shape.children_of(nodes, id, nodes.size)
+  children = children_of(nodes, id, nodes.size)
   prove every child in children {
     if has_node(piece, child) {
       share_at(nodes, piece, stub_weight, child)
-        >= min(stub_weight, shape.whole_weight(nodes, child))
+        >= min(stub_weight, need_rules.whole_weight(nodes, child))
     }
   } by {
     node_needs_room(tree, pieces, number, stub_weight, child)
@@ -275,12 +277,12 @@ proof fn node_needs_room<T: Owned>(
 
 proof fn group_stays_together(tree: Tree<Text>, pieces: [Piece<Text>], number: Size, id: Int) {
   require hold_tree(tree, pieces), number < pieces.size, 0 <= id < tree.nodes.size
-  require has_node(pieces[number], shape.group_of(tree.nodes, id))
+  require has_node(pieces[number], group_of(tree.nodes, id))
   claim has_node(pieces[number], id)
   decreases id
 
   if tree.nodes[id].is_pinned {
-    parent = shape.parent_of(tree.nodes, id)
+    parent = parent_of(tree.nodes, id)
     group_stays_together(tree, pieces, number, parent)
     whole_pieces_keep_pins_and_counts(tree, pieces)
     prove every place: Place {
@@ -303,15 +305,15 @@ proof fn group_needs_room(
   group: Int,
 ) {
   require hold_tree(tree, pieces), number < pieces.size, has_node(pieces[number], group)
-  claim shape.group_need(tree.nodes, group, stub_weight)
+  claim need_rules.group_need(tree.nodes, group, stub_weight)
     <= packed_weight(pieces[number], stub_weight)
 
   nodes = tree.nodes
   piece = pieces[number]
   whole_pieces_fit(tree, pieces)
   share_is_within_piece(nodes, piece, stub_weight, group)
-  prove every id in shape.members_of(nodes, group) {
-    shape.node_need(nodes, id, stub_weight) <= unpinned_share(nodes, piece, stub_weight, id)
+  prove every id in members_of(nodes, group) {
+    need_rules.node_need(nodes, id, stub_weight) <= unpinned_share(nodes, piece, stub_weight, id)
   } by {
     group_stays_together(tree, pieces, number, id)
     node_needs_room(tree, pieces, number, stub_weight, id)
@@ -348,12 +350,12 @@ pub proof fn groups_need_room(
   require hold_tree(tree, pieces)
   require every piece in pieces { packed_weight(piece, stub_weight) <= capacity }
   claim every group in 0..tree.nodes.size {
-    shape.group_need(tree.nodes, group, stub_weight) <= capacity
+    need_rules.group_need(tree.nodes, group, stub_weight) <= capacity
   }
 
   prove every place: Place {
     if id_at(pieces, place) >= 0 {
-      shape.group_need(tree.nodes, id_at(pieces, place), stub_weight) <= capacity
+      need_rules.group_need(tree.nodes, id_at(pieces, place), stub_weight) <= capacity
     }
   } by {
     group_needs_room(tree, pieces, place.piece, stub_weight, id_at(pieces, place))

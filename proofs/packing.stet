@@ -189,7 +189,7 @@ proof fn list_is_true<T: Owned>(
 spec fn lists_truly<T: Owned>(nodes: [Node], piece: Piece<T>, parent: Id, links: [Child]) -> Bool {
   every link in links {
     if link is :here(index) {
-      index < piece.nodes.size and shape.parent_of(nodes, piece.nodes[index].id) == parent
+      index < piece.nodes.size and parent_of(nodes, piece.nodes[index].id) == parent
     }
   }
 }
@@ -208,12 +208,7 @@ proof fn node_is_sound<T: Owned>(
 
   spec piece = pieces[number]
   spec node = piece.nodes[index]
-  claim lead_to(
-    pieces,
-    number,
-    node.children,
-    shape.children_of(tree.nodes, node.id, tree.nodes.size),
-  )
+  claim lead_to(pieces, number, node.children, children_of(tree.nodes, node.id, tree.nodes.size))
   claim is_true_list(pieces, number, node.id, node.children)
     and lists_truly(tree.nodes, piece, node.id, node.children)
   claim wastes_no_page(pieces, piece, node.children, plan.limits.capacity, plan.limits.stub)
@@ -289,7 +284,7 @@ proof fn piece_is_sound<T: Owned>(
   spec piece = pieces[number]
   claim is_held_in(pieces, piece) and has_true_links(pieces, piece) and has_single_parents(piece)
   claim every node in piece.nodes {
-    lead_to(pieces, number, node.children, shape.children_of(tree.nodes, node.id, tree.nodes.size))
+    lead_to(pieces, number, node.children, children_of(tree.nodes, node.id, tree.nodes.size))
   }
 
   claim if number == 0 {
@@ -300,7 +295,7 @@ proof fn piece_is_sound<T: Owned>(
 
   prove is_laid(tree, plan, piece, pages)
   prove every index, node in piece.nodes {
-    lead_to(pieces, number, node.children, shape.children_of(tree.nodes, node.id, tree.nodes.size))
+    lead_to(pieces, number, node.children, children_of(tree.nodes, node.id, tree.nodes.size))
       and is_true_list(pieces, number, node.id, node.children)
       and lists_truly(tree.nodes, piece, node.id, node.children)
       and wastes_no_page(pieces, piece, node.children, plan.limits.capacity, plan.limits.stub)
@@ -341,7 +336,7 @@ proof fn laid_is_a_packing<T: Owned>(tree: Tree<T>, plan: Plan, pieces: [Piece<T
           pieces,
           piece.number,
           node.children,
-          shape.children_of(tree.nodes, node.id, tree.nodes.size),
+          children_of(tree.nodes, node.id, tree.nodes.size),
         )
       })
       and is_frugal(pieces, piece, plan.limits.capacity, plan.limits.stub)

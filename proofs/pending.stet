@@ -2,7 +2,8 @@
 
 import ../src/pages { Entry }
 import ../src/plan { Plan }
-import ../src/shape { Node, children_of, group_of, is_tree, parent_of }
+import ../src/shape { Node }
+import ../src/shape_rules { children_of, group_of, is_tree, parent_of }
 import ./paging {
   are_unpinned, carries, carry, chain_goes_up, covers, entry_size, is_list, is_sound, size_of,
   total,

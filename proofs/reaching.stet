@@ -4,7 +4,7 @@ part of treecut
 
 // Only the root is the top of a piece, so every other node is listed under a parent.
 spec fn hang_from_root<T: Owned>(nodes: [Node], pieces: [Piece<T>]) -> Bool {
-  shape.is_tree(nodes)
+  is_tree(nodes)
     and is_numbered(pieces)
     and pieces.size > 0
     and pieces[0].nodes[0].id == root
@@ -24,7 +24,7 @@ proof fn node_has_a_place<T: Owned>(nodes: [Node], pieces: [Piece<T>], id: Int) 
   if id == 0 {
     prove id_at(pieces, Place { piece: 0, index: 0 }) == id
   } else {
-    parent = shape.parent_of(nodes, id)
+    parent = parent_of(nodes, id)
     node_has_a_place(nodes, pieces, parent)
     prove every from: Place {
       if id_at(pieces, from) == parent {
@@ -32,7 +32,7 @@ proof fn node_has_a_place<T: Owned>(nodes: [Node], pieces: [Piece<T>], id: Int) 
       }
     } by {
       targets = targets_of(pieces, from.piece, pieces[from.piece].nodes[from.index].children)
-      if shape.children_of(nodes, parent, nodes.size).find(id) is some(at) {
+      if children_of(nodes, parent, nodes.size).find(id) is some(at) {
         prove id_at(pieces, targets[at]) == id
       }
     }
@@ -43,14 +43,14 @@ proof fn place_has_a_parent<T: Owned>(nodes: [Node], pieces: [Piece<T>], place: 
   require hang_from_root(nodes, pieces), id_at(pieces, place) >= 0
   require place.piece > 0 or place.index > 0
   claim any from: Place {
-    id_at(pieces, from) == shape.parent_of(nodes, id_at(pieces, place))
+    id_at(pieces, from) == parent_of(nodes, id_at(pieces, place))
       and leads_from(pieces, from, place)
   }
 
   prove every parent: Id {
     if has_link(pieces[place.piece], parent, :here(place.index)) {
       any from: Place {
-        id_at(pieces, from) == shape.parent_of(nodes, id_at(pieces, place))
+        id_at(pieces, from) == parent_of(nodes, id_at(pieces, place))
           and leads_from(pieces, from, place)
       }
     }
@@ -72,7 +72,7 @@ proof fn node_has_one_place<T: Owned>(nodes: [Node], pieces: [Piece<T>], a: Plac
 
   if a.piece > 0 or a.index > 0 { place_has_a_parent(nodes, pieces, a) }
   if b.piece > 0 or b.index > 0 { place_has_a_parent(nodes, pieces, b) }
-  parent = shape.parent_of(nodes, id)
+  parent = parent_of(nodes, id)
   prove every above_a: Place {
     every above_b: Place {
       if id_at(pieces, above_a) == parent
@@ -157,7 +157,7 @@ pub proof fn whole_pieces_keep_pins_and_counts(tree: Tree<Text>, pieces: [Piece<
   prove every piece in pieces {
     every node in piece.nodes {
       if node.is_pinned {
-        any above in piece.nodes { above.id == shape.parent_of(tree.nodes, node.id) }
+        any above in piece.nodes { above.id == parent_of(tree.nodes, node.id) }
       }
     }
   } by {

@@ -13,8 +13,7 @@ spec fn has_arrived<T: Owned>(
 ) -> Bool {
   arrivals.size == nodes.size and every id in 0..nodes.size {
     (arrivals[id] is not none)
-        == (shape.parent_of(nodes, id) < parent
-          or (shape.parent_of(nodes, id) == parent and id <= last))
+        == (parent_of(nodes, id) < parent or (parent_of(nodes, id) == parent and id <= last))
       and if arrivals[id] is some(arrival) {
         id_at(pieces, arrival.place) == id and arrival.parent == nodes[id].parent
       }
@@ -23,13 +22,13 @@ spec fn has_arrived<T: Owned>(
 
 // The node at `from` has these children, and no top node is pinned.
 spec fn has_children<T: Owned>(nodes: [Node], pieces: [Piece<T>], from: Place) -> Bool {
-  shape.is_tree(nodes)
+  is_tree(nodes)
     and 0 <= id_at(pieces, from) < nodes.size
     and lead_to(
       pieces,
       from.piece,
       pieces[from.piece].nodes[from.index].children,
-      shape.children_of(nodes, id_at(pieces, from), nodes.size),
+      children_of(nodes, id_at(pieces, from), nodes.size),
     )
     and can_open_runs(pieces, from.piece, pieces[from.piece].nodes[from.index].children)
     and every piece in pieces {

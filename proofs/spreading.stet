@@ -177,7 +177,7 @@ proof fn listed_is_reached<T: Owned>(pieces: [Piece<T>], place: Place, parent: I
 proof fn listed_is_child<T: Owned>(nodes: [Node], pieces: [Piece<T>], place: Place, parent: Id) {
   require is_numbered(pieces), fit_together(pieces), keeps_links(nodes, pieces)
   require place.piece < pieces.size, has_link(pieces[place.piece], parent, :here(place.index))
-  claim shape.parent_of(nodes, id_at(pieces, place)) == parent
+  claim parent_of(nodes, id_at(pieces, place)) == parent
 
   listed_is_reached(pieces, place, parent)
 }

@@ -42,7 +42,7 @@ spec fn has_added<T: Owned>(tree: Tree<T>, rows: [Row<T>], ids: [Id?]) -> Bool {
       if ids[index] is some(id) {
         copies_row(tree, id, row)
           and (row.parent is none) == (id == root)
-          and shape.parent_of(tree.nodes, id) == id_above(rows, ids, index)
+          and parent_of(tree.nodes, id) == id_above(rows, ids, index)
       }
     }
 }

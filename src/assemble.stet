@@ -34,7 +34,7 @@ fn assemble<T: Owned + Copy>(pieces: [Piece<T>]) -> Tree<T> fails NotATree | Wei
 
   var nodes = List<Node>(), values = List<T>(), total_weight: Weight = 0
   for id in 0..size {
-    invariant nodes.size == id and values.size == id and (id == 0 or shape.is_tree(nodes))
+    invariant nodes.size == id and values.size == id and (id == 0 or is_tree(nodes))
     invariant total_weight == nodes.sum(node => node.weight)
 
     // Whatever the pieces are, the tree so far has their links and their nodes.

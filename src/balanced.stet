@@ -5,12 +5,11 @@ import ../proofs/search {
   bounds_meet, first_bounds, merging_still_fits, more_cuts_stay_lightest, narrower_bounds,
   needs_at_least, needs_at_most, pieces_and_groups,
 }
+import ./cut_rules { fits, is_cutting, is_lightest, piece_total, top_of }
 import ./fewest { fewest_cuts }
 import ./groups { Groups, starts_just_at }
-import ./shape {
-  Id, Node, Weight, fits, has_int_total, is_cutting, is_lightest, is_tree, piece_total, top_of,
-  unpinned_total,
-}
+import ./shape { Id, Node, Weight }
+import ./shape_rules { has_int_total, is_tree, unpinned_total }
 
 pub fn balanced_cuts(nodes: [Node], count: Int) -> List<Bool> {
   proved require is_tree(nodes) and has_int_total(nodes) and 1 <= count <= unpinned_total(nodes)

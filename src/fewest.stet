@@ -1,13 +1,14 @@
 // Chooses the fewest cuts that keep every piece within a capacity, by Kundu and Misra's method.
-// The result says which nodes start a piece, as `shape.is_cutting` describes.
+// The result says which nodes start a piece, as `cut_rules.is_cutting` describes.
 
 import ../proofs/greedy { is_greedy }
 import ../proofs/settling {
   has_no_repeats, is_settled_from, is_shed, kept_load, load_is_an_int, rest_are_kept,
   settle_one_more,
 }
+import ./cut_rules { is_cutting }
 import ./groups { Groups }
-import ./shape { Id, Weight, is_cutting, max_weight }
+import ./shape { Id, Weight, max_weight }
 
 // It adds to the cuts that are given. A group that's over the capacity by itself gets a piece with
 // no other weight in it.

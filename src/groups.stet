@@ -1,9 +1,9 @@
 // A group is a node that isn't pinned, together with all that's pinned to it from below. It can't
 // be cut, so the search for cuts treats it as one node. It goes by the id of its top node.
 
-import ./shape {
-  Id, Node, Weight, are_members, group_above, group_of, group_weight, has_int_total, is_tree,
-  members_of,
+import ./shape { Id, Node, Weight }
+import ./shape_rules {
+  are_members, group_above, group_of, group_weight, has_int_total, is_tree, members_of,
 }
 
 // Each list is indexed by Id. A pinned node isn't a group, so its weight here is 0 and it has no

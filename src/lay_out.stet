@@ -7,7 +7,7 @@ data Page { parent: Id, stub: Entry }
 
 // Makes a piece for the root, and one for each page. They're numbered as their stubs are met.
 fn Tree.lay_out<T: Owned + Copy>(self, children: [List<Id>], plan: Plan) -> List<Piece<T>> {
-  proved require pending.is_plan(@nodes, plan) and shape.are_children(@nodes, children)
+  proved require pending.is_plan(@nodes, plan) and are_children(@nodes, children)
   claim never panics
   claim terminates
   claim is_packing_of(self, result, plan.limits.capacity, plan.limits.stub)
@@ -46,7 +46,7 @@ fn Tree.piece_for<T: Owned + Copy>(
   plan: Plan,
   edit pages: List<Page>,
 ) -> Piece<T> {
-  proved require pending.is_plan(@nodes, plan) and shape.are_children(@nodes, children)
+  proved require pending.is_plan(@nodes, plan) and are_children(@nodes, children)
   proved require 0 < number <= pages.size and are_pages(@nodes, plan, pages)
   claim never panics
   claim terminates
@@ -105,7 +105,7 @@ fn Tree.gather<T: Owned + Copy>(
   spec weight = weight_of_ids(@nodes, plan, old ids)
   spec work = work_of_ids(@nodes, plan, old ids)
 
-  proved require pending.is_plan(@nodes, plan) and shape.are_children(@nodes, children)
+  proved require pending.is_plan(@nodes, plan) and are_children(@nodes, children)
   proved require every id in ids { id < @nodes.size and not @nodes[id].is_pinned }
   proved require are_pages(@nodes, plan, pages)
   claim never panics

@@ -4,10 +4,11 @@ import ../proofs/totals {
   group_need_is_an_int, node_need_is_within_weight, whole_adds_children, whole_is_an_int,
   whole_is_in_parts,
 }
-import ./shape {
-  Id, Node, Weight, are_children, are_members, ended_need, group_need, has_int_total, is_tree,
-  max_weight, node_need, stretch_before, stretches_need, weights_below, whole_weight,
+import ./need_rules {
+  ended_need, group_need, node_need, stretch_before, stretches_need, weights_below, whole_weight,
 }
+import ./shape { Id, Node, Weight, max_weight }
+import ./shape_rules { are_children, are_members, has_int_total, is_tree }
 
 // It's indexed by Id, and is 0 for a pinned node, which isn't a group.
 pub fn group_needs(

@@ -49,7 +49,7 @@ pub fn Tree.pack<T: Owned + Copy>(
 
   claim succeeds
     == (2 * stub_weight <= capacity and every group in 0..@nodes.size {
-      shape.group_need(@nodes, group, stub_weight) <= capacity
+      need_rules.group_need(@nodes, group, stub_weight) <= capacity
     })
 
   claim if fails NoRoom(named) {
@@ -65,7 +65,7 @@ pub fn Tree.pack<T: Owned + Copy>(
   needs = group_needs(@nodes, children, members, stub_weight)
   neediest = first_heaviest(needs)
   prove every group in 0..@nodes.size {
-    shape.group_need(@nodes, group, stub_weight) <= needs[neediest]
+    need_rules.group_need(@nodes, group, stub_weight) <= needs[neediest]
   }
 
   if needs[neediest] > capacity {

@@ -5,13 +5,15 @@ part of treecut
 // It lists all of one group's nodes, gives what they need, and no other group needs more. In a tie,
 // it's the first.
 pub spec fn names_neediest_group(nodes: [Node], stub_weight: Int, named: NoRoom) -> Bool {
-  (every group in 0..nodes.size { shape.group_need(nodes, group, stub_weight) <= named.needed })
+  (every group in 0..nodes.size {
+    need_rules.group_need(nodes, group, stub_weight) <= named.needed
+  })
     and any group in 0..nodes.size {
-      named.needed == shape.group_need(nodes, group, stub_weight)
+      named.needed == need_rules.group_need(nodes, group, stub_weight)
         and (every earlier in 0..group {
-          shape.group_need(nodes, earlier, stub_weight) < named.needed
+          need_rules.group_need(nodes, earlier, stub_weight) < named.needed
         })
-        and named.nodes == shape.members_of(nodes, group)
+        and named.nodes == members_of(nodes, group)
     }
 }
 
@@ -19,7 +21,7 @@ pub spec fn names_neediest_group(nodes: [Node], stub_weight: Int, named: NoRoom)
 pub spec fn keeps_pins<T: Owned>(nodes: [Node], piece: Piece<T>) -> Bool {
   every node in piece.nodes {
     if node.is_pinned {
-      any above in piece.nodes { above.id == shape.parent_of(nodes, node.id) }
+      any above in piece.nodes { above.id == parent_of(nodes, node.id) }
     }
   }
 }

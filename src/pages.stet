@@ -5,7 +5,8 @@ import ../proofs/paging {
   are_light, carry, cost, covers, has_no_stubs, is_list, is_relisted, is_repaged, is_sound,
   is_stretch, is_tight, lists_all, relist_more, repage_more, slice_is_list, total, two_stubs_cost,
 }
-import ./shape { Weight, ended_need, max_weight, stretch_before, stretches_need }
+import ./need_rules { ended_need, stretch_before, stretches_need }
+import ./shape { Weight, max_weight }
 
 // Any piece has room for two stubs, so an index page always shortens a list.
 pub data Limits { capacity: Weight, stub: Weight } where stub <= capacity - stub

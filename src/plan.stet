@@ -5,12 +5,11 @@ import ../proofs/paging { lists_all, total }
 import ../proofs/planning {
   is_group_plan, is_planned_from, loads_are_light, loads_below, members_add_up, plan_one_more,
 }
+import ./need_rules { group_need, node_need }
 import ./needs { weights_of }
 import ./pages { Entry, Limits, cost_of, lightest_list, open_lightest }
-import ./shape {
-  Id, Node, Weight, are_children, are_members, group_need, has_int_total, is_tree, members_of,
-  node_need,
-}
+import ./shape { Id, Node, Weight }
+import ./shape_rules { are_children, are_members, has_int_total, is_tree, members_of }
 
 // Each list is indexed by Id.
 pub data Plan {

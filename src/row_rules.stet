@@ -34,12 +34,12 @@ pub spec fn keeps_row_order<T: Owned>(rows: [Row<T>], ids: [Id]) -> Bool {
 
 // Between a node and its parent come only that parent's other descendants.
 pub spec fn is_depth_first(nodes: [Node]) -> Bool {
-  every id in 1..nodes.size { are_descendants(nodes, shape.parent_of(nodes, id), id) }
+  every id in 1..nodes.size { are_descendants(nodes, parent_of(nodes, id), id) }
 }
 
 // Each node after `top` and before `end` hangs from `top`, or from another of those nodes.
 spec fn are_descendants(nodes: [Node], top: Int, end: Int) -> Bool {
-  every between in top + 1..end { shape.parent_of(nodes, between) >= top }
+  every between in top + 1..end { parent_of(nodes, between) >= top }
 }
 
 // One row is the root, and every row's parents lead to it.

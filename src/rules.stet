@@ -118,7 +118,7 @@ spec fn copies_nodes<T: Owned>(tree: Tree<T>, pieces: [Piece<T>]) -> Bool {
 // Each node but the top one has its parent in the same piece.
 spec fn is_connected<T: Owned>(nodes: [Node], piece: Piece<T>) -> Bool {
   every index in 1..piece.nodes.size {
-    any above in piece.nodes { above.id == shape.parent_of(nodes, piece.nodes[index].id) }
+    any above in piece.nodes { above.id == parent_of(nodes, piece.nodes[index].id) }
   }
 }
 
@@ -126,7 +126,7 @@ spec fn is_connected<T: Owned>(nodes: [Node], piece: Piece<T>) -> Bool {
 spec fn keeps_links<T: Owned>(nodes: [Node], pieces: [Piece<T>]) -> Bool {
   every piece in pieces {
     every node in piece.nodes {
-      lead_to(pieces, piece.number, node.children, shape.children_of(nodes, node.id, nodes.size))
+      lead_to(pieces, piece.number, node.children, children_of(nodes, node.id, nodes.size))
     }
   }
 }
@@ -289,10 +289,10 @@ spec fn is_true_overweight(nodes: [Node], capacity: Int, named: Overweight) -> B
 // It lists all of one group's nodes, gives their weight, and no other group weighs more. In a tie,
 // it's the first.
 pub spec fn names_heaviest_group(nodes: [Node], named: Overweight) -> Bool {
-  (every group in 0..nodes.size { shape.group_weight(nodes, group) <= named.weight })
+  (every group in 0..nodes.size { group_weight(nodes, group) <= named.weight })
     and any group in 0..nodes.size {
-      named.weight == shape.group_weight(nodes, group)
-        and (every earlier in 0..group { shape.group_weight(nodes, earlier) < named.weight })
-        and named.nodes == shape.members_of(nodes, group)
+      named.weight == group_weight(nodes, group)
+        and (every earlier in 0..group { group_weight(nodes, earlier) < named.weight })
+        and named.nodes == members_of(nodes, group)
     }
 }

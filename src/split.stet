@@ -23,8 +23,8 @@ pub fn Tree.split<T: Owned + Copy>(self, capacity: Weight, label: Str? = none) -
     every piece in result { piece.weight <= capacity and piece.label == label }
   }
 
-  claim if succeeds { shape.needs_pieces(@nodes, [], capacity, result.size) }
-  claim if fails { shape.nothing_fits(@nodes, [], capacity) }
+  claim if succeeds { cut_rules.needs_pieces(@nodes, [], capacity, result.size) }
+  claim if fails { cut_rules.nothing_fits(@nodes, [], capacity) }
   claim if fails Overweight(named) { is_true_overweight(@nodes, capacity, named) }
 
   groups = Groups.of(@nodes)
@@ -72,8 +72,8 @@ pub fn Tree.split_at<T: Owned + Copy>(
     every id in ids { is_a_top(result, id) }
   }
 
-  claim if succeeds { shape.needs_pieces(@nodes, ids, capacity, result.size) }
-  claim if fails { shape.nothing_fits(@nodes, ids, capacity) }
+  claim if succeeds { cut_rules.needs_pieces(@nodes, ids, capacity, result.size) }
+  claim if fails { cut_rules.nothing_fits(@nodes, ids, capacity) }
 
   claim fails UnknownNode == not are_known
   claim if fails UnknownNode(named) {
@@ -82,7 +82,7 @@ pub fn Tree.split_at<T: Owned + Copy>(
       and every id in ids { id >= named.id or 0 <= id < @nodes.size }
   }
 
-  claim fails Overweight == (are_known and not shape.groups_fit(@nodes, capacity))
+  claim fails Overweight == (are_known and not groups_fit(@nodes, capacity))
   claim if fails Overweight(named) { is_true_overweight(@nodes, capacity, named) }
 
   claim if fails PinnedNode(named) {
@@ -105,8 +105,8 @@ fn check_capacity(groups: Groups, capacity: Weight) fails Overweight {
   spec nodes = groups.nodes
 
   claim never panics
-  claim succeeds == shape.groups_fit(nodes, capacity)
-  claim if fails { shape.nothing_fits(nodes, [], capacity) }
+  claim succeeds == groups_fit(nodes, capacity)
+  claim if fails { cut_rules.nothing_fits(nodes, [], capacity) }
   claim if fails Overweight(named) { is_true_overweight(nodes, capacity, named) }
 
   heaviest = first_heaviest(groups.weights)
@@ -119,8 +119,8 @@ fn check_capacity(groups: Groups, capacity: Weight) fails Overweight {
 
 // Makes the fewest pieces that fit, and that start one wherever the groups were given a cut.
 fn Tree.fewest_pieces<T: Owned + Copy>(self, groups: Groups, capacity: Weight) -> List<Piece<T>> {
-  proved require groups.nodes == @nodes and shape.is_cutting(@nodes, groups.given)
-  proved require shape.groups_fit(@nodes, capacity)
+  proved require groups.nodes == @nodes and cut_rules.is_cutting(@nodes, groups.given)
+  proved require groups_fit(@nodes, capacity)
   claim never panics
   claim are_pieces_of(self, result) and record_size(self, result)
   claim every piece in result { piece.weight <= capacity }
@@ -130,7 +130,7 @@ fn Tree.fewest_pieces<T: Owned + Copy>(self, groups: Groups, capacity: Weight) -
 
   claim every listed: List<Int> {
     if starts_just_at(groups.given, listed) {
-      shape.needs_pieces(@nodes, listed, capacity, result.size)
+      cut_rules.needs_pieces(@nodes, listed, capacity, result.size)
     }
   }
 
@@ -163,16 +163,16 @@ pub fn Tree.split_into<T: Owned + Copy>(self, count: Int, label: Str? = none) ->
   }
 
   claim if fails ImpossibleCount(refusal) {
-    refusal.count == count and refusal.most == shape.unpinned_total(@nodes)
+    refusal.count == count and refusal.most == unpinned_total(@nodes)
   }
 
   // Whatever limit some other cuts could meet with that many pieces, or fewer, these meet too.
   claim every other: List<Bool> {
     every limit: Int {
       if succeeds
-          and shape.is_cutting(@nodes, other)
-          and shape.piece_total(other) <= count
-          and shape.fits(@nodes, other, limit) {
+          and cut_rules.is_cutting(@nodes, other)
+          and cut_rules.piece_total(other) <= count
+          and cut_rules.fits(@nodes, other, limit) {
         every piece in result { piece.weight <= limit }
       }
     }
@@ -188,19 +188,19 @@ pub fn Tree.split_into<T: Owned + Copy>(self, count: Int, label: Str? = none) ->
 pub fn Tree.most_pieces(self) -> Size {
   claim never panics
   claim terminates
-  claim result == shape.unpinned_total(@nodes)
+  claim result == unpinned_total(@nodes)
 
   @nodes.count(node => not node.is_pinned)
 }
 
 // Makes a piece for each node that `starts` marks.
 fn Tree.pieces<T: Owned + Copy>(self, starts: [Bool]) -> List<Piece<T>> {
-  proved require shape.is_cutting(@nodes, starts)
+  proved require cut_rules.is_cutting(@nodes, starts)
   claim never panics
-  claim are_pieces_of(self, result) and result.size == shape.piece_total(starts)
+  claim are_pieces_of(self, result) and result.size == cut_rules.piece_total(starts)
   claim record_size(self, result)
   claim every piece in result {
-    piece.weight == shape.piece_weight(@nodes, starts, piece.nodes[0].id)
+    piece.weight == cut_rules.piece_weight(@nodes, starts, piece.nodes[0].id)
   }
 
   claim every id in 0..starts.size {
@@ -209,7 +209,7 @@ fn Tree.pieces<T: Owned + Copy>(self, starts: [Bool]) -> List<Piece<T>> {
 
   var pieces = List<Piece<T>>(), places = List<Place>()
   for id, node in @nodes {
-    invariant places.size == id and pieces.size == shape.piece_total(starts[..id])
+    invariant places.size == id and pieces.size == cut_rules.piece_total(starts[..id])
     invariant is_numbered(pieces)
       and (id == 0 or (pieces.size > 0 and pieces[0].nodes[0].id == root))
     invariant every piece in pieces { is_plain(piece) }

@@ -11,7 +11,7 @@ pub type Tree<T: Owned> {
   pub readonly values: List<T>,
   pub readonly total_weight: Weight,
 }
-  claim shape.is_tree(@nodes)
+  claim is_tree(@nodes)
   claim @values.size == @nodes.size
   claim @total_weight == @nodes.sum(node => node.weight)
 
@@ -78,7 +78,7 @@ pub fn Tree.children(self) -> List<List<Id>> {
   claim never panics
   claim terminates
   claim result.size == @nodes.size
-  claim every id, listed in result { listed == shape.children_of(@nodes, id, @nodes.size) }
+  claim every id, listed in result { listed == children_of(@nodes, id, @nodes.size) }
 
   var children = List.filled(@nodes.size, List<Id>())
   for id, node in @nodes {
