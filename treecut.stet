@@ -3,26 +3,39 @@
 
 pub module
 
-part src/tree, src/rows, src/piece, src/split, src/pack, src/lay_out
-part src/runs, src/labels, src/join, src/join_error, src/numbers, src/assemble, src/faults
-part src/rules, src/link_rules, src/pack_rules, src/row_rules
-part proofs/walking, proofs/refusing, proofs/layout
-part proofs/spreading, proofs/fitting
-part proofs/numbering
-part proofs/rejoining
-part proofs/assembly
-part proofs/mixing
-part proofs/blaming
-part proofs/editing
-part proofs/listing
-part proofs/reaching, proofs/laying, proofs/packing, proofs/needing
+// Each job lists its code, then the terms that its claims use, and then its lemmas.
+
+// Building a tree.
+part src/tree, src/rows
+part src/row_rules
+part proofs/rows/walk, proofs/rows/refusals
+
+// Pieces and their labels, which the other jobs share.
+part src/piece, src/labels
+part src/rules, src/link_rules
+part proofs/piece/links, proofs/piece/fit, proofs/piece/each_node_once, proofs/labels/entries
+
+// Splitting.
+part src/split
+part proofs/split/pieces
+
+// Packing.
+part src/pack, src/lay_out
+part src/pack_rules
+part proofs/needs/lower_bound, proofs/lay_out/steps, proofs/lay_out/packing
+
+// Joining.
+part src/join, src/join_error, src/numbers, src/assemble, src/runs, src/faults
+part proofs/join/edits, proofs/join/size, proofs/numbers/lost_or_repeated
+part proofs/assemble/any_pieces, proofs/assemble/whole_pieces, proofs/assemble/mixed_pieces
+part proofs/runs/spreading, proofs/faults/blame
 
 import bytes { Bytes }
 import json { Json }
-import ./proofs/greedy
-import ./proofs/paging
-import ./proofs/pending
-import ./proofs/totals
+import ./proofs/fewest/greedy
+import ./proofs/lay_out/pending
+import ./proofs/needs/totals
+import ./proofs/pages/paging
 import ./src/balanced { balanced_cuts }
 import ./src/cut_rules
 import ./src/fewest { fewest_cuts }

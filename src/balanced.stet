@@ -1,10 +1,10 @@
 // Chooses the cuts for an exact number of pieces, so that the heaviest is as light as possible.
 
-import ../proofs/greedy { keeps_cuts }
-import ../proofs/search {
+import ../proofs/balanced/search {
   bounds_meet, first_bounds, merging_still_fits, more_cuts_stay_lightest, narrower_bounds,
   needs_at_least, needs_at_most, pieces_and_groups,
 }
+import ../proofs/fewest/greedy { keeps_cuts }
 import ./cut_rules { fits, is_cutting, is_lightest, piece_total, top_of }
 import ./fewest { fewest_cuts }
 import ./groups { Groups, starts_just_at }

@@ -1,8 +1,8 @@
 // Chooses the fewest cuts that keep every piece within a capacity, by Kundu and Misra's method.
 // The result says which nodes start a piece, as `cut_rules.is_cutting` describes.
 
-import ../proofs/greedy { is_greedy }
-import ../proofs/settling {
+import ../proofs/fewest/greedy { is_greedy }
+import ../proofs/fewest/settling {
   has_no_repeats, is_settled_from, is_shed, kept_load, load_is_an_int, rest_are_kept,
   settle_one_more,
 }

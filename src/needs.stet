@@ -1,6 +1,6 @@
 // The least room that each uncuttable group needs when a tree is packed.
 
-import ../proofs/totals {
+import ../proofs/needs/totals {
   group_need_is_an_int, node_need_is_within_weight, whole_adds_children, whole_is_an_int,
   whole_is_in_parts,
 }

@@ -1,7 +1,7 @@
 // Putting one node's children into pages. It sees only their loads, which are what each child adds
 // to the piece that it's in. A pinned child's load is none, since its parent's group counts it.
 
-import ../proofs/paging {
+import ../proofs/pages/paging {
   are_light, carry, cost, covers, has_no_stubs, is_list, is_relisted, is_repaged, is_sound,
   is_stretch, is_tight, lists_all, relist_more, repage_more, slice_is_list, total, two_stubs_cost,
 }

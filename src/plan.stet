@@ -1,8 +1,8 @@
 // Chooses the pages for a whole tree, from the leaves upward. Each group starts with the lightest
 // lists that its nodes can have, and then takes back the pages that it has room for.
 
-import ../proofs/paging { lists_all, total }
-import ../proofs/planning {
+import ../proofs/pages/paging { lists_all, total }
+import ../proofs/plan/planning {
   is_group_plan, is_planned_from, loads_are_light, loads_below, members_add_up, plan_one_more,
 }
 import ./need_rules { group_need, node_need }

@@ -1,14 +1,14 @@
 // What a plan has to be, for the pieces that are laid out from it to keep packing's rules.
 
-import ../src/need_rules { node_need, stretches_need, weights_below, whole_weight }
-import ../src/pages { Entry, Limits }
-import ../src/plan { Plan }
-import ../src/shape { Node, Weight }
-import ../src/shape_rules { children_of, group_of, has_int_total, is_tree, members_of }
-import ./paging { costs_at_most_its_loads, is_tight, lists_all, total }
-import ./totals {
+import ../../src/need_rules { node_need, stretches_need, weights_below, whole_weight }
+import ../../src/pages { Entry, Limits }
+import ../../src/plan { Plan }
+import ../../src/shape { Node, Weight }
+import ../../src/shape_rules { children_of, group_of, has_int_total, is_tree, members_of }
+import ../needs/totals {
   lighter_needs_less, loose_weight, whole_is_an_int, whole_is_in_parts, whole_of_group,
 }
+import ../pages/paging { costs_at_most_its_loads, is_tight, lists_all, total }
 
 // The load of each of a node's children, or none for one that's pinned.
 pub spec fn loads_below(nodes: [Node], loads: [Weight], id: Int) -> [Weight?] {

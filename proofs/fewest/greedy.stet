@@ -4,10 +4,10 @@
 // as many links as the greedy ones do, and if they cut just as many, they leave the group at least
 // as heavy. That passes from children to parents, and at the root it's the whole count.
 
-import ../src/cut_rules { fits, is_cutting, needs_pieces, nothing_fits, piece_total, starts_at }
-import ../src/groups { hangs_from, starts_just_at }
-import ../src/shape { Node }
-import ../src/shape_rules { group_above, group_weight, is_tree }
+import ../../src/cut_rules { fits, is_cutting, needs_pieces, nothing_fits, piece_total, starts_at }
+import ../../src/groups { hangs_from, starts_just_at }
+import ../../src/shape { Node }
+import ../../src/shape_rules { group_above, group_weight, is_tree }
 import ./loads { attached, load_of, loads_fit, pieces_fit_when_loads_do }
 
 pub spec fn keeps_cuts(fewer: [Bool], more: [Bool]) -> Bool {

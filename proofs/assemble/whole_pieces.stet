@@ -74,13 +74,3 @@ proof fn next_has_arrived<T: Owned>(
     and has_children(tree.nodes, pieces, arrival.place)
   claim tree.nodes[..id].sum(node => node.weight) + tree.nodes[id].weight <= tree.total_weight
 }
-
-// A tree's pieces have just the ids below its size.
-proof fn next_id_is_missing<T: Owned>(tree: Tree<T>, pieces: [Piece<T>]) {
-  require hold_tree(tree, pieces)
-  claim is_lowest_missing(pieces, tree.nodes.size)
-
-  prove every place: Place {
-    if id_at(pieces, place) >= 0 { nodes_with_id(pieces, id_at(pieces, place)) > 0 }
-  }
-}

@@ -1,10 +1,12 @@
 // An amount that's handed up from children to parents ends as the sum over all of them.
 
-import ../src/need_rules {
+import ../../src/need_rules {
   ended_need, group_need, node_need, stretch_before, weight_below, weights_below, whole_weight,
 }
-import ../src/shape { Node }
-import ../src/shape_rules { children_of, group_of, has_int_total, is_tree, members_of, parent_of }
+import ../../src/shape { Node }
+import ../../src/shape_rules {
+  children_of, group_of, has_int_total, is_tree, members_of, parent_of,
+}
 
 // The sum of an amount over a node's children, counting only those whose ids are `from` or more.
 pub spec fn children_sum(nodes: [Node], id: Int, amount: fn(Int) -> Int, from: Int) -> Int {

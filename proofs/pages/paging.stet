@@ -4,8 +4,8 @@
 // by side never fit in one, since the first was filled until the next entry didn't fit. Opening a
 // page could bring two other stubs together, but `are_apart` rules that out.
 
-import ../src/pages { Entry, Limits }
-import ../src/shape { Weight }
+import ../../src/pages { Entry, Limits }
+import ../../src/shape { Weight }
 
 pub spec fn cost(entry: Entry, limits: Limits) -> Int {
   if entry.page is none { entry.weight } else { limits.stub }

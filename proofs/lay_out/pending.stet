@@ -1,15 +1,15 @@
 // The weight and the work that are still to come, while pieces are laid out from a plan.
 
-import ../src/pages { Entry }
-import ../src/plan { Plan }
-import ../src/shape { Node }
-import ../src/shape_rules { children_of, group_of, is_tree, parent_of }
-import ./paging {
+import ../../src/pages { Entry }
+import ../../src/plan { Plan }
+import ../../src/shape { Node }
+import ../../src/shape_rules { children_of, group_of, is_tree, parent_of }
+import ../needs/totals { children_sum, pinned_sum, sum_of_children, top_holds_its_group }
+import ../pages/paging {
   are_unpinned, carries, carry, chain_goes_up, covers, entry_size, is_list, is_sound, size_of,
   total,
 }
-import ./planning { is_planned_from, loads_below, own_load }
-import ./totals { children_sum, pinned_sum, sum_of_children, top_holds_its_group }
+import ../plan/planning { is_planned_from, loads_below, own_load }
 
 pub spec fn is_plan(nodes: [Node], plan: Plan) -> Bool {
   is_tree(nodes) and is_planned_from(nodes, plan, plan.limits, 0)

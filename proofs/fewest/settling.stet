@@ -1,9 +1,9 @@
 // Why the loop in `fewest_cuts` leaves every group greedy.
 
-import ../src/cut_rules { is_cutting, piece_weight }
-import ../src/groups { groups_below }
-import ../src/shape { Node, Weight }
-import ../src/shape_rules { group_above, group_weight, has_int_total }
+import ../../src/cut_rules { is_cutting, piece_weight }
+import ../../src/groups { groups_below }
+import ../../src/shape { Node, Weight }
+import ../../src/shape_rules { group_above, group_weight, has_int_total }
 import ./greedy { is_greedy_at, keeps_cuts }
 import ./loads { attached, children_come_later, cuts_only_lighten, load_fits, load_of }
 

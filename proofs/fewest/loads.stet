@@ -1,9 +1,9 @@
 // The search works from the leaves upward, on loads, while the claims are about the weights of
 // pieces. These lemmas tie the two together, for any way to cut a tree.
 
-import ../src/cut_rules { fits, is_cutting, piece_weight, top_of }
-import ../src/shape { Node }
-import ../src/shape_rules { group_above, group_of, group_weight, parent_of }
+import ../../src/cut_rules { fits, is_cutting, piece_weight, top_of }
+import ../../src/shape { Node }
+import ../../src/shape_rules { group_above, group_of, group_weight, parent_of }
 
 // A group's own weight, and that of all that's still attached below it.
 pub spec fn load_of(nodes: [Node], starts: [Bool], group: Int) -> Int {

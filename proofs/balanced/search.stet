@@ -1,11 +1,11 @@
 // Why the search over capacities ends at the lightest pieces, and why spare cuts keep them so.
 
-import ../src/cut_rules { fits, is_cutting, is_lightest, piece_total, piece_weight, top_of }
-import ../src/groups { starts_just_at }
-import ../src/shape { Node }
-import ../src/shape_rules { group_weight, is_tree, parent_of, unpinned_total }
-import ./greedy { greedy_fits, greedy_is_fewest, groups_must_fit, is_greedy, keeps_cuts }
-import ./loads { cuts_only_lighten, load_of, pieces_fit_when_loads_do }
+import ../../src/cut_rules { fits, is_cutting, is_lightest, piece_total, piece_weight, top_of }
+import ../../src/groups { starts_just_at }
+import ../../src/shape { Node }
+import ../../src/shape_rules { group_weight, is_tree, parent_of, unpinned_total }
+import ../fewest/greedy { greedy_fits, greedy_is_fewest, groups_must_fit, is_greedy, keeps_cuts }
+import ../fewest/loads { cuts_only_lighten, load_of, pieces_fit_when_loads_do }
 
 // No way of making at most `count` pieces meets a limit under `low`.
 pub spec fn needs_at_least(nodes: [Node], count: Int, low: Int) -> Bool {
