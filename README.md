@@ -1,10 +1,15 @@
 # treecut
 
-Cuts a weighted tree into the fewest connected pieces under a size limit, or into a given number of
-balanced ones, or packs it into pages that siblings share, and joins them again. Use it to store a
-large tree in pages, send it in messages or hand it out to workers.
+This package cuts a large tree into pieces, and joins them again. Use it to store a tree in pages,
+send it in messages or hand it out to workers. You give each node a weight, such as its size in
+bytes, and pin any links that must stay uncut. The package can then make the fewest connected pieces
+under a size limit, make a given number of balanced ones, or pack pages that siblings share.
 
-Add it to a Stet project with `stet add PATH/TO/THIS/FOLDER trees/treecut`.
+## Splitting and joining a tree
+
+Add the package to a Stet project with `stet add PATH/TO/THIS/FOLDER trees/treecut`. This program
+splits a book into pages that each weigh at most 8, and joins them in another order. Save it as
+src/main.stet, and run it with `stet run src/main.stet`.
 
 ```stet
 import trees/treecut { Tree, root }
@@ -16,26 +21,38 @@ fn main() {
   _ = book.add(figure, "Caption", 1, is_pinned: true)  // Its link to the figure is never cut.
   _ = book.add(root, "Index", 3)
 
-  pages = book.split(8, label: "book v1")  // Every piece carries the label, which is optional.
+  pages = book.split(8)
   for page in pages {
     Console.print("{page.number}: {page.nodes.map(node => node.value).join(", ")}")
   }
 
   Console.print("{treecut.join(pages.reversed()) == book}")
-
-  // The book grows and is split again, but the write of page 1 is lost.
-  _ = book.add(figure, "Credit", 1)
-  stored = [book.split(8, label: "book v2")[0], pages[1]]
-  _ = treecut.join(stored) catch fault { Console.print("{fault}") }
 }
 ```
 ```text
 0: Book, Chapter, Index
 1: Figure, Caption
 true
-some pieces have the label "book v1", and others have the label "book v2"
 ```
 [demo/main.stet](demo/main.stet) also follows stubs, handles a refusal and sends pieces as JSON.
+
+## Choosing a call
+
+| Choose | When |
+|-|-|
+| `split` | Each piece has to be one connected subtree, you want the fewest, and links take no room. |
+| `split_at` | You want what `split` gives, and some nodes, such as chapters, each have to start a piece. |
+| `split_into` | You have a number of workers, each needs one connected subtree, and the heaviest should be as light as it can be. The shares needn't be even. |
+| `pack` | Pieces are pages or messages of a fixed size, and a node may have many children, or links take room. `split` gives each child that it cuts off a piece of its own, however small. |
+
+A *stub* stands where a link was cut. Only `pack` weighs stubs, so a split's piece may hold any
+number of them, and be far larger than a page. No call both weighs stubs and takes a list of nodes.
+
+**`split_into` can't share out a wide tree.** A root with 1,000 leaves, all of weight 1, gives four
+workers 998, 1, 1 and 1, and no connected pieces do better. [Packing](#packing) serves such a tree,
+since siblings can share a piece: `pack(251, stub_weight: 0)` gives 248, 251, 251 and 251. It takes
+a capacity and not a count, so start from the total weight divided by the number of workers, and
+raise that if it's refused or makes too many pieces.
 
 ## Calls
 
@@ -54,18 +71,8 @@ Read a tree by id, from `tree.values`, `tree.nodes` and `tree.children()`. A tre
 add up to an Int. A weight or a capacity is a `Weight`, which is a whole number from 0 up, and passing
 a negative Int for one panics. If yours might be negative, check it first with `Weight.of(number)`.
 
-| Choose | When |
-|-|-|
-| `split` | Each piece has to be one connected subtree, you want the fewest, and links take no room. |
-| `split_at` | As for `split`, and some nodes, such as chapters, each have to start a piece. |
-| `split_into` | You have a number of workers, each needs one connected subtree, and the heaviest should be as light as it can be. The shares needn't be even. |
-| `pack` | Pieces are pages or messages of a fixed size, and a node may have many children, or links take room. `split` gives each child that it cuts off a piece of its own, however small. |
-
-**`split_into` can't share out a wide tree.** A root with 1,000 leaves, all of weight 1, gives four
-workers 998, 1, 1 and 1, and no connected pieces do better. [Packing](#packing) serves such a tree,
-since siblings can share a piece: `pack(251, stub_weight: 0)` gives 248, 251, 251 and 251. It takes
-a capacity and not a count, so start from the total weight divided by the number of workers, and
-raise that if it's refused or makes too many pieces.
+An *uncuttable group* is a set of nodes that are pinned together, or one node that's pinned to no
+other.
 
 ## Pieces
 
@@ -79,43 +86,7 @@ one of these:
 - `:stub(number)` was cut off, and is the top node of the piece with that number.
 
 A split's stubs weigh nothing. If they take up room in your pages, [pack](#packing) the tree.
-
-`join` takes values and weights as it finds them, so workers may change them, and needn't correct a
-piece's total. It checks that the pieces make one whole tree, and if they don't, it fails with a
-`JoinError`:
-
-| Case | What's wrong |
-|-|-|
-| `:mixed_labels(entries)` | The pieces don't all have the same [label](#labels). This comes ahead of any other failure. |
-| `:missing(number)`, `:repeated(number)` | No piece has this number, or several do. |
-| `:mismatched(number)` | This piece is damaged or from another split, or else its parent piece or a child piece is. |
-| `:missing_node(id)`, `:repeated_node(id)` | The links all fit, but no node has this id, or several do. Of missing ids, it names the lowest. Nothing shows which piece is at fault. |
-
-**It never gives a tree with fewer nodes than piece 0 came from.** If the pieces fit together, but
-have fewer nodes than piece 0's `tree_size`, it fails with `missing_node`. It checks that last, so
-any other failure comes first. A worker that makes a new piece has to keep the field, as
-`Piece { ..piece, nodes }` does.
-
-**It can't check that this is the tree that you split.** Only its label says which tree a piece came
-from, so any pieces that share a label, or have none, are joined if they fit together and have
-enough nodes. That leaves two limits:
-
-- **A stale or damaged piece can still go unnoticed if it leaves the tree no smaller.** It may have
-  a changed value, or be from another tree or version, and the result may then be neither tree. For
-  example, cut paths of two nodes and of three below their roots. Piece 0 of the longer with piece 1
-  of the shorter is refused, since node 2 is missing. But piece 0 of the shorter with piece 1 of the
-  longer joins into a path of three.
-- **A piece 0 that was stored before there was a `tree_size` isn't checked this way,** and nor is
-  one that has lost the field. It still reads and joins, but gives a smaller tree, with no error, if
-  the last nodes are lost along with their links. To have it checked, split or pack the tree again.
-
-If pieces of several trees or versions can meet, give each its own label. If they can be damaged,
-store each with a checksum, and check that before you join.
-
-The JSON of the pieces other than piece 0 hasn't changed. But a program that was built before there
-was a `tree_size` can't read the bytes of any piece that's written now, and drops the field from
-JSON, so upgrade the readers and the workers first. A pattern that lists every field of `Piece`
-needs `tree_size`.
+[src/piece.stet](src/piece.stet) defines the pieces of both kinds.
 
 ## Listing nodes
 
@@ -198,18 +169,64 @@ its nodes. Only a pinned child or the last child ends a stretch. A stretch needs
 whole weight with all that's below it, whichever is less. If any group needs more than the capacity,
 `NoRoom` lists the `nodes` of the one that needs most, or the first in a tie, and what's `needed`.
 
+## Joining
+
+`join` takes values and weights as it finds them, so workers may change them, and needn't correct a
+piece's total. It checks that the pieces make one whole tree, and if they don't, it fails with a
+`JoinError`:
+
+| Case | What's wrong |
+|-|-|
+| `:mixed_labels(entries)` | The pieces don't all have the same [label](#labels). This comes ahead of any other failure. |
+| `:missing(number)`, `:repeated(number)` | No piece has this number, or several do. |
+| `:mismatched(number)` | This piece is damaged or from another split, or else its parent piece or a child piece is. |
+| `:missing_node(id)`, `:repeated_node(id)` | The links all fit, but no node has this id, or several do. Of missing ids, it names the lowest. Nothing shows which piece is at fault. |
+
 `join` treats packed pieces like any others, and a stub with a wrong count makes its piece
 `mismatched`.
 
-Pieces that were stored before there was packing still read, and the JSON of a split's piece doesn't
-mention a run. But a program that was built before then can't use packed pieces, or read the bytes
-of any piece that's written now, so upgrade the readers first. A `match` on every case of `Child`
-needs `:run`, and a pattern that lists every field of `Piece` needs `run`.
+**It never gives a tree with fewer nodes than piece 0 came from.** If the pieces fit together, but
+have fewer nodes than piece 0's `tree_size`, it fails with `missing_node`. It checks that last, so
+any other failure comes first. A worker that makes a new piece has to keep the field, as
+`Piece { ..piece, nodes }` does.
+
+**It can't check that this is the tree that you split.** Only its label says which tree a piece came
+from, so any pieces that share a label, or have none, are joined if they fit together and have
+enough nodes. That leaves two limits:
+
+- **A stale or damaged piece can still go unnoticed if it leaves the tree no smaller.** It may have
+  a changed value, or be from another tree or version, and the result may then be neither tree. For
+  example, cut paths of two nodes and of three below their roots. Piece 0 of the longer with piece 1
+  of the shorter is refused, since node 2 is missing. But piece 0 of the shorter with piece 1 of the
+  longer joins into a path of three.
+- **Nothing counts the nodes if piece 0 has no `tree_size`.** The pieces still join, but give a
+  smaller tree, with no error, if the last nodes are lost along with their links.
+
+If pieces of several trees or versions can meet, give each its own label. If they can be damaged,
+store each with a checksum, and check that before you join.
 
 ## Labels
 
 A label is any text that you choose, such as "book v7". It weighs nothing, and changes no cut,
-number or weight. The tree that `join` returns has no label.
+number or weight. The tree that `join` returns has no label. Here labels catch a stale page:
+
+```stet
+import trees/treecut { Tree, root }
+
+fn main() {
+  var book = Tree<Text>.new("Book", 4)
+  figure = book.add(root, "Figure", 6)
+  pages = book.split(8, label: "book v1")  // Every piece carries the label.
+
+  // The book grows and is split again, but the write of page 1 is lost.
+  _ = book.add(figure, "Credit", 1)
+  stored = [book.split(8, label: "book v2")[0], pages[1]]
+  _ = treecut.join(stored) catch fault { Console.print("{fault}") }
+}
+```
+```text
+some pieces have the label "book v1", and others have the label "book v2"
+```
 
 `join` refuses pieces unless they all have the same label, or all have none. Labels are compared
 exactly, and having none differs from every label, even an empty one. It can't know which label is
@@ -228,26 +245,16 @@ only checked for whether they fit together and have enough nodes, so a stale pag
 label can still go unnoticed. If every page is stale, they join into the old tree, and only you can
 tell, by reading `piece.label`.
 
-Pieces that were stored before there were labels still read, and have none. The JSON of a piece with
-no label doesn't mention one. But a program that was built before then can't read the bytes of any
-piece that's written now, and drops the label from JSON, so upgrade the readers first. Calls without
-a label work as they did, though a `match` on every case of `JoinError` needs the new case, and a
-pattern that lists every field of `Piece` needs `label`.
-
 ## What's proved
 
-[src/shape.stet](src/shape.stet), [src/rules.stet](src/rules.stet),
-[src/link_rules.stet](src/link_rules.stet), [src/pack_rules.stet](src/pack_rules.stet) and
-[src/row_rules.stet](src/row_rules.stet) define the terms that the claims use.
+The claims are on the calls themselves, and in [proved.stet](proved.stet). The files in [src/](src)
+whose names end in `rules.stet` define their terms.
 
 Each call under [Calls](#calls), and `children` and `most_pieces`, ends without a panic on any
 arguments of its types. That leaves out a negative weight or capacity.
 
 A program that says `must not panic` can use every call. Its first release proves that again, for
 its own type of value, which takes about a minute.
-
-An *uncuttable group* is a set of nodes that are pinned together, or one node that's pinned to no
-other.
 
 **Building a tree**
 - `new` and `add` store just the node that they're given. `add` fails only for an unknown parent or
@@ -316,8 +323,8 @@ other.
 
 **Where the proofs stop**
 - If a piece is damaged, or from another tree or an earlier version, the result needn't be the tree
-  that you split. See [Pieces](#pieces). Its stubs may also make `join` report a missing piece that
-  your split never had.
+  that you split. See [Joining](#joining). Its stubs may also make `join` report a missing piece
+  that your split never had.
 - They're all checked for values of Text, but only some for Int, and none for your own type.
 - They assume that memory doesn't run out, and that Stet's standard library does what it claims.
 
@@ -357,3 +364,19 @@ many pieces.
 On the same trees ([test/large_packs.stet](test/large_packs.stet)), `pack` took up to about 1 s, and
 joining its pieces 0.3 s. With a million leaves that each fill a page, and room for just two stubs
 in an index page, each took about 1.5 s.
+
+## Upgrading from an earlier version
+
+Pieces have gained three fields since the first version: `label`, `run` and `tree_size`.
+
+**Pieces that you stored earlier still read and join.** A field that they were stored without is
+none, so `join` can't tell whether an old piece 0's tree has [lost its last nodes](#joining). To
+have that checked, split or pack the tree again.
+
+**Upgrade the readers and the workers first.** A program that was built before any of those fields
+can't read the bytes of any piece that's written now. JSON doesn't mention a field that's none, and
+an older program silently drops a `label` or a `tree_size` that it doesn't know, along with the
+check that it gives. One that was built before packing can't use packed pieces.
+
+Your calls work as they did. But a pattern that lists every field of `Piece` needs the new ones, a
+`match` on every case of `Child` needs `:run`, and one on `JoinError` needs `:mixed_labels`.

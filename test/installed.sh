@@ -21,7 +21,7 @@ stet new reader tool empty
 cd reader
 stet add "$package" trees/treecut
 rm -f src/*
-for example in 1 2; do
+for example in 1 2 3; do
   readme_block stet $example > src/main.stet
   readme_block text $example > ../expected
   test -s ../expected
