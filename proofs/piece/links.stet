@@ -14,7 +14,6 @@ proof fn targets_come_in_turn<T: Owned>(pieces: [Piece<T>], piece: Size, links: 
     targets_of(pieces, piece, links).get(earlier.size + inner) == place
   }
 
-  prove targets_of(pieces, piece, links[..at + 1]) == earlier + own
   prove targets_of(pieces, piece, links[..at + 1]).is_prefix_of(targets_of(pieces, piece, links))
 }
 
