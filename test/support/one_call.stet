@@ -1,11 +1,11 @@
 // Makes one call on a large tree, several times over, for test/peak_memory.sh. It prints the size
 // of the answer, and the process's peak memory in MB.
 
-import treecut { Tree, Weight }
+import treecut { Tree, Weight, join }
 import unix { Process }
 import ./large_trees { Shape, tree_of }
 
-type Call = split | split_at | split_into
+type Call = split | split_at | split_into | pack | join
 
 // `limit` is a capacity, or the number of pieces for `split_into`.
 fn size_of_answer(call: Call, tree: Tree<Int>, limit: Weight) -> Size {
@@ -13,6 +13,9 @@ fn size_of_answer(call: Call, tree: Tree<Int>, limit: Weight) -> Size {
     :split => tree.split(limit).size
     :split_at => tree.split_at([1, 2], limit).size
     :split_into => tree.split_into(limit).size
+    :pack => tree.pack(limit, stub_weight: 8).size
+    // A split peaks lower than joining its pieces does. Packing would hide the join.
+    :join => join(tree.split(limit)).nodes.size
   }
 }
 
