@@ -118,7 +118,11 @@ fn check_capacity(groups: Groups, capacity: Weight) fails Overweight {
 }
 
 // Makes the fewest pieces that fit, and that start one wherever the groups were given a cut.
-fn Tree.fewest_pieces<T: Owned + Copy>(self, groups: Groups, capacity: Weight) -> List<Piece<T>> {
+fn Tree.fewest_pieces<T: Owned + Copy>(
+  self,
+  take groups: Groups,
+  capacity: Weight,
+) -> List<Piece<T>> {
   proved require groups.nodes == @nodes and cut_rules.is_cutting(@nodes, groups.given)
   proved require groups_fit(@nodes, capacity)
   claim never panics
@@ -136,6 +140,9 @@ fn Tree.fewest_pieces<T: Owned + Copy>(self, groups: Groups, capacity: Weight) -
 
   starts = fewest_cuts(groups, capacity)
   proof greedy.greedy_is_best(@nodes, groups.given, starts, capacity)
+
+  // The groups are large. Freeing them here lets the pieces reuse their memory.
+  _ = take groups
   @pieces(starts)
 }
 
