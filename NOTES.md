@@ -33,6 +33,7 @@
 - When one uncuttable group is the heaviest piece by itself, `split_into` makes the next as light as
   possible.
 - If ties leave `split_into` with pieces to spare, the heaviest are halved to make up the number.
+- A split frees the memory that it used to choose its cuts before it makes its pieces.
 - A negative id in my list is refused like any other that isn't in the tree.
 - Packing leaves children where they are if a page of them would weigh no more than its stub.
 - Joining ignores a `tree_size` on any piece but piece 0.

@@ -343,12 +343,14 @@ its own type of value, which takes about a minute.
 - The examples above build, and print what's shown, in a new project that adds the package.
 - A program that says `must not panic`, and makes every call, can be released. That's tried for five
   types of value.
+- The peak memory of the three splits, of packing and of joining a split's pieces, on trees of a
+  million nodes.
 
 The tests also compare all three splits, and packing's refusals, with a search of all the ways to cut
 or pack trees of up to ten nodes.
 The times below are measured, and their bounds aren't proved.
 
-## Speed
+## Speed and memory
 
 For n nodes of total weight W, `split`, `pack` and `join` take O(n log n) time, and `split_into`
 takes O(n log n log W). Nothing recurses down the tree, so it may be any depth. On trees of a
@@ -364,6 +366,10 @@ many pieces.
 On the same trees ([test/large_packs.stet](test/large_packs.stet)), `pack` took up to about 1 s, and
 joining its pieces 0.3 s. With a million leaves that each fill a page, and room for just two stubs
 in an index page, each took about 1.5 s.
+
+A program that builds a tree of a million Ints and splits it peaked at 130 to 200 MB, or 250 MB if
+nearly every node became a piece. One that packs it peaked at 220 to 270 MB
+([test/peak_memory.sh](test/peak_memory.sh)).
 
 ## Upgrading from an earlier version
 
